@@ -1,0 +1,39 @@
+// A slow and obvious version of the spec, and plans that are small enough for it. It shares only
+// its types with the package.
+
+import ../moments { Plan, Span }
+
+pub fn span(start: Int, end: Int) -> Span { Span { start, end } }
+
+fn is_inside(part: Span, time: Int) -> Bool { part.start <= time and time < part.end }
+
+pub fn is_open(plan: Plan, time: Int) -> Bool {
+  plan.windows.any(window => is_inside(window, time))
+    and not plan.blackouts.any(blackout => is_inside(blackout, time))
+}
+
+// Every span of a small plan lies between 0 and this tick.
+pub const last_tick = 16
+
+pub type SmallTick = Int where 0 <= it <= last_tick
+pub type SmallCount = Int where 0 <= it <= 6
+pub type SmallGap = Int where 1 <= it <= 5
+pub data SmallSpan { a: SmallTick, b: SmallTick }
+
+pub fn SmallSpan.span(self) -> Span { span(min(@a, @b), max(@a, @b)) }
+
+pub data SmallPlan {
+  windows: List<SmallSpan>,
+  blackouts: List<SmallSpan>,
+  count: SmallCount,
+  gap: SmallGap,
+} where windows.size <= 4, blackouts.size <= 2
+
+pub fn SmallPlan.plan(self) -> Plan {
+  Plan {
+    windows: @windows.map(small => small.span()),
+    blackouts: @blackouts.map(small => small.span()),
+    count: @count,
+    gap: @gap,
+  }
+}

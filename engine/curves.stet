@@ -1,0 +1,168 @@
+// Counts schedules without visiting each tick.
+//
+// A *curve* gives, for each time, the number of ways to finish a schedule if its next prompt can't
+// be earlier than that time. So a curve never rises. It's stored as a linked list of *pieces*, each
+// of which is one polynomial, and it's 0 after the last piece. Curves share their tails.
+//
+// If the next prompt is at time u, the rest of the schedule starts from u + gap. So the curve with
+// one more prompt to place is a running sum of the curve that's left after it:
+//
+//     ways(t) = ways(t + 1) + rest(t + gap)    if tick t is open
+//     ways(t) = ways(t + 1)                    if it's closed
+//
+// Polynomials are written in a basis that makes this sum trivial. With x = origin - t, they are
+//
+//     c0 + c1 * x + c2 * x(x + 1)/2! + c3 * x(x + 1)(x + 2)/3! + ...
+//
+// The running sum of each of those terms is the next term, so summing a polynomial just moves its
+// coefficients along and adds a new c0. A piece therefore stores only its c0, and a link to the
+// piece that it sums.
+
+import big { Integer }
+
+// Wider than a tick, so that adding a gap to any tick can't overflow.
+pub type Time = i128
+
+// A curve is named by its first piece. Where a curve is optional, none is the curve that's
+// always 0.
+pub type Curve = index of Curves.pieces
+
+pub type Curves { gap: Time, pieces: List<Piece> }
+
+pub type Piece {
+  start: Time,
+  end: Time,
+  origin: Time,
+  constant: Integer,
+  // The piece that this one sums, a gap later. A flat piece has none, and takes no prompts.
+  rest: Curve?,
+  // The piece that starts where this one ends.
+  next: Curve?,
+  ways_at_start: Integer,
+}
+
+pub fn Curves.new(gap: Time) -> Curves { Curves { gap, pieces: [] } }
+
+// Returns the curve of a schedule that's complete, which can be finished in just one way. It covers
+// each time that a prompt before `end` can lead to.
+pub fn Curves.finished(edit self, end: Time) -> Curve {
+  @add(flat_piece(end, end + @gap, Integer.from_int(1), none))
+}
+
+// Returns the number of ways from the time at which a curve starts.
+pub fn Curves.total(self, curve: Curve?) -> Integer {
+  if curve is some(first) { @pieces[first].ways_at_start } else { Integer.from_int(0) }
+}
+
+// Extends a curve back to `start`, through time that takes no prompts.
+pub fn Curves.extend_closed(edit self, curve: Curve?, start: Time) -> Curve? {
+  first = try curve
+  piece = @pieces[first]
+  if start >= piece.start { return first }
+
+  // Two flat pieces are joined, or their boundary would split every curve that's built on them.
+  @add(
+    if piece.rest is none {
+      flat_piece(start, piece.end, piece.constant, piece.next)
+    } else {
+      flat_piece(start, piece.start, piece.ways_at_start, first)
+    }
+  )
+}
+
+// Extends a curve that starts at `end` back to `start`, through open time. A prompt in that time
+// leads on to `rest`, which has to start by `start` plus the gap.
+pub fn Curves.extend_open(
+  edit self,
+  curve: Curve?,
+  start: Time,
+  end: Time,
+  rest: Curve?,
+) -> Curve? {
+  var result = curve
+  for part in reverse @pieces_between(rest, start + @gap, end + @gap) {
+    part_start = max(@pieces[part].start - @gap, start)
+    part_end = min(@pieces[part].end - @gap, end)
+
+    // This only adds a piece if `rest` has fallen to 0 before the open time is over.
+    result = @extend_closed(result, part_end)
+    result = @extend_by_sum(result, part_start, part_end, part)
+  }
+
+  @extend_closed(result, start)
+}
+
+// Returns the schedule of `count` prompts that has `later` others after it in dictionary order.
+pub fn Curves.schedule(self, curve: Curve, count: Int, take later: Integer) -> List<Int> {
+  var times = List<Int>(), at = curve, skip = later
+  for _ in 0..count {
+    // The next prompt is at the last time that has more ways than there are to skip.
+    while @pieces[at].next is some(next) and @pieces[next].ways_at_start.compare(skip) > 0 {
+      at = next
+    }
+
+    piece = @pieces[at]
+    var low = piece.start, high = piece.end, ways_at_high = @total(piece.next)
+    while high - low > 1 {
+      middle = low + (high - low) / 2
+      ways = @ways_at(piece, middle)
+      if ways.compare(skip) > 0 { low = middle } else { (high, ways_at_high) = (middle, ways) }
+    }
+
+    times.push(Int(low))
+    skip = skip.sub(ways_at_high)
+    at = piece.rest else panic("a curve only falls where a prompt can go")
+  }
+
+  times
+}
+
+fn Curves.extend_by_sum(edit self, next: Curve?, start: Time, end: Time, rest: Curve) -> Curve? {
+  origin = @pieces[rest].origin - @gap
+
+  // The constant is whatever makes this piece meet the next one.
+  constant = @total(next).sub(@higher_terms(rest, origin - end))
+  ways_at_start = constant.add(@higher_terms(rest, origin - start))
+  if ways_at_start.is_zero() { return none }
+  @add(Piece { start, end, origin, constant, rest, next, ways_at_start })
+}
+
+fn Curves.ways_at(self, piece: Piece, time: Time) -> Integer {
+  piece.constant.add(@higher_terms(piece.rest, piece.origin - time))
+}
+
+// Evaluates all but the constant term of a polynomial that sums the piece `rest`.
+fn Curves.higher_terms(self, rest: Curve?, x: Time) -> Integer {
+  var sum = Integer.from_int(0), basis = Integer.from_int(1), degree = 0, at = rest
+  if x == 0 { return sum }
+  while at is some(id) {
+    product = basis.mul(Integer.from_i128(x + degree))
+    degree += 1
+    division = product.div_rem_floor(Integer.from_int(degree)) else panic("the degree isn't 0")
+    basis = division.quotient
+    sum = sum.add(basis.mul(@pieces[id].constant))
+    at = @pieces[id].rest
+  }
+
+  sum
+}
+
+// Lists the pieces of a curve that overlap a range of times.
+fn Curves.pieces_between(self, curve: Curve?, start: Time, end: Time) -> List<Curve> {
+  var found = List<Curve>(), at = curve
+  while start < end and at is some(id) and @pieces[id].start < end {
+    if @pieces[id].end > start { found.push(id) }
+    at = @pieces[id].next
+  }
+
+  found
+}
+
+fn Curves.add(edit self, take piece: Piece) -> Curve {
+  @pieces.push(piece)
+  Curve.at(@pieces, @pieces.size - 1)
+}
+
+fn flat_piece(start: Time, end: Time, ways: Integer, next: Curve?) -> Piece {
+  Piece { start, end, origin: end, constant: ways, rest: none, next, ways_at_start: ways }
+}

@@ -5,6 +5,11 @@
 
 pub module
 
+import big { Nat }
+import ./engine/counting
+import ./engine/curves { Curve, Curves }
+import ./engine/layout { Layout }
+
 // The ticks from `start` up to, but not including, `end`.
 pub data Span { start: Int, end: Int } where start <= end
 
@@ -22,4 +27,27 @@ pub data Plan {
   gap: Gap,
   // Times that are closed, even inside a window.
   blackouts: List<Span> = [],
+}
+
+// Why a plan has no valid schedule.
+pub type Refusal = too_many
+
+// All the valid schedules of a plan. There's at least one.
+pub type Schedules { plan: Plan, curves: Curves, curve: Curve }
+
+// Counts the valid schedules, or fails if there are none.
+pub fn Plan.schedules(self) -> Schedules fails Refusal {
+  var curves = Curves(@gap)
+  curve = counting.build(edit curves, Layout(self), @count) else fail Refusal.too_many
+  Schedules { plan: self, curves, curve }
+}
+
+// Returns exactly how many schedules there are.
+pub fn Schedules.total(self) -> Nat { @curves.total(@curve).magnitude }
+
+// Returns the schedule at this position in dictionary order, counting from 0, or none if there
+// aren't that many. Its times are in order.
+pub fn Schedules.get(self, position: Nat) -> List<Int>? {
+  later = try @total().checked_sub(position.add(Nat.from_u64(1)))
+  @curves.schedule(@curve, @plan.count, later.to_integer())
 }

@@ -6,9 +6,12 @@
 pub module
 
 import big { Nat }
+import random
 import ./engine/counting
 import ./engine/curves { Curve, Curves }
 import ./engine/layout { Layout }
+import ./engine/rules
+import ./engine/uniform
 
 // The ticks from `start` up to, but not including, `end`.
 pub data Span { start: Int, end: Int } where start <= end
@@ -32,6 +35,13 @@ pub data Plan {
 // Why a plan has no valid schedule.
 pub type Refusal = too_many
 
+// Draws a valid schedule, using the system's randomness. Its times are in order.
+pub fn Plan.draw(self) -> List<Int> fails Refusal uses Random {
+  claim if succeeds { rules.is_valid(self, result) }
+
+  @schedules().draw()
+}
+
 // All the valid schedules of a plan. There's at least one.
 pub type Schedules { plan: Plan, curves: Curves, curve: Curve }
 
@@ -48,6 +58,29 @@ pub fn Schedules.total(self) -> Nat { @curves.total(@curve).magnitude }
 // Returns the schedule at this position in dictionary order, counting from 0, or none if there
 // aren't that many. Its times are in order.
 pub fn Schedules.get(self, position: Nat) -> List<Int>? {
+  claim if result is some(times) { rules.is_valid(@plan, times) }
+
   later = try @total().checked_sub(position.add(Nat.from_u64(1)))
-  @curves.schedule(@curve, @plan.count, later.to_integer())
+  times = @curves.schedule(@curve, @plan.count, later.to_integer())
+  if not rules.passes(@plan, times) { panic("a schedule broke the rules of its plan") }
+  times
+}
+
+// Draws one of the schedules, each equally likely, using the system's randomness.
+pub fn Schedules.draw(self) -> List<Int> uses Random {
+  claim rules.is_valid(@plan, result)
+
+  @draw_from(() => Random.bytes(8).load_le64(0))
+}
+
+// Draws in a way that a seed repeats. Anyone who knows the seed can predict the times, and a
+// generator can't reach more schedules than it has seeds.
+pub fn Schedules.draw_seeded(self, edit rng: random.Rng) -> List<Int> {
+  claim rules.is_valid(@plan, result)
+
+  @draw_from(() => rng.next())
+}
+
+fn Schedules.draw_from(self, random_word: fn() -> u64) -> List<Int> {
+  @get(uniform.below(@total(), random_word)) else panic("the position is below the total")
 }

@@ -21,3 +21,32 @@ test "ticks and gaps can be as large as an Int" {
   expect total(three) == "1"
   expect three.schedules().get(Nat.zero()) == [Int.min_value(), -1, Int.max_value() - 1]
 }
+
+// Pearson's statistic for 300 draws per schedule, if all the schedules are equally likely.
+fn chi_squared(schedule_count: Int, draw: fn() -> List<Int>) -> F64 {
+  var hits = Map<List<Int>, Int>()
+  for _ in 0..300 * schedule_count { hits.increment(draw()) }
+  expect hits.size == schedule_count
+  F64(hits.values().sum(count => (count - 300) * (count - 300))) / 300.0
+}
+
+// Picking one time after another would be far from uniform here, since an early first prompt has
+// many more ways to go on than a late one.
+test "each schedule is drawn about as often as any other" {
+  plan = Plan { windows: [span(0, 5), span(7, 9)], count: 3, gap: 2 }
+  expect total(plan) == "13"
+
+  // With 12 degrees of freedom, a fair draw exceeds 51 less than once in a million runs.
+  schedules = plan.schedules()
+  var rng = random.new(1)
+  expect chi_squared(13, () => schedules.draw_seeded(edit rng)) < 51.0
+  expect chi_squared(13, () => plan.draw()) < 51.0
+}
+
+test "a seed repeats its draw, and another seed doesn't" {
+  schedules = Plan { windows: [span(0, 86_400_000)], count: 5, gap: 3_600_000 }.schedules()
+  var first = random.new(7), again = random.new(7), other = random.new(8)
+  times = schedules.draw_seeded(edit first)
+  expect schedules.draw_seeded(edit again) == times
+  expect schedules.draw_seeded(edit other) != times
+}

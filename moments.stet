@@ -9,6 +9,7 @@ import big { Nat }
 import random
 import ./engine/counting
 import ./engine/curves { Curve, Curves }
+import ./engine/fit
 import ./engine/layout { Layout }
 import ./engine/rules
 import ./engine/uniform
@@ -33,7 +34,17 @@ pub data Plan {
 }
 
 // Why a plan has no valid schedule.
-pub type Refusal = too_many
+pub type Refusal =
+  // The count can't fit. This is the largest one that can.
+  | too_many(largest: Count)
+
+Refusal is Shown {
+  fn text(self) -> Text {
+    match self {
+      :too_many(largest) => "the count is too large: the most that can fit is {largest}"
+    }
+  }
+}
 
 // Draws a valid schedule, using the system's randomness. Its times are in order.
 pub fn Plan.draw(self) -> List<Int> fails Refusal uses Random {
@@ -47,8 +58,11 @@ pub type Schedules { plan: Plan, curves: Curves, curve: Curve }
 
 // Counts the valid schedules, or fails if there are none.
 pub fn Plan.schedules(self) -> Schedules fails Refusal {
+  layout = Layout(self)
+  if fit.refusal(layout, @count) is some(reason) { fail reason }
+
   var curves = Curves(@gap)
-  curve = counting.build(edit curves, Layout(self), @count) else fail Refusal.too_many
+  curve = counting.build(edit curves, layout, @count) else panic("a count that fits has a schedule")
   Schedules { plan: self, curves, curve }
 }
 

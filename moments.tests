@@ -50,3 +50,16 @@ test "a seed repeats its draw, and another seed doesn't" {
   expect schedules.draw_seeded(edit again) == times
   expect schedules.draw_seeded(edit other) != times
 }
+
+test "a count that can't fit is refused, with the largest that can" {
+  plan = Plan { windows: [span(0, 61), span(100, 121)], count: 4, gap: 60 }
+  expect plan.draw() fails :too_many(3)
+  expect Plan { ..plan, count: 3 }.draw() == [0, 60, 120]
+  expect Plan { ..plan, windows: [] }.draw() fails :too_many(0)
+  expect "{Refusal.too_many(3)}" == "the count is too large: the most that can fit is 3"
+}
+
+test "a huge count is refused at once" {
+  plan = Plan { windows: [span(Int.min_value(), Int.max_value())], count: Int.max_value(), gap: 4 }
+  expect plan.draw() fails :too_many(4_611_686_018_427_387_904)
+}

@@ -2,13 +2,18 @@
 
 import big { Nat }
 import random
-import ../moments { Plan }
-import ./model { SmallPlan, all_schedules, busy_plan }
+import ../moments { Plan, Refusal }
+import ./model { SmallPlan, all_schedules, busy_plan, refusal }
+
+fn refusal_of(plan: Plan) -> Refusal? {
+  _ = plan.schedules() catch reason { return reason }
+  none
+}
 
 fn expect_agreement(plan: Plan) {
   expected = all_schedules(plan)
   if expected.is_empty() {
-    expect plan.schedules() fails :too_many
+    expect refusal_of(plan) == refusal(plan)
     return
   }
 

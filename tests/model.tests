@@ -2,7 +2,7 @@
 // its types with the package.
 
 import random
-import ../moments { Plan, Span }
+import ../moments { Plan, Refusal, Span }
 
 pub fn span(start: Int, end: Int) -> Span { Span { start, end } }
 
@@ -30,6 +30,13 @@ pub fn all_schedules(plan: Plan) -> List<List<Int>> {
   }
 
   schedules
+}
+
+// Says why a plan that has no schedules should be refused.
+pub fn refusal(plan: Plan) -> Refusal {
+  var largest = plan.count
+  while all_schedules(Plan { ..plan, count: largest }).is_empty() { largest -= 1 }
+  :too_many(largest)
 }
 
 // Every span of a small plan lies between 0 and this tick.

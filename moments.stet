@@ -22,6 +22,10 @@ pub fn Span.has(self, time: Int) -> Bool { @start <= time < @end }
 pub type Count = Int where it >= 0
 pub type Gap = Int where it >= 1
 
+// Bounds on how many of a schedule's prompts fall in one part of the day.
+pub data Quota { part: Span, at_least: Count = 0, at_most: Count? = none }
+  where at_least <= (at_most else at_least)
+
 // What a schedule has to satisfy. The lists can be in any order, and their spans can overlap.
 pub data Plan {
   windows: List<Span>,
@@ -31,17 +35,25 @@ pub data Plan {
   gap: Gap,
   // Times that are closed, even inside a window.
   blackouts: List<Span> = [],
+  quotas: List<Quota> = [],
 }
 
 // Why a plan has no valid schedule.
 pub type Refusal =
   // The count can't fit. This is the largest one that can.
   | too_many(largest: Count)
+  // The quotas need more prompts than the count. This is the smallest count that meets them.
+  | too_few(smallest: Count)
+  // No count meets the quotas. This is the index of the first one whose minimum can't be met along
+  // with the minimums before it, and the largest `at_least` that it could have.
+  | quota_unmet(quota: Size, largest: Count)
 
 Refusal is Shown {
   fn text(self) -> Text {
     match self {
       :too_many(largest) => "the count is too large: the most that can fit is {largest}"
+      :too_few(smallest) => "the count is too small: it has to be at least {smallest}"
+      :quota_unmet(quota, largest) => "quota {quota} can't be met: the most it can get is {largest}"
     }
   }
 }

@@ -63,3 +63,32 @@ test "a huge count is refused at once" {
   plan = Plan { windows: [span(Int.min_value(), Int.max_value())], count: Int.max_value(), gap: 4 }
   expect plan.draw() fails :too_many(4_611_686_018_427_387_904)
 }
+
+test "a quota bounds the prompts in its part" {
+  day = Plan { windows: [span(0, 6)], count: 3, gap: 1 }
+  expect total(Plan { ..day, quotas: [Quota { part: span(0, 2), at_least: 1 }] }) == "16"
+  expect total(Plan { ..day, quotas: [Quota { part: span(0, 2), at_most: 0 }] }) == "4"
+  expect Plan { ..day, quotas: [Quota { part: span(0, 5), at_most: 1 }] }.draw() fails :too_many(2)
+}
+
+test "quotas that need more than the count are refused, with the smallest count" {
+  quotas = [Quota { part: span(0, 5), at_least: 2 }, Quota { part: span(4, 9), at_least: 2 }]
+  expect Plan { windows: [span(0, 9)], count: 1, gap: 1, quotas }.draw() fails :too_few(3)
+}
+
+test "a quota that no count can meet is named" {
+  quotas = [Quota { part: span(0, 5), at_least: 1 }, Quota { part: span(5, 9), at_least: 3 }]
+  expect Plan { windows: [span(0, 9)], count: 4, gap: 2, quotas }.draw() fails :quota_unmet(1, 2)
+}
+
+test "quotas that contradict each other are refused at once, however much room there is" {
+  quotas = [Quota { part: span(10, 50), at_most: 1 }, Quota { part: span(20, 40), at_least: 2 }]
+  plan = Plan { windows: [span(Int.min_value(), 99)], count: Int.max_value(), gap: 1, quotas }
+  expect plan.draw() fails :quota_unmet(1, 1)
+}
+
+// Each quota only binds once the one before it in time has, and they're listed the other way round.
+test "a long chain of quotas isn't mistaken for a contradiction" {
+  quotas = List.filled_by(12, i => Quota { part: span(110 - 10 * i, 120 - 10 * i), at_most: 1 })
+  expect Plan { windows: [span(0, 120)], count: 99, gap: 1, quotas }.draw() fails :too_many(12)
+}

@@ -3,23 +3,47 @@
 // A forward pass finds the states that a schedule can reach in each stretch. A backward pass then
 // gives each of them a curve, from its two choices: place a prompt, or move to the next stretch.
 
+import ../moments { Count }
 import ./curves { Curve, Curves, Time }
-import ./layout { Layout }
+import ./layout { Layout, Limit }
 
-// What the rest of a schedule still has to do.
-data State { left: Int }
+// What the rest of a schedule still has to do. The limits are those that cover the current stretch,
+// less the prompts that they've had so far.
+data State { left: Count, limits: List<Limit> }
+
+// Returns none if the limits are out of reach. A limit that can no longer be broken is dropped, so
+// that states with the same future are equal, and share a curve.
+fn State.of_limits(left: Count, limits: [Limit]) -> State? {
+  if limits.any(limit => limit.at_least > left) { return none }
+  binding = limits.filter(limit => limit.at_least > 0 or limit.at_most < left)
+  State { left, limits: binding.map(limit => Limit { ..limit, at_most: min(limit.at_most, left) }) }
+}
 
 fn State.after_prompt(self) -> State? {
-  if @left == 0 { none } else { State { left: @left - 1 } }
+  if @left == 0 or @limits.any(limit => limit.at_most == 0) { return none }
+  State.of_limits(@left - 1, @limits.map(limit => {
+    Limit { ..limit, at_least: max(limit.at_least - 1, 0), at_most: limit.at_most - 1 }
+  }))
+}
+
+// Returns the state on entering a stretch, or none if a limit ends there without its minimum.
+fn State.entering(self, stretch: Size, starting: [Limit]) -> State? {
+  limits = @limits + starting
+  if limits.any(limit => limit.end == stretch and limit.at_least > 0) { return none }
+  State.of_limits(@left, limits.filter(limit => limit.end > stretch))
 }
 
 // Returns the curve for schedules of `count` prompts, or none if there aren't any.
-pub fn build(edit curves: Curves, layout: Layout, count: Int) -> Curve? {
-  first = State { left: count }
-  reached = reachable_states(layout, first)
+pub fn build(edit curves: Curves, layout: Layout, count: Count) -> Curve? {
+  // The limits that start at each stretch, and then those that start after the last.
+  var starting = List.filled(layout.stretches.size + 1, List<Limit>())
+  for limit in layout.limits { starting[limit.first].push(limit) }
+
+  first = try State { left: count, limits: [] }.entering(0, starting[0])
+  reached = reachable_states(layout, starting, first)
 
   var ahead = Map<State, Curve>()
-  ahead[State { left: 0 }] = curves.finished(layout.stretches.last()?.end else 0)
+  ahead[State { left: 0, limits: [] }] = curves.finished(layout.stretches.last()?.end else 0)
 
   for at, stretch in reverse layout.stretches {
     var here = Map<State, Curve>()
@@ -28,8 +52,8 @@ pub fn build(edit curves: Curves, layout: Layout, count: Int) -> Curve? {
     for entry in reached[at].entry_list().sorted_by(entry => entry.key.left) {
       state = entry.key
       earliest = entry.value
-      moved_on = ahead.get(state)
-      rest = if state.after_prompt() is some(next) { here.get(next) } else { none }
+      moved_on = curve_of(state.entering(at + 1, starting[at + 1]), ahead)
+      rest = curve_of(state.after_prompt(), here)
       open = curves.extend_open(moved_on, max(earliest, stretch.start), stretch.end, rest)
       if curves.extend_closed(open, earliest) is some(curve) { here[state] = curve }
     }
@@ -40,13 +64,19 @@ pub fn build(edit curves: Curves, layout: Layout, count: Int) -> Curve? {
   ahead.get(first)
 }
 
+fn curve_of(state: State?, built: Map<State, Curve>) -> Curve? { try built.get(try state) }
+
 // For each stretch, returns the states that can be reached by its end, and the earliest time from
 // which each one's curve is needed.
-fn reachable_states(layout: Layout, first: State) -> List<Map<State, Time>> {
+fn reachable_states(
+  layout: Layout,
+  starting: [List<Limit>],
+  first: State,
+) -> List<Map<State, Time>> {
   var reached = List<Map<State, Time>>(), arriving = List<(State, Time)>()
   if layout.stretches.first() is some(stretch) { arriving.push((first, stretch.start)) }
 
-  for stretch in layout.stretches {
+  for at, stretch in layout.stretches {
     var here = Map<State, Time>()
     for (arrival, arrival_time) in arriving {
       var state = arrival, earliest = arrival_time
@@ -60,7 +90,10 @@ fn reachable_states(layout: Layout, first: State) -> List<Map<State, Time>> {
       }
     }
 
-    arriving = here.map((state, earliest) => (state, max(earliest, stretch.end)))
+    arriving = here.filter_map((state, earliest) => {
+      (try state.entering(at + 1, starting[at + 1]), max(earliest, stretch.end))
+    })
+
     reached.push(here)
   }
 

@@ -1,26 +1,93 @@
 // Decides whether a count fits, without counting schedules. The time that it takes doesn't depend
 // on the count, so a count that's far too large is refused at once.
+//
+// Every rule bounds the difference between the numbers of prompts before two times. That makes the
+// largest count a shortest-path problem, and it means that the counts which fit form one range.
 
 import ../moments { Count, Refusal }
-import ./layout { Layout }
+import ./layout { Layout, Limit }
 
 // Says why a layout has no schedule of `count` prompts, or returns none if it has one.
 pub fn refusal(layout: Layout, count: Count) -> Refusal? {
-  largest = most_prompts(layout, count)
-  if largest < count { :too_many(largest) } else { none }
-}
-
-// Returns the largest count that fits, up to a ceiling, by placing each prompt as early as it can
-// go.
-fn most_prompts(layout: Layout, ceiling: Count) -> Count {
-  var placed = 0, earliest = i128(Int.min_value())
-  for stretch in layout.stretches {
-    first = max(earliest, stretch.start)
-    if first >= stretch.end { continue }
-    taken = Int(min((stretch.end - 1 - first) / layout.gap + 1, ceiling - placed))
-    placed += taken
-    earliest = first + i128(taken) * layout.gap
+  if most_prompts(layout, count) is some(largest) {
+    return if largest < count { :too_many(largest) } else { none }
   }
 
-  placed
+  if not can_meet_limits(layout) { return unmet_quota(layout) }
+  :too_few(first_passing(count, Int.max_value(), tried => most_prompts(layout, tried) is not none))
+}
+
+fn can_meet_limits(layout: Layout) -> Bool { most_prompts(layout, Int.max_value()) is not none }
+
+// Finds the first minimum that's out of reach, in a layout whose limits can't all be met.
+fn unmet_quota(layout: Layout) -> Refusal {
+  quota = first_passing(-1, layout.limits.size - 1, index => {
+    not can_meet_limits(with_minimums_up_to(layout, index, layout.limits[index].at_least))
+  })
+
+  too_much = first_passing(0, layout.limits[quota].at_least, at_least => {
+    not can_meet_limits(with_minimums_up_to(layout, quota, at_least))
+  })
+
+  :quota_unmet(quota, too_much - 1)
+}
+
+// Changes the minimum of the limit at `index`, and takes away the minimums after it.
+fn with_minimums_up_to(layout: Layout, index: Size, at_least: Count) -> Layout {
+  var lowered = copy layout
+  for edit limit in lowered.limits[index + 1..] { limit.at_least = 0 }
+  lowered.limits[index].at_least = at_least
+  lowered
+}
+
+// Searches between a number that fails a test and a larger one that passes it.
+fn first_passing(failing: Int, passing: Int, passes: fn(Int) -> Bool) -> Int {
+  var low = failing, high = passing
+  while high - low > 1 {
+    middle = low + (high - low) / 2
+    if passes(middle) { high = middle } else { low = middle }
+  }
+
+  high
+}
+
+// Returns the largest count up to `ceiling` that fits, or none if none of them do.
+fn most_prompts(layout: Layout, ceiling: Count) -> Count? {
+  // most[i] is an upper bound on the prompts in the first i stretches. The rules take turns to
+  // lower these. Once no rule can, they're the counts of a valid schedule.
+  var most = List.filled(layout.stretches.size + 1, ceiling)
+
+  // As in Bellman-Ford, a shortest path uses each limit at most once. So if the bounds are still
+  // falling after a round for each limit, the limits contradict each other.
+  for _ in 0..=layout.limits.size {
+    pack(layout, edit most)
+    if layout.limits.all(limit => limit.allows(most[limit.end] - most[limit.first])) {
+      return most[layout.stretches.size]
+    }
+
+    for limit in layout.limits {
+      if most[limit.end] < limit.at_least { return none }
+      inside = most[limit.end] - most[limit.first]
+      if inside > limit.at_most { most[limit.end] = most[limit.first] + limit.at_most }
+      if inside < limit.at_least { most[limit.first] = most[limit.end] - limit.at_least }
+    }
+  }
+
+  none
+}
+
+// Lowers the bounds to what the open time and the gap allow, by placing each prompt as early as it
+// can go.
+fn pack(layout: Layout, edit most: [Count]) {
+  for at in reverse 0..layout.stretches.size { most[at] = min(most[at], most[at + 1]) }
+
+  most[0] = 0
+  var earliest = i128(Int.min_value())
+  for at, stretch in layout.stretches {
+    first = max(earliest, stretch.start)
+    room = if first < stretch.end { (stretch.end - 1 - first) / layout.gap + 1 } else { 0 }
+    taken = Int(min(room, most[at + 1] - most[at]))
+    most[at + 1] = most[at] + taken
+    earliest = first + i128(taken) * layout.gap
+  }
 }

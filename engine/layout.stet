@@ -1,21 +1,41 @@
-// Turns a plan's windows and blackouts into a sorted list of the time that's open.
+// Turns a plan into a sorted list of the time that's open, and limits on runs of that list.
 
-import ../moments { Gap, Plan, Span }
+import ../moments { Count, Gap, Plan, Quota, Span }
 
 pub data Layout {
-  // The open time, in order. No stretch is empty or overlaps another.
+  // The open time, in order. No stretch is empty or overlaps another, and each is wholly inside or
+  // wholly outside each quota's part.
   stretches: List<Span>,
   gap: Gap,
+  // One for each of the plan's quotas.
+  limits: List<Limit>,
 }
 
+// Bounds on the number of prompts in the stretches from `first` up to, but not including, `end`.
+pub data Limit { first: Size, end: Size, at_least: Count, at_most: Count }
+
+pub fn Limit.allows(self, prompts: Int) -> Bool { @at_least <= prompts <= @at_most }
+
 pub fn Layout.new(plan: Plan) -> Layout {
-  Layout { stretches: open_stretches(plan), gap: plan.gap }
+  stretches = open_stretches(plan)
+  limits = plan.quotas.map(quota => limit_for(quota, stretches))
+  Layout { stretches, gap: plan.gap, limits }
+}
+
+fn limit_for(quota: Quota, stretches: [Span]) -> Limit {
+  Limit {
+    first: stretches.partition_point(stretch => stretch.start < quota.part.start),
+    end: stretches.partition_point(stretch => stretch.start < quota.part.end),
+    at_least: quota.at_least,
+    at_most: quota.at_most else Int.max_value(),
+  }
 }
 
 fn open_stretches(plan: Plan) -> List<Span> {
   windows = Cover(plan.windows)
   blackouts = Cover(plan.blackouts)
-  var edges = windows.edges() + blackouts.edges()
+  cuts = Set.of(plan.quotas.flat_map(quota => [quota.part.start, quota.part.end]))
+  var edges = windows.edges() + blackouts.edges() + cuts.keys()
   edges.sort()
   edges.dedup()
 
@@ -24,7 +44,7 @@ fn open_stretches(plan: Plan) -> List<Span> {
   for i in 1..edges.size {
     start = edges[i - 1]
     if not windows.has(start) or blackouts.has(start) { continue }
-    if stretches.last() is some(last) and last.end == start {
+    if stretches.last() is some(last) and last.end == start and not cuts.has(start) {
       stretches[stretches.size - 1] = Span { start: last.start, end: edges[i] }
     } else {
       stretches.push(Span { start, end: edges[i] })

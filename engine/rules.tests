@@ -15,3 +15,10 @@ test passes_sample_plan {
   [0]        => false
   [0, 3, 20] => false
 }
+
+test "the check counts the prompts in a quota's part" {
+  quotas = [Quota { part: span(2, 6), at_least: 1, at_most: 2 }]
+  plan = Plan { windows: [span(0, 10)], count: 3, gap: 1, quotas }
+  expect passes(plan, [1, 2, 6]) and passes(plan, [2, 5, 6])
+  expect not passes(plan, [0, 1, 6]) and not passes(plan, [2, 3, 5])
+}

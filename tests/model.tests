@@ -2,7 +2,7 @@
 // its types with the package.
 
 import random
-import ../moments { Plan, Refusal, Span }
+import ../moments { Plan, Quota, Refusal, Span }
 
 pub fn span(start: Int, end: Int) -> Span { Span { start, end } }
 
@@ -13,30 +13,51 @@ pub fn is_open(plan: Plan, time: Int) -> Bool {
     and not plan.blackouts.any(blackout => is_inside(blackout, time))
 }
 
-// Lists the valid schedules in dictionary order, by trying every tick.
-pub fn all_schedules(plan: Plan) -> List<List<Int>> {
-  var schedules: List<List<Int>> = [[]]
-  for _ in 0..plan.count {
-    var longer = List<List<Int>>()
-    for times in schedules {
-      for time in 0..last_tick {
-        if is_open(plan, time) and times.all(earlier => time - earlier >= plan.gap) {
-          longer.push(times + [time])
-        }
-      }
-    }
-
-    schedules = longer
+// Lists each set of open ticks that keeps the gap, in dictionary order.
+fn spaced_sets(plan: Plan) -> List<List<Int>> {
+  var sets: List<List<Int>> = [[]]
+  for time in 0..last_tick {
+    if not is_open(plan, time) { continue }
+    extendable = sets.filter(times => times.all(earlier => time - earlier >= plan.gap))
+    sets += extendable.map(times => times + [time])
   }
 
-  schedules
+  sets.sorted()
 }
 
-// Says why a plan that has no schedules should be refused.
-pub fn refusal(plan: Plan) -> Refusal {
-  var largest = plan.count
-  while all_schedules(Plan { ..plan, count: largest }).is_empty() { largest -= 1 }
-  :too_many(largest)
+// Returns the valid schedules in dictionary order, or why there are none.
+pub fn outcome(plan: Plan) -> Outcome {
+  sets = spaced_sets(plan)
+  allowed = meeting(plan.quotas, sets)
+  valid = allowed.filter(times => times.size == plan.count)
+  if not valid.is_empty() { return :schedules(valid) }
+
+  counts = allowed.map(times => times.size)
+  if counts.max() is some(largest) and largest < plan.count { return :refused(:too_many(largest)) }
+  if counts.min() is some(smallest) { return :refused(:too_few(smallest)) }
+
+  // Put the minimums back a prompt at a time, until one is too much.
+  var quotas = plan.quotas.map(quota => Quota { ..quota, at_least: 0 })
+  for index, quota in plan.quotas {
+    for minimum in 1..=quota.at_least {
+      quotas[index] = Quota { ..quota, at_least: minimum }
+      if meeting(quotas, sets).is_empty() { return :refused(:quota_unmet(index, minimum - 1)) }
+    }
+  }
+
+  panic("with all the minimums back, nothing meets the quotas")
+}
+
+pub type Outcome = schedules(List<List<Int>>) | refused(Refusal)
+
+fn meeting(quotas: [Quota], sets: [List<Int>]) -> List<List<Int>> {
+  sets.filter(times => quotas.all(quota => meets(quota, times)))
+}
+
+fn meets(quota: Quota, times: [Int]) -> Bool {
+  inside = times.count(time => is_inside(quota.part, time))
+  if quota.at_most is some(most) and inside > most { return false }
+  inside >= quota.at_least
 }
 
 // Every span of a small plan lies between 0 and this tick.
@@ -49,17 +70,25 @@ pub data SmallSpan { a: SmallTick, b: SmallTick }
 
 pub fn SmallSpan.span(self) -> Span { span(min(@a, @b), max(@a, @b)) }
 
+pub data SmallQuota { part: SmallSpan, at_least: SmallCount, spare: SmallCount? }
+
+fn SmallQuota.quota(self) -> Quota {
+  Quota { part: @part.span(), at_least: @at_least, at_most: @spare.map(spare => @at_least + spare) }
+}
+
 pub data SmallPlan {
   windows: List<SmallSpan>,
   blackouts: List<SmallSpan>,
+  quotas: List<SmallQuota>,
   count: SmallCount,
   gap: SmallGap,
-} where windows.size <= 4, blackouts.size <= 2
+} where windows.size <= 4, blackouts.size <= 2, quotas.size <= 4
 
 pub fn SmallPlan.plan(self) -> Plan {
   Plan {
     windows: @windows.map(small => small.span()),
     blackouts: @blackouts.map(small => small.span()),
+    quotas: @quotas.map(small => small.quota()),
     count: @count,
     gap: @gap,
   }
@@ -70,9 +99,16 @@ pub fn busy_plan(edit rng: random.Rng) -> Plan {
   Plan {
     windows: List.filled_by(rng.between(2, 5), _ => random_span(edit rng, 8)),
     blackouts: List.filled_by(rng.between(0, 2), _ => random_span(edit rng, 2)),
+    quotas: List.filled_by(rng.between(0, 4), _ => random_quota(edit rng)),
     count: rng.between(1, 5),
     gap: rng.between(1, 4),
   }
+}
+
+fn random_quota(edit rng: random.Rng) -> Quota {
+  at_least = max(rng.between(-1, 2), 0)
+  at_most = if rng.chance(0.6) { some(at_least + rng.between(0, 2)) } else { none }
+  Quota { part: random_span(edit rng, 12), at_least, at_most }
 }
 
 fn random_span(edit rng: random.Rng, longest: Int) -> Span {

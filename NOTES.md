@@ -11,3 +11,8 @@
 4. Every valid schedule is as likely as any other, and the number of them is exact.
 5. If the count can't fit, I'm told the largest that can. A count that can fit is never refused.
 6. A redraw changes only the future.
+
+## Other rules
+- A time that's in `sent` twice counts as two prompts.
+- A new time always comes after every prompt in `sent`, even if `from` is earlier than some of them.
+- A quota is judged before the count. If neither can be met, the refusal names the quota.

@@ -38,11 +38,12 @@ pub data Plan {
   quotas: List<Quota> = [],
 }
 
-// Why a plan has no valid schedule.
+// Why a plan has no valid schedule. Each count here includes the prompts that were already sent.
 pub type Refusal =
   // The count can't fit. This is the largest one that can.
   | too_many(largest: Count)
-  // The quotas need more prompts than the count. This is the smallest count that meets them.
+  // The quotas, or the prompts already sent, come to more than the count. This is the smallest
+  // count that fits.
   | too_few(smallest: Count)
   // No count meets the quotas. This is the index of the first one whose minimum can't be met along
   // with the minimums before it, and the largest `at_least` that it could have.
@@ -60,22 +61,46 @@ Refusal is Shown {
 
 // Draws a valid schedule, using the system's randomness. Its times are in order.
 pub fn Plan.draw(self) -> List<Int> fails Refusal uses Random {
-  claim if succeeds { rules.is_valid(self, result) }
+  claim if succeeds { rules.is_valid(self, [], Int.min_value(), result) }
 
   @schedules().draw()
 }
 
-// All the valid schedules of a plan. There's at least one.
-pub type Schedules { plan: Plan, curves: Curves, curve: Curve }
+// Draws the rest of a schedule, and returns just the new times, in order. None is before `from`, so
+// pass the current time, or the end of a snooze.
+//
+// The prompts in `sent` count toward the plan's count and quotas, and every new time is at least
+// the gap after all of them. They can be in any order, and don't have to obey the plan themselves.
+pub fn Plan.redraw(self, sent: [Int], from: Int) -> List<Int> fails Refusal uses Random {
+  claim if succeeds { rules.is_valid(self, sent, from, result) }
 
-// Counts the valid schedules, or fails if there are none.
-pub fn Plan.schedules(self) -> Schedules fails Refusal {
-  layout = Layout(self)
+  @schedules(sent, from).draw()
+}
+
+// All the valid schedules of a plan, or all the ways to finish one. There's at least one.
+pub type Schedules {
+  pub readonly plan: Plan,
+  pub readonly sent: List<Int>,
+  pub readonly from: Int,
+  curves: Curves,
+  curve: Curve,
+}
+
+// Counts the valid schedules, or fails if there are none. With `sent` and `from`, it counts those
+// that `redraw` chooses among.
+pub fn Plan.schedules(self, sent: [Int] = [], from: Int = Int.min_value()) -> Schedules
+    fails Refusal {
+  claim if succeeds {
+    identical(result.plan, self) and result.sent == sent and result.from == from
+  }
+
+  layout = Layout(self, sent, from)
   if fit.refusal(layout, @count) is some(reason) { fail reason }
 
   var curves = Curves(@gap)
-  curve = counting.build(edit curves, layout, @count) else panic("a count that fits has a schedule")
-  Schedules { plan: self, curves, curve }
+  curve = counting.build(edit curves, layout, @count - sent.size)
+    else panic("a count that fits has a schedule")
+  Schedules { plan: self, sent, from, curves, curve }
 }
 
 // Returns exactly how many schedules there are.
@@ -84,17 +109,20 @@ pub fn Schedules.total(self) -> Nat { @curves.total(@curve).magnitude }
 // Returns the schedule at this position in dictionary order, counting from 0, or none if there
 // aren't that many. Its times are in order.
 pub fn Schedules.get(self, position: Nat) -> List<Int>? {
-  claim if result is some(times) { rules.is_valid(@plan, times) }
+  claim if result is some(times) { rules.is_valid(@plan, @sent, @from, times) }
 
   later = try @total().checked_sub(position.add(Nat.from_u64(1)))
-  times = @curves.schedule(@curve, @plan.count, later.to_integer())
-  if not rules.passes(@plan, times) { panic("a schedule broke the rules of its plan") }
+  times = @curves.schedule(@curve, @plan.count - @sent.size, later.to_integer())
+  if not rules.passes(@plan, @sent, @from, times) {
+    panic("a schedule broke the rules of its plan")
+  }
+
   times
 }
 
 // Draws one of the schedules, each equally likely, using the system's randomness.
 pub fn Schedules.draw(self) -> List<Int> uses Random {
-  claim rules.is_valid(@plan, result)
+  claim rules.is_valid(@plan, @sent, @from, result)
 
   @draw_from(() => Random.bytes(8).load_le64(0))
 }
@@ -102,7 +130,7 @@ pub fn Schedules.draw(self) -> List<Int> uses Random {
 // Draws in a way that a seed repeats. Anyone who knows the seed can predict the times, and a
 // generator can't reach more schedules than it has seeds.
 pub fn Schedules.draw_seeded(self, edit rng: random.Rng) -> List<Int> {
-  claim rules.is_valid(@plan, result)
+  claim rules.is_valid(@plan, @sent, @from, result)
 
   @draw_from(() => rng.next())
 }

@@ -92,3 +92,40 @@ test "a long chain of quotas isn't mistaken for a contradiction" {
   quotas = List.filled_by(12, i => Quota { part: span(110 - 10 * i, 120 - 10 * i), at_most: 1 })
   expect Plan { windows: [span(0, 120)], count: 99, gap: 1, quotas }.draw() fails :too_many(12)
 }
+
+test "a redraw keeps the gap from the latest prompt, in whatever order they're given" {
+  plan = Plan { windows: [span(0, 61)], count: 4, gap: 20 }
+  expect plan.redraw([20, 0], 21) == [40, 60]
+  expect plan.redraw([0, 20], 0) == [40, 60]
+  expect plan.redraw([0, 21], 21) fails :too_many(3)
+}
+
+test "a snooze and a new blackout both move what remains" {
+  plan = Plan { windows: [span(0, 100)], count: 3, gap: 10 }
+  expect plan.redraw([5], 89) == [89, 99]
+  expect plan.redraw([5], 90) fails :too_many(2)
+  expect Plan { ..plan, blackouts: [span(0, 50), span(51, 99)] }.redraw([5], 6) == [50, 99]
+}
+
+test "prompts that were sent count toward quotas, even if they broke the plan" {
+  quotas = [Quota { part: span(0, 9), at_least: 1, at_most: 1 }]
+  plan = Plan { windows: [span(3, 10)], count: 3, gap: 2, quotas }
+  expect plan.redraw([0, 1], 2) == [9]
+}
+
+test "a quota that a snooze has skipped is reported" {
+  quotas = [Quota { part: span(0, 50), at_least: 2 }]
+  plan = Plan { windows: [span(0, 100)], count: 3, gap: 10, quotas }
+  expect plan.redraw([5], 50) fails :quota_unmet(0, 1)
+}
+
+test "nothing is left once the count has been sent, and more than the count is refused" {
+  plan = Plan { windows: [span(0, 100)], count: 2, gap: 10 }
+  expect plan.redraw([5, 50], 500) == []
+  expect plan.redraw([5, 50, 70], 71) fails :too_few(3)
+}
+
+test "a gap that reaches past the largest Int leaves no room" {
+  plan = Plan { windows: [span(0, Int.max_value())], count: 2, gap: Int.max_value() }
+  expect plan.redraw([5], 0) fails :too_many(1)
+}

@@ -33,7 +33,7 @@ fn State.entering(self, stretch: Size, starting: [Limit]) -> State? {
   State.of_limits(@left, limits.filter(limit => limit.end > stretch))
 }
 
-// Returns the curve for schedules of `count` prompts, or none if there aren't any.
+// Returns the curve for placing `count` more prompts, or none if there aren't any.
 pub fn build(edit curves: Curves, layout: Layout, count: Count) -> Curve? {
   // The limits that start at each stretch, and then those that start after the last.
   var starting = List.filled(layout.stretches.size + 1, List<Limit>())

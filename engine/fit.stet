@@ -7,7 +7,8 @@
 import ../moments { Count, Refusal }
 import ./layout { Layout, Limit }
 
-// Says why a layout has no schedule of `count` prompts, or returns none if it has one.
+// Says why a layout has no schedule of `count` prompts, counting those that were sent, or
+// returns none if it has one.
 pub fn refusal(layout: Layout, count: Count) -> Refusal? {
   if most_prompts(layout, count) is some(largest) {
     return if largest < count { :too_many(largest) } else { none }
@@ -29,7 +30,7 @@ fn unmet_quota(layout: Layout) -> Refusal {
     not can_meet_limits(with_minimums_up_to(layout, quota, at_least))
   })
 
-  :quota_unmet(quota, too_much - 1)
+  :quota_unmet(quota, layout.sent_by_quota[quota] + too_much - 1)
 }
 
 // Changes the minimum of the limit at `index`, and takes away the minimums after it.
@@ -53,8 +54,10 @@ fn first_passing(failing: Int, passing: Int, passes: fn(Int) -> Bool) -> Int {
 
 // Returns the largest count up to `ceiling` that fits, or none if none of them do.
 fn most_prompts(layout: Layout, ceiling: Count) -> Count? {
-  // most[i] is an upper bound on the prompts in the first i stretches. The rules take turns to
-  // lower these. Once no rule can, they're the counts of a valid schedule.
+  if ceiling < layout.sent { return none }
+
+  // most[i] is an upper bound on the prompts before stretch i, counting those that were sent. The
+  // rules take turns to lower these. Once no rule can, they're the counts of a valid schedule.
   var most = List.filled(layout.stretches.size + 1, ceiling)
 
   // As in Bellman-Ford, a shortest path uses each limit at most once. So if the bounds are still
@@ -66,7 +69,7 @@ fn most_prompts(layout: Layout, ceiling: Count) -> Count? {
     }
 
     for limit in layout.limits {
-      if most[limit.end] < limit.at_least { return none }
+      if most[limit.end] - layout.sent < limit.at_least { return none }
       inside = most[limit.end] - most[limit.first]
       if inside > limit.at_most { most[limit.end] = most[limit.first] + limit.at_most }
       if inside < limit.at_least { most[limit.first] = most[limit.end] - limit.at_least }
@@ -81,7 +84,7 @@ fn most_prompts(layout: Layout, ceiling: Count) -> Count? {
 fn pack(layout: Layout, edit most: [Count]) {
   for at in reverse 0..layout.stretches.size { most[at] = min(most[at], most[at + 1]) }
 
-  most[0] = 0
+  most[0] = layout.sent
   var earliest = i128(Int.min_value())
   for at, stretch in layout.stretches {
     first = max(earliest, stretch.start)

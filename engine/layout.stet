@@ -3,12 +3,15 @@
 import ../moments { Count, Gap, Plan, Quota, Span }
 
 pub data Layout {
-  // The open time, in order. No stretch is empty or overlaps another, and each is wholly inside or
-  // wholly outside each quota's part.
+  // The open time that's left, in order. No stretch is empty or overlaps another, and each is
+  // wholly inside or wholly outside each quota's part.
   stretches: List<Span>,
   gap: Gap,
-  // One for each of the plan's quotas.
+  // What's left of each of the plan's quotas.
   limits: List<Limit>,
+  // How many prompts were already sent, in all and in each quota's part.
+  sent: Count,
+  sent_by_quota: List<Count>,
 }
 
 // Bounds on the number of prompts in the stretches from `first` up to, but not including, `end`.
@@ -16,24 +19,35 @@ pub data Limit { first: Size, end: Size, at_least: Count, at_most: Count }
 
 pub fn Limit.allows(self, prompts: Int) -> Bool { @at_least <= prompts <= @at_most }
 
-pub fn Layout.new(plan: Plan) -> Layout {
-  stretches = open_stretches(plan)
-  limits = plan.quotas.map(quota => limit_for(quota, stretches))
-  Layout { stretches, gap: plan.gap, limits }
+pub fn Layout.new(plan: Plan, sent: [Int], from: Int) -> Layout {
+  stretches = open_stretches(plan, too_early(sent, from, plan.gap))
+  sent_by_quota: List<Count> = plan.quotas.map(quota => sent.count(time => quota.part.has(time)))
+  limits =
+    List.filled_by(plan.quotas.size, i => limit_for(plan.quotas[i], sent_by_quota[i], stretches))
+  Layout { stretches, gap: plan.gap, limits, sent: sent.size, sent_by_quota }
 }
 
-fn limit_for(quota: Quota, stretches: [Span]) -> Limit {
+// Returns the time that's before `from`, or less than a gap after the latest prompt.
+fn too_early(sent: [Int], from: Int, gap: Gap) -> Span {
+  latest = sent.max() else return Span { start: Int.min_value(), end: from }
+
+  // A gap that reaches past the largest Int closes every window.
+  Span { start: Int.min_value(), end: max(from, latest.checked_add(gap) else Int.max_value()) }
+}
+
+// A part that has already had more than its maximum just gets no more.
+fn limit_for(quota: Quota, sent: Count, stretches: [Span]) -> Limit {
   Limit {
     first: stretches.partition_point(stretch => stretch.start < quota.part.start),
     end: stretches.partition_point(stretch => stretch.start < quota.part.end),
-    at_least: quota.at_least,
-    at_most: quota.at_most else Int.max_value(),
+    at_least: max(quota.at_least - sent, 0),
+    at_most: if quota.at_most is some(most) { max(most - sent, 0) } else { Int.max_value() },
   }
 }
 
-fn open_stretches(plan: Plan) -> List<Span> {
+fn open_stretches(plan: Plan, past: Span) -> List<Span> {
   windows = Cover(plan.windows)
-  blackouts = Cover(plan.blackouts)
+  blackouts = Cover(plan.blackouts + [past])
   cuts = Set.of(plan.quotas.flat_map(quota => [quota.part.start, quota.part.end]))
   var edges = windows.edges() + blackouts.edges() + cuts.keys()
   edges.sort()

@@ -8,12 +8,12 @@ test "windows are sorted and joined, and blackouts are cut out of them" {
     gap: 1,
   }
 
-  expect Layout(plan).stretches == [span(0, 12), span(15, 30), span(50, 55)]
+  expect Layout(plan, [], 0).stretches == [span(0, 12), span(15, 30), span(50, 55)]
 }
 
 test "each open tick is in one stretch, and each closed tick is in none" (small: SmallPlan) {
   plan = small.plan()
-  stretches = Layout(plan).stretches
+  stretches = Layout(plan, [], 0).stretches
   expect stretches.map(stretch => stretch.start).is_sorted()
   expect stretches.all(stretch => stretch.start < stretch.end)
   for time in -1..=last_tick + 1 {

@@ -15,33 +15,46 @@ pub spec fn is_spaced(times: [Int], gap: Int) -> Bool {
   }
 }
 
-pub spec fn meets(quota: Quota, times: [Int]) -> Bool {
-  inside = times.count(time => quota.part.start <= time < quota.part.end)
-  inside >= quota.at_least and if quota.at_most is some(most) { inside <= most } else { true }
+// The time isn't before `from`, and is at least the gap after every prompt that was sent.
+pub spec fn is_future(sent: [Int], from: Int, gap: Int, time: Int) -> Bool {
+  time >= from and every past in sent { time - past >= gap }
 }
 
-pub spec fn is_valid(plan: Plan, times: [Int]) -> Bool {
-  times.size == plan.count
-    and (every time in times { is_open(plan, time) })
+// The part ends up with its minimum, and no new prompt takes it over its maximum.
+pub spec fn meets(quota: Quota, sent: [Int], times: [Int]) -> Bool {
+  added = times.count(time => quota.part.start <= time < quota.part.end)
+  total = added + sent.count(time => quota.part.start <= time < quota.part.end)
+  total >= quota.at_least
+    and if quota.at_most is some(most) { total <= most or added == 0 } else { true }
+}
+
+// The new times finish a schedule that began with `sent`.
+pub spec fn is_valid(plan: Plan, sent: [Int], from: Int, times: [Int]) -> Bool {
+  sent.size + times.size == plan.count
+    and (every time in times {
+      is_open(plan, time) and is_future(sent, from, plan.gap, time)
+    })
     and is_spaced(times, plan.gap)
-    and every quota in plan.quotas { meets(quota, times) }
+    and every quota in plan.quotas { meets(quota, sent, times) }
 }
 
-pub fn passes(plan: Plan, times: [Int]) -> Bool {
-  claim result == is_valid(plan, times)
+pub fn passes(plan: Plan, sent: [Int], from: Int, times: [Int]) -> Bool {
+  claim result == is_valid(plan, sent, from, times)
 
-  times.size == plan.count
+  sent.size + times.size == plan.count
     and times.all(time => plan.windows.any(window => window.has(time)))
     and times.all(time => not plan.blackouts.any(blackout => blackout.has(time)))
+    and times.all(time => time >= from and sent.all(past => i128(time) - past >= plan.gap))
     and keeps_gap(times, plan.gap)
-    and plan.quotas.all(quota => keeps_quota(quota, times))
+    and plan.quotas.all(quota => keeps_quota(quota, sent, times))
 }
 
-fn keeps_quota(quota: Quota, times: [Int]) -> Bool {
-  claim result == meets(quota, times)
+fn keeps_quota(quota: Quota, sent: [Int], times: [Int]) -> Bool {
+  claim result == meets(quota, sent, times)
 
-  inside = times.count(time => quota.part.has(time))
-  quota.at_least <= inside <= (quota.at_most else inside)
+  added = times.count(time => quota.part.has(time))
+  total = added + sent.count(time => quota.part.has(time))
+  total >= quota.at_least and (added == 0 or total <= (quota.at_most else total))
 }
 
 fn keeps_gap(times: [Int], gap: Int) -> Bool {

@@ -2,7 +2,7 @@ import ../tests/model { span }
 
 fn passes_sample_plan(times: [Int]) -> Bool {
   windows = [span(0, 10), span(20, 30)]
-  passes(Plan { windows, blackouts: [span(4, 6)], count: 2, gap: 3 }, times)
+  passes(Plan { windows, blackouts: [span(4, 6)], count: 2, gap: 3 }, [], 0, times)
 }
 
 test passes_sample_plan {
@@ -19,6 +19,13 @@ test passes_sample_plan {
 test "the check counts the prompts in a quota's part" {
   quotas = [Quota { part: span(2, 6), at_least: 1, at_most: 2 }]
   plan = Plan { windows: [span(0, 10)], count: 3, gap: 1, quotas }
-  expect passes(plan, [1, 2, 6]) and passes(plan, [2, 5, 6])
-  expect not passes(plan, [0, 1, 6]) and not passes(plan, [2, 3, 5])
+  expect passes(plan, [], 0, [1, 2, 6]) and passes(plan, [], 0, [2, 5, 6])
+  expect not passes(plan, [], 0, [0, 1, 6]) and not passes(plan, [], 0, [2, 3, 5])
+}
+
+test "the check keeps new times after the snooze, and a gap after what was sent" {
+  plan = Plan { windows: [span(0, 20)], count: 3, gap: 3 }
+  expect passes(plan, [5, 1], 8, [8])
+  expect not passes(plan, [5, 1], 9, [8]) and not passes(plan, [5, 1], 0, [7])
+  expect not passes(plan, [9, 15], 0, [1])
 }

@@ -4,10 +4,10 @@
 import big { Nat }
 import random
 import ../moments { Plan }
-import ./model { Outcome, SmallPlan, busy_plan }
+import ./model { Outcome, SmallPlan, SmallTick, busy_plan }
 
-fn outcome(plan: Plan) -> Outcome {
-  schedules = plan.schedules() catch reason { return :refused(reason) }
+fn outcome(plan: Plan, sent: [Int], from: Int) -> Outcome {
+  schedules = plan.schedules(sent, from) catch reason { return :refused(reason) }
   var listed = List<List<Int>>()
   while schedules.get(Nat.from_u64(u64(listed.size))) is some(times) { listed.push(times) }
   expect schedules.total() == Nat.from_u64(u64(listed.size))
@@ -15,13 +15,32 @@ fn outcome(plan: Plan) -> Outcome {
 }
 
 test "any small plan has the model's outcome" (small: SmallPlan) {
-  expect outcome(small.plan()) == model.outcome(small.plan())
+  expect outcome(small.plan(), [], 0) == model.outcome(small.plan(), [], 0)
 }
 
 test "busy plans have the model's outcome" (seed: u64) {
   var rng = random.new(seed)
   for _ in 0..20 {
     plan = busy_plan(edit rng)
-    expect outcome(plan) == model.outcome(plan)
+    expect outcome(plan, [], 0) == model.outcome(plan, [], 0)
+  }
+}
+
+test "any small redraw has the model's outcome" (
+  small: SmallPlan,
+  sent: List<SmallTick>,
+  from: SmallTick,
+) {
+  times: List<Int> = sent.map(time => Int(time))
+  expect outcome(small.plan(), times, from) == model.outcome(small.plan(), times, from)
+}
+
+test "busy redraws have the model's outcome" (seed: u64) {
+  var rng = random.new(seed)
+  for _ in 0..20 {
+    plan = busy_plan(edit rng)
+    sent = List.filled_by(rng.between(0, 2), _ => rng.between(-2, 6))
+    from = rng.between(-1, 7)
+    expect outcome(plan, sent, from) == model.outcome(plan, sent, from)
   }
 }

@@ -13,12 +13,12 @@ pub fn is_open(plan: Plan, time: Int) -> Bool {
     and not plan.blackouts.any(blackout => is_inside(blackout, time))
 }
 
-// Lists each set of open ticks that keeps the gap, in dictionary order.
-fn spaced_sets(plan: Plan) -> List<List<Int>> {
+// Lists each set of new times that are open and keep the gap, in dictionary order.
+fn spaced_sets(plan: Plan, sent: [Int], from: Int) -> List<List<Int>> {
   var sets: List<List<Int>> = [[]]
   for time in 0..last_tick {
-    if not is_open(plan, time) { continue }
-    extendable = sets.filter(times => times.all(earlier => time - earlier >= plan.gap))
+    if time < from or not is_open(plan, time) { continue }
+    extendable = sets.filter(times => (times + sent).all(earlier => time - earlier >= plan.gap))
     sets += extendable.map(times => times + [time])
   }
 
@@ -26,13 +26,13 @@ fn spaced_sets(plan: Plan) -> List<List<Int>> {
 }
 
 // Returns the valid schedules in dictionary order, or why there are none.
-pub fn outcome(plan: Plan) -> Outcome {
-  sets = spaced_sets(plan)
-  allowed = meeting(plan.quotas, sets)
-  valid = allowed.filter(times => times.size == plan.count)
+pub fn outcome(plan: Plan, sent: [Int], from: Int) -> Outcome {
+  sets = spaced_sets(plan, sent, from)
+  allowed = meeting(plan.quotas, sent, sets)
+  valid = allowed.filter(times => sent.size + times.size == plan.count)
   if not valid.is_empty() { return :schedules(valid) }
 
-  counts = allowed.map(times => times.size)
+  counts = allowed.map(times => sent.size + times.size)
   if counts.max() is some(largest) and largest < plan.count { return :refused(:too_many(largest)) }
   if counts.min() is some(smallest) { return :refused(:too_few(smallest)) }
 
@@ -41,7 +41,9 @@ pub fn outcome(plan: Plan) -> Outcome {
   for index, quota in plan.quotas {
     for minimum in 1..=quota.at_least {
       quotas[index] = Quota { ..quota, at_least: minimum }
-      if meeting(quotas, sets).is_empty() { return :refused(:quota_unmet(index, minimum - 1)) }
+      if meeting(quotas, sent, sets).is_empty() {
+        return :refused(:quota_unmet(index, minimum - 1))
+      }
     }
   }
 
@@ -50,13 +52,18 @@ pub fn outcome(plan: Plan) -> Outcome {
 
 pub type Outcome = schedules(List<List<Int>>) | refused(Refusal)
 
-fn meeting(quotas: [Quota], sets: [List<Int>]) -> List<List<Int>> {
-  sets.filter(times => quotas.all(quota => meets(quota, times)))
+fn meeting(quotas: [Quota], sent: [Int], sets: [List<Int>]) -> List<List<Int>> {
+  sets.filter(times => quotas.all(quota => meets(quota, sent, times)))
 }
 
-fn meets(quota: Quota, times: [Int]) -> Bool {
-  inside = times.count(time => is_inside(quota.part, time))
-  if quota.at_most is some(most) and inside > most { return false }
+fn meets(quota: Quota, sent: [Int], times: [Int]) -> Bool {
+  var inside = sent.count(time => is_inside(quota.part, time))
+  for time in times {
+    if not is_inside(quota.part, time) { continue }
+    if quota.at_most is some(most) and inside >= most { return false }
+    inside += 1
+  }
+
   inside >= quota.at_least
 }
 

@@ -2,7 +2,8 @@
 //
 // A *curve* gives, for each time, the number of ways to finish a schedule if its next prompt can't
 // be earlier than that time. So a curve never rises. It's stored as a linked list of *pieces*, each
-// of which is one polynomial, and it's 0 after the last piece. Curves share their tails.
+// of which is one polynomial, and is above 0 throughout. The curve is 0 after its last piece.
+// Curves share their tails.
 //
 // If the next prompt is at time u, the rest of the schedule starts from u + gap. So the curve with
 // one more prompt to place is a running sum of the curve that's left after it:
@@ -117,13 +118,12 @@ pub fn Curves.schedule(self, curve: Curve, count: Int, take later: Integer) -> L
   times
 }
 
-fn Curves.extend_by_sum(edit self, next: Curve?, start: Time, end: Time, rest: Curve) -> Curve? {
+fn Curves.extend_by_sum(edit self, next: Curve?, start: Time, end: Time, rest: Curve) -> Curve {
   origin = @pieces[rest].origin - @gap
 
   // The constant is whatever makes this piece meet the next one.
   constant = @total(next).sub(@higher_terms(rest, origin - end))
   ways_at_start = constant.add(@higher_terms(rest, origin - start))
-  if ways_at_start.is_zero() { return none }
   @add(Piece { start, end, origin, constant, rest, next, ways_at_start })
 }
 

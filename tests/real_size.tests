@@ -1,0 +1,102 @@
+// Plans that are too large for the model to list. Their polynomials have higher degrees, and their
+// totals don't fit in a machine word.
+
+import big { Nat }
+import random
+import ../moments { Plan, Quota }
+import ./model { is_open, span }
+
+// Counts schedules the plain way, one tick at a time, for a plan that lies between 0 and `end`.
+fn count_by_ticks(plan: Plan, end: Int) -> Nat {
+  // The count is a quota on the whole day.
+  quotas = plan.quotas + [Quota { part: span(0, end), at_least: plan.count, at_most: plan.count }]
+
+  // For each tick, the ways to be free to prompt there, by how many prompts each quota has had.
+  var ways = List.filled(end + 1, Map<List<Int>, Nat>())
+  ways[0][List.filled(quotas.size, 0)] = Nat.from_u64(1)
+  for time in 0..end {
+    for tallies, count in replace(edit ways[time], Map()) {
+      add_ways(edit ways[time + 1], tallies, count)
+      if not is_open(plan, time) or tallies[quotas.size - 1] == plan.count { continue }
+      after = List.filled_by(quotas.size, i => tallies[i] + Int(quotas[i].part.has(time)))
+      add_ways(edit ways[min(time + plan.gap, end)], after, count)
+    }
+  }
+
+  var total = Nat.zero()
+  for tallies, count in ways[end] {
+    var is_met = true
+    for i, quota in quotas {
+      if not quota.at_least <= tallies[i] <= (quota.at_most else plan.count) { is_met = false }
+    }
+
+    if is_met { total = total.add(count) }
+  }
+
+  total
+}
+
+fn add_ways(edit ways: Map<List<Int>, Nat>, tallies: List<Int>, count: Nat) {
+  edit known = ways.get_or_insert(tallies, Nat.zero())
+  known = known.add(count)
+}
+
+test "a day in minutes has as many schedules as a tick-by-tick count finds" {
+  plan = Plan {
+    windows: [span(450, 720), span(750, 1020), span(1065, 1350)],
+    blackouts: [span(600, 617)],
+    quotas: [
+      Quota { part: span(0, 700), at_least: 2 },
+      Quota { part: span(1080, 1440), at_most: 3 },
+    ],
+    count: 12,
+    gap: 45,
+  }
+
+  expect plan.schedules().total() == count_by_ticks(plan, 1440)
+  expect plan.schedules().total().bit_length() > 64
+}
+
+test "ragged windows have as many schedules as a tick-by-tick count finds" (seed: u64) {
+  var rng = random.new(seed)
+  start = rng.below(60)
+  plan = Plan {
+    windows: List.filled_by(10, i => span(12 * i + rng.below(4), 12 * (i + 1) - rng.below(4))),
+    quotas: [
+      Quota { part: span(start, start + 50), at_least: rng.below(3), at_most: rng.between(3, 6) },
+    ],
+    count: rng.between(4, 14),
+    gap: rng.between(1, 12),
+  }
+
+  expected = count_by_ticks(plan, 120)
+  schedules = plan.schedules() catch _ {
+    expect expected.is_zero()
+    return
+  }
+
+  expect schedules.total() == expected
+
+  // Neighboring positions hold different schedules, in order.
+  position = Nat.from_u64(rng.next()).div_rem(expected)?.remainder else panic("there's a schedule")
+  times = schedules.get(position) else panic("the position is below the total")
+  if schedules.get(position.add(Nat.from_u64(1))) is some(next) { expect times < next }
+}
+
+test "a month in milliseconds gets five prompts every day" {
+  hour = 3_600_000
+  days = List.filled_by(30, day => 1_800_000_000_000 + day * 24 * hour)
+  plan = Plan {
+    windows: days.map(day => span(day + 8 * hour, day + 22 * hour)),
+    quotas: days.map(day => Quota { part: span(day, day + 24 * hour), at_least: 5, at_most: 5 }),
+    count: 150,
+    gap: hour,
+  }
+
+  // The nights are longer than the gap, so the days don't affect each other.
+  one_day = Plan { windows: [span(0, 14 * hour)], count: 5, gap: hour }.schedules().total()
+  expect plan.schedules().total() == one_day.pow(30)
+
+  times = plan.draw()
+  expect days.all(day => times.count(time => day <= time < day + 24 * hour) == 5)
+}

@@ -1,6 +1,7 @@
 // Turns a plan into a sorted list of the time that's open, and limits on runs of that list.
 
 import ../moments { Count, Gap, Plan, Quota, Span }
+import ./rules
 
 pub data Layout {
   // The open time that's left, in order. No stretch is empty or overlaps another, and each is
@@ -46,41 +47,182 @@ fn limit_for(quota: Quota, sent: Count, stretches: [Span]) -> Limit {
 }
 
 fn open_stretches(plan: Plan, past: Span) -> List<Span> {
-  windows = Cover(plan.windows)
-  blackouts = Cover(plan.blackouts + [past])
-  cuts = Set.of(plan.quotas.flat_map(quota => [quota.part.start, quota.part.end]))
-  var edges = windows.edges() + blackouts.edges() + cuts.keys()
-  edges.sort()
-  edges.dedup()
+  claim are_in_order(result)
+  claim every time: Int {
+    is_covered(result, time) == (rules.is_open(plan, time) and not past.has(time))
+  }
 
-  // Nothing changes between one edge and the next, so the first tick speaks for them all.
+  claim every quota in plan.quotas {
+    is_cut_at(result, quota.part.start) and is_cut_at(result, quota.part.end)
+  }
+
+  closed = plan.blackouts + [past]
+  prove every time: Int {
+    is_covered(closed, time) == (is_covered(plan.blackouts, time) or past.has(time))
+  }
+
+  subtract(Cover(plan.windows), Cover(closed), quota_edges(plan.quotas))
+}
+
+fn quota_edges(quotas: [Quota]) -> Set<Int> {
+  claim every quota in quotas { result.has(quota.part.start) and result.has(quota.part.end) }
+
+  var edges = Set<Int>()
+  for quota in quotas {
+    edges.add(quota.part.start)
+    edges.add(quota.part.end)
+  }
+
+  edges
+}
+
+// Returns the time that's open and not closed, split at each of the cuts.
+fn subtract(open: Cover, closed: Cover, cuts: Set<Int>) -> List<Span> {
+  claim are_in_order(result)
+  claim every time: Int {
+    is_covered(result, time)
+      == (is_covered(open.spans, time) and not is_covered(closed.spans, time))
+  }
+
+  claim every cut in cuts { is_cut_at(result, cut) }
+
+  edges = in_order(open.edges(), closed.edges(), cuts.keys())
+  prove has_edges_of(edges, open.spans)
+  prove has_edges_of(edges, closed.spans)
+  prove every cut in cuts { edges.has(cut) }
+  if edges.is_empty() { return [] }
+
   var stretches = List<Span>()
   for i in 1..edges.size {
+    invariant are_in_order(stretches)
+    invariant every stretch in stretches { stretch.end <= edges[i - 1] }
+    invariant every cut in cuts { is_cut_at(stretches, cut) }
+    invariant every time: Int {
+      is_covered(stretches, time)
+        == (time < edges[i - 1]
+          and is_covered(open.spans, time)
+          and not is_covered(closed.spans, time))
+    }
+
+    // Nothing changes between one edge and the next, so the first tick speaks for them all.
     start = edges[i - 1]
-    if not windows.has(start) or blackouts.has(start) { continue }
-    if stretches.last() is some(last) and last.end == start and not cuts.has(start) {
-      stretches[stretches.size - 1] = Span { start: last.start, end: edges[i] }
-    } else {
-      stretches.push(Span { start, end: edges[i] })
+    prove every edge in edges { edge <= start or edge >= edges[i] }
+    proof same_between_edges(open.spans, edges, start, edges[i])
+    proof same_between_edges(closed.spans, edges, start, edges[i])
+    if open.has(start) and not closed.has(start) {
+      add_stretch(edit stretches, Span { start, end: edges[i] }, cuts)
     }
   }
 
   stretches
 }
 
+// Joins a span to the last stretch if they touch, unless there's a cut between them.
+fn add_stretch(edit stretches: List<Span>, span: Span, cuts: Set<Int>) {
+  proved require are_in_order(stretches), span.start < span.end
+  proved require every stretch in stretches { stretch.end <= span.start }
+  proved require every cut in cuts {
+    is_cut_at(stretches, cut) and (cut <= span.start or cut >= span.end)
+  }
+
+  claim are_in_order(stretches)
+  claim every stretch in stretches { stretch.end <= span.end }
+  claim every cut in cuts { is_cut_at(stretches, cut) }
+  claim every time: Int {
+    is_covered(stretches, time) == (is_covered(old stretches, time) or span.has(time))
+  }
+
+  if stretches.last() is some(last) and last.end == span.start and not cuts.has(span.start) {
+    stretches[stretches.size - 1] = Span { start: last.start, end: span.end }
+  } else {
+    stretches.push(span)
+  }
+}
+
+// Merges three lists, with no repeats.
+fn in_order(a: [Int], b: [Int], c: [Int]) -> List<Int> {
+  claim every j in 0..result.size {
+    every i in 0..j { result[i] < result[j] }
+  }
+
+  claim every time: Int {
+    result.has(time) == (a.has(time) or b.has(time) or c.has(time))
+  }
+
+  var times = a + b + c
+  times.sort()
+  times.dedup()
+  times
+}
+
 // The union of some spans, as their sorted starts and their sorted ends.
-type Cover { starts: List<Int>, ends: List<Int> }
+type Cover { starts: List<Int>, ends: List<Int>, spans: ProofOnly<List<Span>> }
+  claim @starts.is_sorted() and is_permutation(@starts, @spans.map(span => span.start))
+  claim @ends.is_sorted() and is_permutation(@ends, @spans.map(span => span.end))
 
 fn Cover.new(spans: [Span]) -> Cover {
+  claim result.spans == spans
+
   Cover {
+    spans: proof_only(spans),
     starts: spans.map(span => span.start).sorted(),
     ends: spans.map(span => span.end).sorted(),
   }
 }
 
-fn Cover.edges(self) -> List<Int> { @starts + @ends }
+fn Cover.edges(self) -> List<Int> {
+  claim has_edges_of(result, @spans)
+
+  @starts + @ends
+}
 
 // A time is covered if more spans have started by then than have ended.
 fn Cover.has(self, time: Int) -> Bool {
-  @starts.partition_point(start => start <= time) > @ends.partition_point(end => end <= time)
+  claim result == is_covered(@spans, time)
+
+  started = @starts.partition_point(start => start <= time)
+  ended = @ends.partition_point(end => end <= time)
+  proof count_up_to(@starts, started, time)
+  proof count_up_to(@ends, ended, time)
+  prove started == @spans.map(span => span.start).count(start => start <= time)
+  prove ended == @spans.map(span => span.end).count(end => end <= time)
+  proof started_less_ended(@spans, time)
+  started > ended
+}
+
+pub spec fn is_covered(spans: [Span], time: Int) -> Bool {
+  any span in spans { span.start <= time < span.end }
+}
+
+pub spec fn are_in_order(spans: [Span]) -> Bool {
+  (every span in spans { span.start < span.end }) and every j in 0..spans.size {
+    every i in 0..j { spans[i].end <= spans[j].start }
+  }
+}
+
+// No span has ticks on both sides of the cut.
+spec fn is_cut_at(spans: [Span], cut: Int) -> Bool {
+  every span in spans { span.end <= cut or span.start >= cut }
+}
+
+proof fn count_up_to(times: [Int], split: Int, limit: Int) {
+  require 0 <= split <= times.size
+  require every i, time in times { (time <= limit) == (i < split) }
+  claim times.count(time => time <= limit) == split
+}
+
+proof fn started_less_ended(spans: [Span], time: Int) {
+  claim spans.map(span => span.start).count(start => start <= time)
+      - spans.map(span => span.end).count(end => end <= time)
+    == spans.count(span => span.start <= time < span.end)
+}
+
+spec fn has_edges_of(edges: [Int], spans: [Span]) -> Bool {
+  every span in spans { edges.has(span.start) and edges.has(span.end) }
+}
+
+proof fn same_between_edges(spans: [Span], edges: [Int], start: Int, end: Int) {
+  require has_edges_of(edges, spans)
+  require every edge in edges { edge <= start or edge >= end }
+  claim every time in start..end { is_covered(spans, time) == is_covered(spans, start) }
 }

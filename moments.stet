@@ -62,6 +62,9 @@ Refusal is Shown {
 // Draws a valid schedule, using the system's randomness. Its times are in order.
 pub fn Plan.draw(self) -> List<Int> fails Refusal uses Random {
   claim if succeeds { rules.is_valid(self, [], Int.min_value(), result) }
+  claim if fails Refusal.too_many(largest) {
+    largest < @count and rules.is_upper_bound(self, [], Int.min_value(), largest)
+  }
 
   @schedules().draw()
 }
@@ -73,6 +76,9 @@ pub fn Plan.draw(self) -> List<Int> fails Refusal uses Random {
 // the gap after all of them. They can be in any order, and don't have to obey the plan themselves.
 pub fn Plan.redraw(self, sent: [Int], from: Int) -> List<Int> fails Refusal uses Random {
   claim if succeeds { rules.is_valid(self, sent, from, result) }
+  claim if fails Refusal.too_many(largest) {
+    largest < @count and rules.is_upper_bound(self, sent, from, largest)
+  }
 
   @schedules(sent, from).draw()
 }
@@ -92,6 +98,10 @@ pub fn Plan.schedules(self, sent: [Int] = [], from: Int = Int.min_value()) -> Sc
     fails Refusal {
   claim if succeeds {
     identical(result.plan, self) and result.sent == sent and result.from == from
+  }
+
+  claim if fails Refusal.too_many(largest) {
+    largest < @count and rules.is_upper_bound(self, sent, from, largest)
   }
 
   layout = Layout(self, sent, from)

@@ -4,24 +4,33 @@
 // Every rule bounds the difference between the numbers of prompts before two times. That makes the
 // largest count a shortest-path problem, and it means that the counts which fit form one range.
 
-import ../moments { Count, Refusal }
-import ./layout { Layout, Limit }
+part proofs/fit
+
+import ../moments { Count, Refusal, Span }
+import ./layout { Layout, Limit, are_in_order, are_placed, count_before, is_covered }
+import ./rules
 
 // Says why a layout has no schedule of `count` prompts, counting those that were sent, or
 // returns none if it has one.
 pub fn refusal(layout: Layout, count: Count) -> Refusal? {
-  if most_prompts(layout, count) is some(largest) {
-    return if largest < count { :too_many(largest) } else { none }
+  claim if result is some(:too_many(largest)) {
+    largest < count and every times: List<Int> {
+      if layout.allows(times) { layout.sent + times.size <= largest }
+    }
   }
 
-  if not can_meet_limits(layout) { return unmet_quota(layout) }
-  :too_few(first_passing(count, Int.max_value(), tried => most_prompts(layout, tried) is not none))
+  largest = most_prompts(layout, Int.max_value()) else return unmet_quota(layout)
+  if largest < count { return :too_many(largest) }
+  if most_prompts(layout, count) is not none { return none }
+  :too_few(first_passing(count, largest, tried => most_prompts(layout, tried) is not none))
 }
 
 fn can_meet_limits(layout: Layout) -> Bool { most_prompts(layout, Int.max_value()) is not none }
 
 // Finds the first minimum that's out of reach, in a layout whose limits can't all be met.
 fn unmet_quota(layout: Layout) -> Refusal {
+  claim result is :quota_unmet(_, _)
+
   quota = first_passing(-1, layout.limits.size - 1, index => {
     not can_meet_limits(with_minimums_up_to(layout, index, layout.limits[index].at_least))
   })
@@ -54,6 +63,14 @@ fn first_passing(failing: Int, passing: Int, passes: fn(Int) -> Bool) -> Int {
 
 // Returns the largest count up to `ceiling` that fits, or none if none of them do.
 fn most_prompts(layout: Layout, ceiling: Count) -> Count? {
+  claim if result is some(largest) {
+    every times: List<Int> {
+      if layout.allows(times) and layout.sent + times.size <= ceiling {
+        layout.sent + times.size <= largest
+      }
+    }
+  }
+
   if ceiling < layout.sent { return none }
 
   // most[i] is an upper bound on the prompts before stretch i, counting those that were sent. The
@@ -63,12 +80,26 @@ fn most_prompts(layout: Layout, ceiling: Count) -> Count? {
   // As in Bellman-Ford, a shortest path uses each limit at most once. So if the bounds are still
   // falling after a round for each limit, the limits contradict each other.
   for _ in 0..=layout.limits.size {
+    invariant most.size == layout.stretches.size + 1
+    invariant every times: List<Int> {
+      if layout.allows(times) and layout.sent + times.size <= ceiling {
+        are_bounds(layout, most, times)
+      }
+    }
+
     pack(layout, edit most)
     if layout.limits.all(limit => limit.allows(most[limit.end] - most[limit.first])) {
       return most[layout.stretches.size]
     }
 
     for limit in layout.limits {
+      invariant most.size == layout.stretches.size + 1
+      invariant every times: List<Int> {
+        if layout.allows(times) and layout.sent + times.size <= ceiling {
+          are_bounds(layout, most, times)
+        }
+      }
+
       if most[limit.end] - layout.sent < limit.at_least { return none }
       inside = most[limit.end] - most[limit.first]
       if inside > limit.at_most { most[limit.end] = most[limit.first] + limit.at_most }
@@ -82,14 +113,68 @@ fn most_prompts(layout: Layout, ceiling: Count) -> Count? {
 // Lowers the bounds to what the open time and the gap allow, by placing each prompt as early as it
 // can go.
 fn pack(layout: Layout, edit most: [Count]) {
-  for at in reverse 0..layout.stretches.size { most[at] = min(most[at], most[at + 1]) }
+  require most.size == layout.stretches.size + 1
+  claim every times: List<Int> {
+    if layout.allows(times) and are_bounds(layout, old most, times) {
+      are_bounds(layout, most, times)
+    }
+  }
+
+  for at in reverse 0..layout.stretches.size {
+    invariant every times: List<Int> {
+      if are_bounds(layout, old most, times) { are_bounds(layout, most, times) }
+    }
+
+    prove every times: List<Int> {
+      count_before(layout.stretches, at, times) <= count_before(layout.stretches, at + 1, times)
+    } by {
+      count_before_grows(layout.stretches, at, times)
+    }
+
+    most[at] = min(most[at], most[at + 1])
+  }
+
+  prove every times: List<Int> {
+    if layout.allows(times) { count_before(layout.stretches, 0, times) == 0 }
+  } by {
+    if layout.stretches.size > 0 {
+      prove every time in times { time >= layout.stretches[0].start }
+    } else {
+      prove times.size == 0 or is_covered(layout.stretches, times[0])
+    }
+  }
 
   most[0] = layout.sent
   var earliest = i128(Int.min_value())
   for at, stretch in layout.stretches {
+    invariant every times: List<Int> {
+      if layout.allows(times) and are_bounds(layout, old most, times) {
+        are_bounds(layout, most, times) and is_not_before(times, most[at] - layout.sent, earliest)
+      }
+    }
+
     first = max(earliest, stretch.start)
     room = if first < stretch.end { (stretch.end - 1 - first) / layout.gap + 1 } else { 0 }
-    taken = Int(min(room, most[at + 1] - most[at]))
+    taken = Count(Int(min(room, most[at + 1] - most[at])))
+    prove first + room * layout.gap >= stretch.end
+    prove every times: List<Int> {
+      if layout.allows(times) and are_bounds(layout, old most, times) {
+        layout.sent + count_before(layout.stretches, at + 1, times) <= most[at] + taken
+          and is_not_before(times, most[at] + taken - layout.sent, first + taken * layout.gap)
+      }
+    } by {
+      counted_come_first(times, layout.gap, stretch.start)
+      packing_stays_ahead(
+        layout.stretches,
+        layout.gap,
+        at,
+        times,
+        most[at] - layout.sent,
+        first,
+        taken,
+      )
+    }
+
     most[at + 1] = most[at] + taken
     earliest = first + i128(taken) * layout.gap
   }

@@ -1,35 +1,85 @@
 // Turns a plan into a sorted list of the time that's open, and limits on runs of that list.
 
+part proofs/layout
+
 import ../moments { Count, Gap, Plan, Quota, Span }
 import ./rules
 
-pub data Layout {
+pub type Layout {
   // The open time that's left, in order. No stretch is empty or overlaps another, and each is
   // wholly inside or wholly outside each quota's part.
-  stretches: List<Span>,
-  gap: Gap,
+  pub readonly stretches: List<Span>,
+  pub readonly gap: Gap,
   // What's left of each of the plan's quotas.
-  limits: List<Limit>,
+  pub limits: List<Limit>,
   // How many prompts were already sent, in all and in each quota's part.
-  sent: Count,
-  sent_by_quota: List<Count>,
+  pub readonly sent: Size,
+  pub readonly sent_by_quota: List<Count>,
 }
+  claim are_in_order(@stretches)
 
 // Bounds on the number of prompts in the stretches from `first` up to, but not including, `end`.
 pub data Limit { first: Size, end: Size, at_least: Count, at_most: Count }
 
 pub fn Limit.allows(self, prompts: Int) -> Bool { @at_least <= prompts <= @at_most }
 
+// The number of new times that come before a stretch. After the last stretch, that's all of them.
+pub spec fn count_before(stretches: [Span], stretch: Int, times: [Int]) -> Int {
+  if 0 <= stretch < stretches.size {
+    times.count(time => time < stretches[stretch].start)
+  } else {
+    times.size
+  }
+}
+
+pub spec fn are_placed(stretches: [Span], gap: Int, times: [Int]) -> Bool {
+  rules.is_spaced(times, gap) and every time in times { is_covered(stretches, time) }
+}
+
+pub spec fn keeps_limit(stretches: [Span], limit: Limit, times: [Int]) -> Bool {
+  inside = count_before(stretches, limit.end, times) - count_before(stretches, limit.first, times)
+  limit.at_least <= inside <= limit.at_most
+}
+
+// The new times obey everything in the layout.
+pub spec fn Layout.allows(self, times: [Int]) -> Bool {
+  are_placed(@stretches, @gap, times)
+    and every limit in @limits { keeps_limit(@stretches, limit, times) }
+}
+
 pub fn Layout.new(plan: Plan, sent: [Int], from: Int) -> Layout {
+  claim result.sent == sent.size
+  claim every times: List<Int> {
+    if rules.is_allowed(plan, sent, from, times) { result.allows(times) }
+  }
+
   stretches = open_stretches(plan, too_early(sent, from, plan.gap))
   sent_by_quota: List<Count> = plan.quotas.map(quota => sent.count(time => quota.part.has(time)))
   limits =
     List.filled_by(plan.quotas.size, i => limit_for(plan.quotas[i], sent_by_quota[i], stretches))
+  prove every times: List<Int> {
+    if rules.is_allowed(plan, sent, from, times) { are_placed(stretches, plan.gap, times) }
+  }
+
+  prove every times: List<Int> {
+    if rules.is_allowed(plan, sent, from, times) {
+      every limit in limits { keeps_limit(stretches, limit, times) }
+    }
+  } by {
+    prove every i, limit in limits { keeps_limit(stretches, limit, times) } by {
+      quota_keeps_limit(stretches, plan.quotas[i], limit, sent, times)
+    }
+  }
+
   Layout { stretches, gap: plan.gap, limits, sent: sent.size, sent_by_quota }
 }
 
 // Returns the time that's before `from`, or less than a gap after the latest prompt.
 fn too_early(sent: [Int], from: Int, gap: Gap) -> Span {
+  claim every time: Int {
+    if time < Int.max_value() { result.has(time) != rules.is_future(sent, from, gap, time) }
+  }
+
   latest = sent.max() else return Span { start: Int.min_value(), end: from }
 
   // A gap that reaches past the largest Int closes every window.
@@ -203,26 +253,4 @@ pub spec fn are_in_order(spans: [Span]) -> Bool {
 // No span has ticks on both sides of the cut.
 spec fn is_cut_at(spans: [Span], cut: Int) -> Bool {
   every span in spans { span.end <= cut or span.start >= cut }
-}
-
-proof fn count_up_to(times: [Int], split: Int, limit: Int) {
-  require 0 <= split <= times.size
-  require every i, time in times { (time <= limit) == (i < split) }
-  claim times.count(time => time <= limit) == split
-}
-
-proof fn started_less_ended(spans: [Span], time: Int) {
-  claim spans.map(span => span.start).count(start => start <= time)
-      - spans.map(span => span.end).count(end => end <= time)
-    == spans.count(span => span.start <= time < span.end)
-}
-
-spec fn has_edges_of(edges: [Int], spans: [Span]) -> Bool {
-  every span in spans { edges.has(span.start) and edges.has(span.end) }
-}
-
-proof fn same_between_edges(spans: [Span], edges: [Int], start: Int, end: Int) {
-  require has_edges_of(edges, spans)
-  require every edge in edges { edge <= start or edge >= end }
-  claim every time in start..end { is_covered(spans, time) == is_covered(spans, start) }
 }

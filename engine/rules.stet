@@ -30,12 +30,23 @@ pub spec fn meets(quota: Quota, sent: [Int], times: [Int]) -> Bool {
 
 // The new times finish a schedule that began with `sent`.
 pub spec fn is_valid(plan: Plan, sent: [Int], from: Int, times: [Int]) -> Bool {
-  sent.size + times.size == plan.count
+  sent.size + times.size == plan.count and is_allowed(plan, sent, from, times)
+}
+
+// The new times obey everything in the plan apart from its count.
+pub spec fn is_allowed(plan: Plan, sent: [Int], from: Int, times: [Int]) -> Bool {
+  is_spaced(times, plan.gap)
     and (every time in times {
       is_open(plan, time) and is_future(sent, from, plan.gap, time)
     })
-    and is_spaced(times, plan.gap)
     and every quota in plan.quotas { meets(quota, sent, times) }
+}
+
+// No schedule has more prompts than this, counting those that were sent.
+pub spec fn is_upper_bound(plan: Plan, sent: [Int], from: Int, count: Int) -> Bool {
+  every times: List<Int> {
+    if is_allowed(plan, sent, from, times) { sent.size + times.size <= count }
+  }
 }
 
 pub fn passes(plan: Plan, sent: [Int], from: Int, times: [Int]) -> Bool {

@@ -80,7 +80,6 @@ fn most_prompts(layout: Layout, ceiling: Count) -> Count? {
   // As in Bellman-Ford, a shortest path uses each limit at most once. So if the bounds are still
   // falling after a round for each limit, the limits contradict each other.
   for _ in 0..=layout.limits.size {
-    invariant most.size == layout.stretches.size + 1
     invariant every times: List<Int> {
       if layout.allows(times) and layout.sent + times.size <= ceiling {
         are_bounds(layout, most, times)
@@ -93,13 +92,6 @@ fn most_prompts(layout: Layout, ceiling: Count) -> Count? {
     }
 
     for limit in layout.limits {
-      invariant most.size == layout.stretches.size + 1
-      invariant every times: List<Int> {
-        if layout.allows(times) and layout.sent + times.size <= ceiling {
-          are_bounds(layout, most, times)
-        }
-      }
-
       if most[limit.end] - layout.sent < limit.at_least { return none }
       inside = most[limit.end] - most[limit.first]
       if inside > limit.at_most { most[limit.end] = most[limit.first] + limit.at_most }
@@ -120,29 +112,7 @@ fn pack(layout: Layout, edit most: [Count]) {
     }
   }
 
-  for at in reverse 0..layout.stretches.size {
-    invariant every times: List<Int> {
-      if are_bounds(layout, old most, times) { are_bounds(layout, most, times) }
-    }
-
-    prove every times: List<Int> {
-      count_before(layout.stretches, at, times) <= count_before(layout.stretches, at + 1, times)
-    } by {
-      count_before_grows(layout.stretches, at, times)
-    }
-
-    most[at] = min(most[at], most[at + 1])
-  }
-
-  prove every times: List<Int> {
-    if layout.allows(times) { count_before(layout.stretches, 0, times) == 0 }
-  } by {
-    if layout.stretches.size > 0 {
-      prove every time in times { time >= layout.stretches[0].start }
-    } else {
-      prove times.size == 0 or is_covered(layout.stretches, times[0])
-    }
-  }
+  for at in reverse 0..layout.stretches.size { most[at] = min(most[at], most[at + 1]) }
 
   most[0] = layout.sent
   var earliest = i128(Int.min_value())
@@ -156,7 +126,6 @@ fn pack(layout: Layout, edit most: [Count]) {
     first = max(earliest, stretch.start)
     room = if first < stretch.end { (stretch.end - 1 - first) / layout.gap + 1 } else { 0 }
     taken = Count(Int(min(room, most[at + 1] - most[at])))
-    prove first + room * layout.gap >= stretch.end
     prove every times: List<Int> {
       if layout.allows(times) and are_bounds(layout, old most, times) {
         layout.sent + count_before(layout.stretches, at + 1, times) <= most[at] + taken

@@ -57,9 +57,6 @@ pub fn Layout.new(plan: Plan, sent: [Int], from: Int) -> Layout {
   sent_by_quota: List<Count> = plan.quotas.map(quota => sent.count(time => quota.part.has(time)))
   limits =
     List.filled_by(plan.quotas.size, i => limit_for(plan.quotas[i], sent_by_quota[i], stretches))
-  prove every times: List<Int> {
-    if rules.is_allowed(plan, sent, from, times) { are_placed(stretches, plan.gap, times) }
-  }
 
   prove every times: List<Int> {
     if rules.is_allowed(plan, sent, from, times) {
@@ -107,10 +104,6 @@ fn open_stretches(plan: Plan, past: Span) -> List<Span> {
   }
 
   closed = plan.blackouts + [past]
-  prove every time: Int {
-    is_covered(closed, time) == (is_covered(plan.blackouts, time) or past.has(time))
-  }
-
   subtract(Cover(plan.windows), Cover(closed), quota_edges(plan.quotas))
 }
 
@@ -137,16 +130,14 @@ fn subtract(open: Cover, closed: Cover, cuts: Set<Int>) -> List<Span> {
   claim every cut in cuts { is_cut_at(result, cut) }
 
   edges = in_order(open.edges(), closed.edges(), cuts.keys())
-  prove has_edges_of(edges, open.spans)
-  prove has_edges_of(edges, closed.spans)
+
+  // Every place where something changes is an edge.
+  prove has_edges_of(edges, open.spans) and has_edges_of(edges, closed.spans)
   prove every cut in cuts { edges.has(cut) }
   if edges.is_empty() { return [] }
 
   var stretches = List<Span>()
   for i in 1..edges.size {
-    invariant are_in_order(stretches)
-    invariant every stretch in stretches { stretch.end <= edges[i - 1] }
-    invariant every cut in cuts { is_cut_at(stretches, cut) }
     invariant every time: Int {
       is_covered(stretches, time)
         == (time < edges[i - 1]
@@ -156,7 +147,8 @@ fn subtract(open: Cover, closed: Cover, cuts: Set<Int>) -> List<Span> {
 
     // Nothing changes between one edge and the next, so the first tick speaks for them all.
     start = edges[i - 1]
-    prove every edge in edges { edge <= start or edge >= edges[i] }
+
+    // That holds for both covers.
     proof same_between_edges(open.spans, edges, start, edges[i])
     proof same_between_edges(closed.spans, edges, start, edges[i])
     if open.has(start) and not closed.has(start) {

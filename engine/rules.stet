@@ -73,8 +73,6 @@ fn keeps_gap(times: [Int], gap: Int) -> Bool {
   claim result == is_spaced(times, gap)
 
   for i in 1..times.size {
-    invariant is_spaced(times[..min(i, times.size)], gap)
-
     if i128(times[i]) - times[i - 1] < gap { return false }
   }
 

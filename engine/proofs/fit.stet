@@ -14,11 +14,6 @@ spec fn are_bounds(layout: Layout, most: [Count], times: [Int]) -> Bool {
   }
 }
 
-proof fn count_before_grows(stretches: [Span], at: Int, times: [Int]) {
-  require are_in_order(stretches), 0 <= at < stretches.size
-  claim count_before(stretches, at, times) <= count_before(stretches, at + 1, times)
-}
-
 // In a sorted list, the times that are before a cut come first.
 proof fn counted_come_first(times: [Int], gap: Int, cut: Int) {
   require gap >= 1, rules.is_spaced(times, gap)
@@ -53,9 +48,5 @@ proof fn packing_stays_ahead(
     count_before(stretches, at + 1, times) <= placed + taken
   }
 
-  if placed + taken < times.size {
-    gaps_add_up(times, gap, placed, taken)
-    prove is_covered(stretches, times[placed + taken])
-    if at + 1 < stretches.size { counted_come_first(times, gap, stretches[at + 1].start) }
-  }
+  if placed + taken < times.size { gaps_add_up(times, gap, placed, taken) }
 }

@@ -33,17 +33,6 @@ proof fn count_before_cut(stretches: [Span], at: Int, cut: Int, times: [Int]) {
   require are_in_order(stretches), is_cut_at(stretches, cut), is_first_from(stretches, at, cut)
   require every time in times { is_covered(stretches, time) }
   claim count_before(stretches, at, times) == times.count(time => time < cut)
-
-  if at < stretches.size {
-    prove every time in times { (time < stretches[at].start) == (time < cut) }
-  } else {
-    prove every time in times { time < cut }
-  }
-}
-
-proof fn count_inside(part: Span, times: [Int]) {
-  claim times.count(time => part.start <= time < part.end)
-    == times.count(time => time < part.end) - times.count(time => time < part.start)
 }
 
 proof fn quota_keeps_limit(
@@ -69,7 +58,7 @@ proof fn quota_keeps_limit(
 
   claim keeps_limit(stretches, limit, times)
 
-  count_before_cut(stretches, limit.first, quota.part.start, times)
+  // The times in the part are those before its end, less those before its start.
   count_before_cut(stretches, limit.end, quota.part.end, times)
-  count_inside(quota.part, times)
+  count_before_cut(stretches, limit.first, quota.part.start, times)
 }

@@ -80,6 +80,14 @@ pub fn Plan.redraw(self, sent: [Int], from: Int) -> List<Int> fails Refusal uses
     largest < @count and rules.is_upper_bound(self, sent, from, largest)
   }
 
+  // Whatever was sent, a redraw never crowds anyone, or takes them over the count.
+  claim if succeeds {
+    all = result + sent
+    all.size <= @count and every i, time in result {
+      every j, other in all { i == j or (time - other).abs() >= @gap }
+    }
+  }
+
   @schedules(sent, from).draw()
 }
 

@@ -49,6 +49,11 @@ pub spec fn Layout.allows(self, times: [Int]) -> Bool {
 
 pub fn Layout.new(plan: Plan, sent: [Int], from: Int) -> Layout {
   claim result.sent == sent.size
+  claim every time: Int {
+    is_covered(result.stretches, time)
+      == (rules.is_open(plan, time) and rules.is_future(sent, from, plan.gap, time))
+  }
+
   claim every times: List<Int> {
     if rules.is_allowed(plan, sent, from, times) { result.allows(times) }
   }

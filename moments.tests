@@ -43,6 +43,12 @@ test "each schedule is drawn about as often as any other" {
   expect chi_squared(13, () => plan.draw()) < 51.0
 }
 
+test "each way to finish a schedule is redrawn about as often as any other" {
+  plan = Plan { windows: [span(-9, 5), span(7, 9)], count: 4, gap: 2 }
+  expect plan.schedules([-5], 0).total().decimal() == "13"
+  expect chi_squared(13, () => plan.redraw([-5], 0)) < 51.0
+}
+
 test "a seed repeats its draw, and another seed doesn't" {
   schedules = Plan { windows: [span(0, 86_400_000)], count: 5, gap: 3_600_000 }.schedules()
   var first = random.new(7), again = random.new(7), other = random.new(8)

@@ -8,14 +8,14 @@ part proofs/fit
 
 import ../moments { Count, Refusal, Span }
 import ./layout { Layout, Limit, are_in_order, are_placed, count_before, is_covered }
-import ./rules
+import ./rules { Schedule }
 
 // Says why a layout has no schedule of `count` prompts, counting those that were sent, or
 // returns none if it has one.
 pub fn refusal(layout: Layout, count: Count) -> Refusal? {
   claim if result is some(:too_many(largest)) {
-    largest < count and every times: List<Int> {
-      if layout.allows(times) { layout.sent + times.size <= largest }
+    largest < count and every other: Count {
+      if layout.fits(other) { other <= largest }
     }
   }
 
@@ -32,22 +32,14 @@ fn unmet_quota(layout: Layout) -> Refusal {
   claim result is :quota_unmet(_, _)
 
   quota = first_passing(-1, layout.limits.size - 1, index => {
-    not can_meet_limits(with_minimums_up_to(layout, index, layout.limits[index].at_least))
+    not can_meet_limits(layout.with_minimums_up_to(index, layout.limits[index].at_least))
   })
 
   too_much = first_passing(0, layout.limits[quota].at_least, at_least => {
-    not can_meet_limits(with_minimums_up_to(layout, quota, at_least))
+    not can_meet_limits(layout.with_minimums_up_to(quota, at_least))
   })
 
   :quota_unmet(quota, layout.sent_by_quota[quota] + too_much - 1)
-}
-
-// Changes the minimum of the limit at `index`, and takes away the minimums after it.
-fn with_minimums_up_to(layout: Layout, index: Size, at_least: Count) -> Layout {
-  var lowered = copy layout
-  for edit limit in lowered.limits[index + 1..] { limit.at_least = 0 }
-  lowered.limits[index].at_least = at_least
-  lowered
 }
 
 // Searches between a number that fails a test and a larger one that passes it.
@@ -64,10 +56,8 @@ fn first_passing(failing: Int, passing: Int, passes: fn(Int) -> Bool) -> Int {
 // Returns the largest count up to `ceiling` that fits, or none if none of them do.
 fn most_prompts(layout: Layout, ceiling: Count) -> Count? {
   claim if result is some(largest) {
-    every times: List<Int> {
-      if layout.allows(times) and layout.sent + times.size <= ceiling {
-        layout.sent + times.size <= largest
-      }
+    every count in 0..=ceiling {
+      if layout.fits(count) { count <= largest }
     }
   }
 
@@ -80,10 +70,8 @@ fn most_prompts(layout: Layout, ceiling: Count) -> Count? {
   // As in Bellman-Ford, a shortest path uses each limit at most once. So if the bounds are still
   // falling after a round for each limit, the limits contradict each other.
   for _ in 0..=layout.limits.size {
-    invariant every times: List<Int> {
-      if layout.allows(times) and layout.sent + times.size <= ceiling {
-        are_bounds(layout, most, times)
-      }
+    invariant every schedule: Schedule {
+      if is_within(layout, ceiling, schedule.times) { are_bounds(layout, most, schedule.times) }
     }
 
     pack(layout, edit most)
@@ -106,9 +94,9 @@ fn most_prompts(layout: Layout, ceiling: Count) -> Count? {
 // can go.
 fn pack(layout: Layout, edit most: [Count]) {
   require most.size == layout.stretches.size + 1
-  claim every times: List<Int> {
-    if layout.allows(times) and are_bounds(layout, old most, times) {
-      are_bounds(layout, most, times)
+  claim every schedule: Schedule {
+    if layout.allows(schedule.times) and are_bounds(layout, old most, schedule.times) {
+      are_bounds(layout, most, schedule.times)
     }
   }
 
@@ -117,27 +105,32 @@ fn pack(layout: Layout, edit most: [Count]) {
   most[0] = layout.sent
   var earliest = i128(Int.min_value())
   for at, stretch in layout.stretches {
-    invariant every times: List<Int> {
-      if layout.allows(times) and are_bounds(layout, old most, times) {
-        are_bounds(layout, most, times) and is_not_before(times, most[at] - layout.sent, earliest)
+    invariant every schedule: Schedule {
+      if layout.allows(schedule.times) and are_bounds(layout, old most, schedule.times) {
+        are_bounds(layout, most, schedule.times)
+          and is_not_before(schedule.times, most[at] - layout.sent, earliest)
       }
     }
 
     first = max(earliest, stretch.start)
     room = if first < stretch.end { (stretch.end - 1 - first) / layout.gap + 1 } else { 0 }
     taken = Count(Int(min(room, most[at + 1] - most[at])))
-    prove every times: List<Int> {
-      if layout.allows(times) and are_bounds(layout, old most, times) {
-        layout.sent + count_before(layout.stretches, at + 1, times) <= most[at] + taken
-          and is_not_before(times, most[at] + taken - layout.sent, first + taken * layout.gap)
+    prove every schedule: Schedule {
+      if layout.allows(schedule.times) and are_bounds(layout, old most, schedule.times) {
+        layout.sent + count_before(layout.stretches, at + 1, schedule.times) <= most[at] + taken
+          and is_not_before(
+            schedule.times,
+            most[at] + taken - layout.sent,
+            first + taken * layout.gap,
+          )
       }
     } by {
-      counted_come_first(times, layout.gap, stretch.start)
+      counted_come_first(schedule.times, layout.gap, stretch.start)
       packing_stays_ahead(
         layout.stretches,
         layout.gap,
         at,
-        times,
+        schedule.times,
         most[at] - layout.sent,
         first,
         taken,

@@ -3,7 +3,7 @@
 part proofs/layout
 
 import ../moments { Count, Gap, Plan, Quota, Span }
-import ./rules
+import ./rules { Schedule }
 
 pub type Layout {
   // The open time that's left, in order. No stretch is empty or overlaps another, and each is
@@ -11,12 +11,13 @@ pub type Layout {
   pub readonly stretches: List<Span>,
   pub readonly gap: Gap,
   // What's left of each of the plan's quotas.
-  pub limits: List<Limit>,
+  pub readonly limits: List<Limit>,
   // How many prompts were already sent, in all and in each quota's part.
   pub readonly sent: Size,
   pub readonly sent_by_quota: List<Count>,
 }
   claim are_in_order(@stretches)
+  claim every limit in @limits { limit.first <= limit.end <= @stretches.size }
 
 // Bounds on the number of prompts in the stretches from `first` up to, but not including, `end`.
 pub data Limit { first: Size, end: Size, at_least: Count, at_most: Count }
@@ -36,9 +37,12 @@ pub spec fn are_placed(stretches: [Span], gap: Int, times: [Int]) -> Bool {
   rules.is_spaced(times, gap) and every time in times { is_covered(stretches, time) }
 }
 
+pub spec fn count_inside(stretches: [Span], limit: Limit, times: [Int]) -> Int {
+  count_before(stretches, limit.end, times) - count_before(stretches, limit.first, times)
+}
+
 pub spec fn keeps_limit(stretches: [Span], limit: Limit, times: [Int]) -> Bool {
-  inside = count_before(stretches, limit.end, times) - count_before(stretches, limit.first, times)
-  limit.at_least <= inside <= limit.at_most
+  limit.at_least <= count_inside(stretches, limit, times) <= limit.at_most
 }
 
 // The new times obey everything in the layout.
@@ -47,33 +51,51 @@ pub spec fn Layout.allows(self, times: [Int]) -> Bool {
     and every limit in @limits { keeps_limit(@stretches, limit, times) }
 }
 
+// The layout has a schedule of this many prompts, counting those that were sent.
+pub spec fn Layout.fits(self, count: Int) -> Bool {
+  any schedule: Schedule {
+    @sent + schedule.times.size == count and @allows(schedule.times)
+  }
+}
+
 pub fn Layout.new(plan: Plan, sent: [Int], from: Int) -> Layout {
-  claim result.sent == sent.size
+  claim result.sent == sent.size and result.gap == plan.gap
   claim every time: Int {
     is_covered(result.stretches, time)
       == (rules.is_open(plan, time) and rules.is_future(sent, from, plan.gap, time))
   }
 
-  claim every times: List<Int> {
-    if rules.is_allowed(plan, sent, from, times) { result.allows(times) }
+  // The layout and the plan have just the same schedules.
+  claim every schedule: Schedule {
+    if schedule.times.size <= Int.max_value() {
+      result.allows(schedule.times) == rules.is_allowed(plan, sent, from, schedule.times)
+    }
+  } by {
+    allows_the_same(result, plan, sent, from, schedule.times)
   }
+
+  claim every count: Count { result.fits(count) == rules.fits(plan, sent, from, count) }
 
   stretches = open_stretches(plan, too_early(sent, from, plan.gap))
   sent_by_quota: List<Count> = plan.quotas.map(quota => sent.count(time => quota.part.has(time)))
   limits =
     List.filled_by(plan.quotas.size, i => limit_for(plan.quotas[i], sent_by_quota[i], stretches))
 
-  prove every times: List<Int> {
-    if rules.is_allowed(plan, sent, from, times) {
-      every limit in limits { keeps_limit(stretches, limit, times) }
-    }
-  } by {
-    prove every i, limit in limits { keeps_limit(stretches, limit, times) } by {
-      quota_keeps_limit(stretches, plan.quotas[i], limit, sent, times)
-    }
+  prove every i, quota in plan.quotas {
+    is_limit_for(limits[i], quota, sent, sent_by_quota[i], stretches)
   }
 
-  Layout { stretches, gap: plan.gap, limits, sent: sent.size, sent_by_quota }
+  layout = Layout { stretches, gap: plan.gap, limits, sent: sent.size, sent_by_quota }
+  prove layout.is_for(plan, sent, from)
+  layout
+}
+
+// Changes the minimum of the limit at `index`, and takes away the minimums after it.
+pub fn Layout.with_minimums_up_to(self, index: Size, at_least: Count) -> Layout {
+  var lowered = copy self
+  for edit limit in lowered.limits[index + 1..] { limit.at_least = 0 }
+  lowered.limits[index].at_least = at_least
+  lowered
 }
 
 // Returns the time that's before `from`, or less than a gap after the latest prompt.

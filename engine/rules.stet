@@ -1,7 +1,7 @@
 // Says what a valid schedule is, and checks one against the plan as the caller gave it. Nothing
 // here depends on how schedules are counted or drawn.
 
-import ../moments { Plan, Quota }
+import ../moments { Count, Plan, Quota }
 
 pub spec fn is_open(plan: Plan, time: Int) -> Bool {
   (any window in plan.windows { window.start <= time < window.end })
@@ -20,12 +20,11 @@ pub spec fn is_future(sent: [Int], from: Int, gap: Int, time: Int) -> Bool {
   time >= from and every past in sent { time - past >= gap }
 }
 
-// The part ends up with its minimum, and no new prompt takes it over its maximum.
-pub spec fn meets(quota: Quota, sent: [Int], times: [Int]) -> Bool {
+// The part ends up with `at_least` prompts, and no new prompt takes it over its maximum.
+pub spec fn meets(quota: Quota, at_least: Int, sent: [Int], times: [Int]) -> Bool {
   added = times.count(time => quota.part.start <= time < quota.part.end)
   total = added + sent.count(time => quota.part.start <= time < quota.part.end)
-  total >= quota.at_least
-    and if quota.at_most is some(most) { total <= most or added == 0 } else { true }
+  total >= at_least and if quota.at_most is some(most) { total <= most or added == 0 } else { true }
 }
 
 // The new times finish a schedule that began with `sent`.
@@ -35,17 +34,32 @@ pub spec fn is_valid(plan: Plan, sent: [Int], from: Int, times: [Int]) -> Bool {
 
 // The new times obey everything in the plan apart from its count.
 pub spec fn is_allowed(plan: Plan, sent: [Int], from: Int, times: [Int]) -> Bool {
-  is_spaced(times, plan.gap)
-    and (every time in times {
-      is_open(plan, time) and is_future(sent, from, plan.gap, time)
-    })
-    and every quota in plan.quotas { meets(quota, sent, times) }
+  are_available(plan, sent, from, times)
+    and every quota in plan.quotas { meets(quota, quota.at_least, sent, times) }
+}
+
+// The new times obey everything in the plan apart from its count and its quotas.
+pub spec fn are_available(plan: Plan, sent: [Int], from: Int, times: [Int]) -> Bool {
+  is_spaced(times, plan.gap) and every time in times {
+    is_open(plan, time) and is_future(sent, from, plan.gap, time)
+  }
+}
+
+// Any number of new times. An `every` over Lists would leave out those that don't fit in memory,
+// and a count can be larger than that.
+pub spec data Schedule { times: List<Int> }
+
+// The plan would have a valid schedule if this were its count.
+pub spec fn fits(plan: Plan, sent: [Int], from: Int, count: Int) -> Bool {
+  any schedule: Schedule {
+    sent.size + schedule.times.size == count and is_allowed(plan, sent, from, schedule.times)
+  }
 }
 
 // No schedule has more prompts than this, counting those that were sent.
-pub spec fn is_upper_bound(plan: Plan, sent: [Int], from: Int, count: Int) -> Bool {
-  every times: List<Int> {
-    if is_allowed(plan, sent, from, times) { sent.size + times.size <= count }
+pub spec fn is_upper_bound(plan: Plan, sent: [Int], from: Int, largest: Int) -> Bool {
+  every count: Count {
+    if fits(plan, sent, from, count) { count <= largest }
   }
 }
 
@@ -61,7 +75,7 @@ pub fn passes(plan: Plan, sent: [Int], from: Int, times: [Int]) -> Bool {
 }
 
 fn keeps_quota(quota: Quota, sent: [Int], times: [Int]) -> Bool {
-  claim result == meets(quota, sent, times)
+  claim result == meets(quota, quota.at_least, sent, times)
 
   added = times.count(time => quota.part.has(time))
   total = added + sent.count(time => quota.part.has(time))

@@ -7,6 +7,11 @@ spec fn is_not_before(times: [Int], index: Int, earliest: Int) -> Bool {
   index >= 0 and (index >= times.size or times[index] >= earliest)
 }
 
+// The new times are allowed, and don't take the count over the ceiling.
+spec fn is_within(layout: Layout, ceiling: Int, times: [Int]) -> Bool {
+  layout.allows(times) and layout.sent + times.size <= ceiling
+}
+
 // Each bound holds for these new times.
 spec fn are_bounds(layout: Layout, most: [Count], times: [Int]) -> Bool {
   every i, bound in most {

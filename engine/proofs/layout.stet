@@ -35,30 +35,75 @@ proof fn count_before_cut(stretches: [Span], at: Int, cut: Int, times: [Int]) {
   claim count_before(stretches, at, times) == times.count(time => time < cut)
 }
 
-proof fn quota_keeps_limit(
+// The limit is what's left of the quota, once `had` prompts were sent in its part.
+spec fn is_limit_for(limit: Limit, quota: Quota, sent: [Int], had: Int, stretches: [Span]) -> Bool {
+  had == sent.count(time => quota.part.start <= time < quota.part.end)
+    and is_cut_at(stretches, quota.part.start)
+    and is_cut_at(stretches, quota.part.end)
+    and is_first_from(stretches, limit.first, quota.part.start)
+    and is_first_from(stretches, limit.end, quota.part.end)
+    and limit.at_least == max(quota.at_least - had, 0)
+    and limit.at_most
+      == if quota.at_most is some(most) { max(most - had, 0) } else { Int.max_value() }
+}
+
+pub spec fn Layout.is_for(self, plan: Plan, sent: [Int], from: Int) -> Bool {
+  @sent == sent.size
+    and @gap == plan.gap
+    and @limits.size == plan.quotas.size
+    and @sent_by_quota.size == plan.quotas.size
+    and (every time: Int {
+      is_covered(@stretches, time)
+        == (rules.is_open(plan, time) and rules.is_future(sent, from, plan.gap, time))
+    })
+    and every i, quota in plan.quotas {
+      is_limit_for(@limits[i], quota, sent, @sent_by_quota[i], @stretches)
+    }
+}
+
+proof fn limit_counts_part(
   stretches: [Span],
   quota: Quota,
   limit: Limit,
   sent: [Int],
+  had: Int,
   times: [Int],
 ) {
-  require are_in_order(stretches), every time in times { is_covered(stretches, time) }
-  require is_cut_at(stretches, quota.part.start), is_cut_at(stretches, quota.part.end)
-  require is_first_from(stretches, limit.first, quota.part.start)
-  require is_first_from(stretches, limit.end, quota.part.end)
-  require rules.meets(quota, sent, times), times.size <= Int.max_value()
-  require limit.at_least
-    == max(quota.at_least - sent.count(time => quota.part.start <= time < quota.part.end), 0)
-  require limit.at_most
-    == if quota.at_most is some(most) {
-      max(most - sent.count(time => quota.part.start <= time < quota.part.end), 0)
-    } else {
-      Int.max_value()
-    }
-
-  claim keeps_limit(stretches, limit, times)
+  require are_in_order(stretches), is_limit_for(limit, quota, sent, had, stretches)
+  require every time in times { is_covered(stretches, time) }
+  claim count_inside(stretches, limit, times)
+    == times.count(time => quota.part.start <= time < quota.part.end)
 
   // The times in the part are those before its end, less those before its start.
   count_before_cut(stretches, limit.end, quota.part.end, times)
   count_before_cut(stretches, limit.first, quota.part.start, times)
+}
+
+proof fn places_the_same(layout: Layout, plan: Plan, sent: [Int], from: Int, times: [Int]) {
+  require layout.is_for(plan, sent, from)
+  claim are_placed(layout.stretches, layout.gap, times)
+    == rules.are_available(plan, sent, from, times)
+
+  prove every time in times {
+    is_covered(layout.stretches, time)
+      == (rules.is_open(plan, time) and rules.is_future(sent, from, plan.gap, time))
+  } by {
+    cases Int.min_value() <= time <= Int.max_value()
+  }
+}
+
+proof fn allows_the_same(layout: Layout, plan: Plan, sent: [Int], from: Int, times: [Int]) {
+  require layout.is_for(plan, sent, from), times.size <= Int.max_value()
+  claim layout.allows(times) == rules.is_allowed(plan, sent, from, times)
+
+  places_the_same(layout, plan, sent, from, times)
+  if are_placed(layout.stretches, layout.gap, times) {
+    prove every i, quota in plan.quotas {
+      keeps_limit(layout.stretches, layout.limits[i], times)
+        == rules.meets(quota, quota.at_least, sent, times)
+    } by {
+      had = layout.sent_by_quota[i]
+      limit_counts_part(layout.stretches, quota, layout.limits[i], sent, had, times)
+    }
+  }
 }

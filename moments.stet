@@ -63,7 +63,7 @@ Refusal is Shown {
 pub fn Plan.draw(self) -> List<Int> fails Refusal uses Random {
   claim if succeeds { rules.is_valid(self, [], Int.min_value(), result) }
   claim if fails Refusal.too_many(largest) {
-    largest < @count and rules.is_upper_bound(self, [], Int.min_value(), largest)
+    largest < @count and rules.is_largest_count(self, [], Int.min_value(), largest)
   }
 
   @schedules().draw()
@@ -77,7 +77,7 @@ pub fn Plan.draw(self) -> List<Int> fails Refusal uses Random {
 pub fn Plan.redraw(self, sent: [Int], from: Int) -> List<Int> fails Refusal uses Random {
   claim if succeeds { rules.is_valid(self, sent, from, result) }
   claim if fails Refusal.too_many(largest) {
-    largest < @count and rules.is_upper_bound(self, sent, from, largest)
+    largest < @count and rules.is_largest_count(self, sent, from, largest)
   }
 
   // Whatever was sent, a redraw never crowds anyone, or takes them over the count.
@@ -109,7 +109,7 @@ pub fn Plan.schedules(self, sent: [Int] = [], from: Int = Int.min_value()) -> Sc
   }
 
   claim if fails Refusal.too_many(largest) {
-    largest < @count and rules.is_upper_bound(self, sent, from, largest)
+    largest < @count and rules.is_largest_count(self, sent, from, largest)
   }
 
   layout = Layout(self, sent, from)

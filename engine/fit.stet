@@ -14,7 +14,7 @@ import ./rules { Schedule }
 // returns none if it has one.
 pub fn refusal(layout: Layout, count: Count) -> Refusal? {
   claim if result is some(:too_many(largest)) {
-    largest < count and every other: Count {
+    largest < count and layout.fits(largest) and every other: Count {
       if layout.fits(other) { other <= largest }
     }
   }
@@ -55,6 +55,7 @@ fn first_passing(failing: Int, passing: Int, passes: fn(Int) -> Bool) -> Int {
 
 // Returns the largest count up to `ceiling` that fits, or none if none of them do.
 fn most_prompts(layout: Layout, ceiling: Count) -> Count? {
+  claim if result is some(largest) { largest <= ceiling and layout.fits(largest) }
   claim if result is some(largest) {
     every count in 0..=ceiling {
       if layout.fits(count) { count <= largest }
@@ -70,6 +71,7 @@ fn most_prompts(layout: Layout, ceiling: Count) -> Count? {
   // As in Bellman-Ford, a shortest path uses each limit at most once. So if the bounds are still
   // falling after a round for each limit, the limits contradict each other.
   for _ in 0..=layout.limits.size {
+    invariant every bound in most { layout.sent <= bound <= ceiling }
     invariant every schedule: Schedule {
       if is_within(layout, ceiling, schedule.times) { are_bounds(layout, most, schedule.times) }
     }
@@ -80,10 +82,15 @@ fn most_prompts(layout: Layout, ceiling: Count) -> Count? {
     }
 
     for limit in layout.limits {
+      invariant every bound in most { layout.sent <= bound <= ceiling }
+
       if most[limit.end] - layout.sent < limit.at_least { return none }
       inside = most[limit.end] - most[limit.first]
-      if inside > limit.at_most { most[limit.end] = most[limit.first] + limit.at_most }
-      if inside < limit.at_least { most[limit.first] = most[limit.end] - limit.at_least }
+      if inside > limit.at_most {
+        most[limit.end] = most[limit.first] + limit.at_most
+      } else if inside < limit.at_least {
+        most[limit.first] = most[limit.end] - limit.at_least
+      }
     }
   }
 
@@ -94,6 +101,9 @@ fn most_prompts(layout: Layout, ceiling: Count) -> Count? {
 // can go.
 fn pack(layout: Layout, edit most: [Count]) {
   require most.size == layout.stretches.size + 1
+  proved require every bound in most { bound >= layout.sent }
+  claim every i, bound in most { layout.sent <= bound <= (old most)[i] }
+  claim any packed: Schedule { are_counts_of(layout, most, packed.times) }
   claim every schedule: Schedule {
     if layout.allows(schedule.times) and are_bounds(layout, old most, schedule.times) {
       are_bounds(layout, most, schedule.times)
@@ -104,7 +114,10 @@ fn pack(layout: Layout, edit most: [Count]) {
 
   most[0] = layout.sent
   var earliest = i128(Int.min_value())
+  spec var packed: List<Int> = []
   for at, stretch in layout.stretches {
+    invariant every i, bound in most { layout.sent <= bound <= (old most)[i] }
+    invariant is_packed_up_to(layout, most, at, packed, earliest)
     invariant every schedule: Schedule {
       if layout.allows(schedule.times) and are_bounds(layout, old most, schedule.times) {
         are_bounds(layout, most, schedule.times)
@@ -137,7 +150,12 @@ fn pack(layout: Layout, edit most: [Count]) {
       )
     }
 
+    spec before = most
     most[at + 1] = most[at] + taken
+    proof pack_one_more(layout, before, most, at, packed, earliest, first, taken)
+    spec packed = packed + evenly_spaced(first, layout.gap, taken)
     earliest = first + i128(taken) * layout.gap
   }
+
+  proof shows_counts(layout, most, Schedule { times: packed })
 }

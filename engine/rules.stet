@@ -56,9 +56,9 @@ pub spec fn fits(plan: Plan, sent: [Int], from: Int, count: Int) -> Bool {
   }
 }
 
-// No schedule has more prompts than this, counting those that were sent.
-pub spec fn is_upper_bound(plan: Plan, sent: [Int], from: Int, largest: Int) -> Bool {
-  every count: Count {
+// This count fits, and no larger one does.
+pub spec fn is_largest_count(plan: Plan, sent: [Int], from: Int, largest: Int) -> Bool {
+  fits(plan, sent, from, largest) and every count: Count {
     if fits(plan, sent, from, count) { count <= largest }
   }
 }

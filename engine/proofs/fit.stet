@@ -55,3 +55,82 @@ proof fn packing_stays_ahead(
 
   if placed + taken < times.size { gaps_add_up(times, gap, placed, taken) }
 }
+
+// The times are open and keep the gap, and the bounds are just their counts.
+spec fn are_counts_of(layout: Layout, most: [Count], times: [Int]) -> Bool {
+  are_placed(layout.stretches, layout.gap, times) and every i, bound in most {
+    layout.sent + count_before(layout.stretches, i, times) == bound
+  }
+}
+
+proof fn shows_counts(layout: Layout, most: [Count], schedule: Schedule) {
+  require are_counts_of(layout, most, schedule.times)
+  claim any packed: Schedule { are_counts_of(layout, most, packed.times) }
+}
+
+spec fn evenly_spaced(first: Int, gap: Int, count: Int) -> List<Int> {
+  require gap >= 1, count >= 0
+  claim result.size == count
+  claim every time in result { first <= time <= first + (count - 1) * gap }
+  claim rules.is_spaced(result, gap)
+
+  if count == 0 {
+    []
+  } else {
+    evenly_spaced(first, gap, count - 1) + [first + (count - 1) * gap]
+  }
+}
+
+// The stretches before `at` have been packed with these times, and the next can be at `earliest`.
+spec fn is_packed_up_to(
+  layout: Layout,
+  most: [Count],
+  at: Int,
+  times: [Int],
+  earliest: Int,
+) -> Bool {
+  0 <= at < most.size
+    and are_placed(layout.stretches, layout.gap, times)
+    and (every time in times { time + layout.gap <= earliest })
+    and count_before(layout.stretches, at, times) == times.size
+    and every i in 0..=at {
+      layout.sent + count_before(layout.stretches, i, times) == most[i]
+    }
+}
+
+proof fn pack_one_more(
+  layout: Layout,
+  before: [Count],
+  after: [Count],
+  at: Int,
+  times: [Int],
+  earliest: Int,
+  first: Int,
+  taken: Int,
+) {
+  require before.size == layout.stretches.size + 1, 0 <= at < layout.stretches.size
+  require is_packed_up_to(layout, before, at, times, earliest)
+  require first >= earliest, first >= layout.stretches[at].start, taken >= 0
+  require taken == 0 or first + (taken - 1) * layout.gap < layout.stretches[at].end
+  require after.size == before.size, after[at + 1] == before[at] + taken
+  require every i in 0..=at { after[i] == before[i] }
+  claim is_packed_up_to(
+    layout,
+    after,
+    at + 1,
+    times + evenly_spaced(first, layout.gap, taken),
+    first + taken * layout.gap,
+  )
+
+  added = evenly_spaced(first, layout.gap, taken)
+  stretch = layout.stretches[at]
+  prove every time in added { stretch.start <= time < stretch.end }
+  prove every time in times { time < stretch.start }
+  prove rules.is_spaced(times + added, layout.gap)
+  prove every time in times + added { is_covered(layout.stretches, time) }
+  prove every i in 0..=at {
+    count_before(layout.stretches, i, times + added) == count_before(layout.stretches, i, times)
+  }
+
+  prove count_before(layout.stretches, at + 1, times + added) == times.size + taken
+}

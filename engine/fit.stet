@@ -4,10 +4,12 @@
 // Every rule bounds the difference between the numbers of prompts before two times. That makes the
 // largest count a shortest-path problem, and it means that the counts which fit form one range.
 
-part proofs/fit
+part proofs/fit, proofs/rounds
 
 import ../moments { Count, Refusal, Span }
-import ./layout { Layout, Limit, are_in_order, are_placed, count_before, is_covered }
+import ./layout {
+  Layout, Limit, are_in_order, are_placed, count_before, count_inside, is_covered, keeps_limit,
+}
 import ./rules { Schedule }
 
 // Says why a layout has no schedule of `count` prompts, counting those that were sent, or
@@ -56,10 +58,8 @@ fn first_passing(failing: Int, passing: Int, passes: fn(Int) -> Bool) -> Int {
 // Returns the largest count up to `ceiling` that fits, or none if none of them do.
 fn most_prompts(layout: Layout, ceiling: Count) -> Count? {
   claim if result is some(largest) { largest <= ceiling and layout.fits(largest) }
-  claim if result is some(largest) {
-    every count in 0..=ceiling {
-      if layout.fits(count) { count <= largest }
-    }
+  claim every count in 0..=ceiling {
+    if layout.fits(count) { result is some(largest) and count <= largest }
   }
 
   if ceiling < layout.sent { return none }
@@ -70,19 +70,30 @@ fn most_prompts(layout: Layout, ceiling: Count) -> Count? {
 
   // As in Bellman-Ford, a shortest path uses each limit at most once. So if the bounds are still
   // falling after a round for each limit, the limits contradict each other.
-  for _ in 0..=layout.limits.size {
+  for _round in 0..layout.limits.size + 1 {
     invariant every bound in most { layout.sent <= bound <= ceiling }
     invariant every schedule: Schedule {
       if is_within(layout, ceiling, schedule.times) { are_bounds(layout, most, schedule.times) }
     }
 
+    invariant every schedule: Schedule {
+      if is_within(layout, ceiling, schedule.times) { has_settled(layout, ceiling, most, _round) }
+    }
+
+    spec start = most
     pack(layout, edit most)
     if layout.limits.all(limit => limit.allows(most[limit.end] - most[limit.first])) {
       return most[layout.stretches.size]
     }
 
-    for limit in layout.limits {
+    spec packed = most
+    for _done, limit in layout.limits {
       invariant every bound in most { layout.sent <= bound <= ceiling }
+      invariant are_lower(most, packed)
+      invariant every i in 0.._done { was_applied(layout.limits[i], packed, most) }
+      invariant every schedule: Schedule {
+        if is_within(layout, ceiling, schedule.times) { are_bounds(layout, most, schedule.times) }
+      }
 
       if most[limit.end] - layout.sent < limit.at_least { return none }
       inside = most[limit.end] - most[limit.first]
@@ -92,6 +103,8 @@ fn most_prompts(layout: Layout, ceiling: Count) -> Count? {
         most[limit.first] = most[limit.end] - limit.at_least
       }
     }
+
+    proof round_settles_one(layout, ceiling, start, packed, most, _round)
   }
 
   none

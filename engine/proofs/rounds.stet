@@ -1,0 +1,225 @@
+// Lemmas which show that a round for each limit is enough, if the limits can be met at all.
+//
+// Take any allowed schedule, and raise it toward the packed one for as long as it stays allowed.
+// It's stopped by a limit that the packed one breaks, at a bound that it has reached. That bound
+// can never be lowered, so once this round has applied the limit, the limit holds for good.
+
+part of fit
+
+// Before each time, this has one more prompt than `low`, unless that's more than `high` has.
+spec fn raised(low: [Int], high: [Int]) -> List<Int> {
+  opaque
+
+  claim result.size == min(low.size + 1, high.size)
+  claim every i, time in result {
+    time == if i == 0 { high[0] } else { max(low[i - 1], high[i]) }
+  }
+
+  range_list(0, min(low.size + 1, high.size))
+    .map(i => if i == 0 { high[0] } else { max(low[i - 1], high[i]) })
+}
+
+proof fn count_of_first(times: [Int], split: Int, cut: Int) {
+  require 0 <= split <= times.size, every i, time in times { (time < cut) == (i < split) }
+  claim times.count(time => time < cut) == split
+}
+
+proof fn raised_count(stretches: [Span], gap: Int, low: [Int], high: [Int], at: Int) {
+  require gap >= 1, rules.is_spaced(low, gap), rules.is_spaced(high, gap)
+  claim count_before(stretches, at, raised(low, high))
+    == min(count_before(stretches, at, low) + 1, count_before(stretches, at, high))
+
+  if 0 <= at < stretches.size {
+    cut = stretches[at].start
+    counted_come_first(low, gap, cut)
+    counted_come_first(high, gap, cut)
+    split = min(count_before(stretches, at, low) + 1, count_before(stretches, at, high))
+    count_of_first(raised(low, high), split, cut)
+  }
+}
+
+proof fn raised_is_placed(stretches: [Span], gap: Int, low: [Int], high: [Int]) {
+  require are_placed(stretches, gap, low), are_placed(stretches, gap, high)
+  claim are_placed(stretches, gap, raised(low, high))
+}
+
+// `high` breaks the limit, and `low` can't be raised toward it without breaking the limit too.
+spec fn is_stopped_by(stretches: [Span], limit: Limit, low: [Int], high: [Int]) -> Bool {
+  inside = count_inside(stretches, limit, high)
+  (inside > limit.at_most
+      and count_before(stretches, limit.first, low) >= count_before(stretches, limit.first, high))
+    or (inside < limit.at_least
+      and count_before(stretches, limit.end, low) >= count_before(stretches, limit.end, high))
+}
+
+proof fn raised_is_allowed(layout: Layout, low: [Int], high: [Int]) {
+  require layout.allows(low), are_placed(layout.stretches, layout.gap, high)
+  require every limit in layout.limits { not is_stopped_by(layout.stretches, limit, low, high) }
+  claim layout.allows(raised(low, high))
+
+  raised_is_placed(layout.stretches, layout.gap, low, high)
+  prove every limit in layout.limits {
+    keeps_limit(layout.stretches, limit, raised(low, high))
+  } by {
+    raised_count(layout.stretches, layout.gap, low, high, limit.first)
+    raised_count(layout.stretches, layout.gap, low, high, limit.end)
+  }
+}
+
+spec fn are_lower(lower: [Count], higher: [Count]) -> Bool {
+  lower.size == higher.size and every i, bound in lower { bound <= higher[i] }
+}
+
+// The limit holds however far the bounds are lowered, as long as they stay bounds on these times.
+spec fn is_settled(layout: Layout, limit: Limit, most: [Count], times: [Int]) -> Bool {
+  first = layout.sent + count_before(layout.stretches, limit.first, times)
+  end = layout.sent + count_before(layout.stretches, limit.end, times)
+  limit.first <= limit.end < most.size
+    and most[limit.end] - first <= limit.at_most
+    and end - most[limit.first] >= limit.at_least
+}
+
+spec fn settled_count(layout: Layout, most: [Count], times: [Int]) -> Int {
+  claim 0 <= result <= layout.limits.size
+
+  layout.limits.count(limit => is_settled(layout, limit, most, times))
+}
+
+// Some schedule shows that this many limits hold for good.
+spec fn has_settled(layout: Layout, ceiling: Int, most: [Count], count: Int) -> Bool {
+  any schedule: Schedule {
+    is_within(layout, ceiling, schedule.times)
+      and settled_count(layout, most, schedule.times) >= count
+  }
+}
+
+proof fn shows_settled(
+  layout: Layout,
+  ceiling: Int,
+  most: [Count],
+  count: Int,
+  schedule: Schedule,
+) {
+  require is_within(layout, ceiling, schedule.times)
+  require settled_count(layout, most, schedule.times) >= count
+  claim has_settled(layout, ceiling, most, count)
+}
+
+proof fn count_grows(limits: [Limit], was: fn(Limit) -> Bool, now: fn(Limit) -> Bool) {
+  require every limit in limits { now(limit) or not was(limit) }
+  claim limits.count(now) >= limits.count(was)
+  claim if any limit in limits { now(limit) and not was(limit) } {
+    limits.count(now) > limits.count(was)
+  }
+
+  if limits.size > 0 { count_grows(limits[..limits.size - 1], was, now) }
+}
+
+// The limit has lowered each of its two bounds to what the other allowed.
+spec fn was_applied(limit: Limit, before: [Count], after: [Count]) -> Bool {
+  limit.first <= limit.end < before.size
+    and after.size == before.size
+    and after[limit.end] <= before[limit.first] + limit.at_most
+    and (after[limit.first] <= before[limit.end] - limit.at_least or limit.at_least > limit.at_most)
+}
+
+proof fn raising_settles_one(
+  layout: Layout,
+  ceiling: Int,
+  before: [Count],
+  after: [Count],
+  low: [Int],
+  packed: [Int],
+  broken: Limit,
+  count: Int,
+) {
+  require before.size == layout.stretches.size + 1, are_lower(after, before)
+  require are_counts_of(layout, before, packed), layout.sent + packed.size <= ceiling
+  require every limit in layout.limits { was_applied(limit, before, after) }
+  require layout.limits.has(broken), not keeps_limit(layout.stretches, broken, packed)
+  require is_within(layout, ceiling, low), are_bounds(layout, before, low)
+  require settled_count(layout, before, low) >= count
+  decreases count_before(layout.stretches, broken.first, packed)
+    + count_before(layout.stretches, broken.end, packed)
+    - count_before(layout.stretches, broken.first, low)
+    - count_before(layout.stretches, broken.end, low)
+  claim has_settled(layout, ceiling, after, count + 1)
+
+  if any limit in layout.limits { is_stopped_by(layout.stretches, limit, low, packed) } {
+    prove every limit in layout.limits {
+      if is_stopped_by(layout.stretches, limit, low, packed) {
+        is_settled(layout, limit, after, low) and not is_settled(layout, limit, before, low)
+      }
+    }
+
+    count_grows(
+      layout.limits,
+      limit => is_settled(layout, limit, before, low),
+      limit => is_settled(layout, limit, after, low),
+    )
+    shows_settled(layout, ceiling, after, count + 1, Schedule { times: low })
+  } else {
+    higher = raised(low, packed)
+    raised_is_allowed(layout, low, packed)
+    prove every i, bound in before {
+      count_before(layout.stretches, i, higher)
+        == min(count_before(layout.stretches, i, low) + 1, bound - layout.sent)
+    } by {
+      raised_count(layout.stretches, layout.gap, low, packed, i)
+    }
+
+    count_grows(
+      layout.limits,
+      limit => is_settled(layout, limit, before, low),
+      limit => is_settled(layout, limit, before, higher),
+    )
+    raising_settles_one(layout, ceiling, before, after, higher, packed, broken, count)
+  }
+}
+
+// `start` has the bounds at the start of a round, `before` has them once they're packed, and
+// `after` has them once the limits are applied.
+proof fn round_settles_one(
+  layout: Layout,
+  ceiling: Int,
+  start: [Count],
+  before: [Count],
+  after: [Count],
+  count: Int,
+) {
+  require before.size == layout.stretches.size + 1, before[layout.stretches.size] <= ceiling
+  require are_lower(before, start), are_lower(after, before)
+  require any packed: Schedule { are_counts_of(layout, before, packed.times) }
+  require every limit in layout.limits { was_applied(limit, before, after) }
+  require any limit in layout.limits {
+    not limit.at_least <= before[limit.end] - before[limit.first] <= limit.at_most
+  }
+
+  require every schedule: Schedule {
+    if is_within(layout, ceiling, schedule.times) { are_bounds(layout, before, schedule.times) }
+  }
+
+  claim if has_settled(layout, ceiling, start, count) {
+    has_settled(layout, ceiling, after, count + 1)
+  }
+
+  prove every broken in layout.limits {
+    every packed: Schedule {
+      every low: Schedule {
+        if not broken.at_least <= before[broken.end] - before[broken.first] <= broken.at_most
+            and are_counts_of(layout, before, packed.times)
+            and is_within(layout, ceiling, low.times)
+            and settled_count(layout, start, low.times) >= count {
+          has_settled(layout, ceiling, after, count + 1)
+        }
+      }
+    }
+  } by {
+    count_grows(
+      layout.limits,
+      limit => is_settled(layout, limit, start, low.times),
+      limit => is_settled(layout, limit, before, low.times),
+    )
+    raising_settles_one(layout, ceiling, before, after, low.times, packed.times, broken, count)
+  }
+}

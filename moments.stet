@@ -62,9 +62,8 @@ Refusal is Shown {
 // Draws a valid schedule, using the system's randomness. Its times are in order.
 pub fn Plan.draw(self) -> List<Int> fails Refusal uses Random {
   claim if succeeds { rules.is_valid(self, [], Int.min_value(), result) }
-  claim if fails Refusal.too_many(largest) {
-    largest < @count and rules.is_largest_count(self, [], Int.min_value(), largest)
-  }
+  claim succeeds == rules.fits(self, [], Int.min_value(), @count)
+  claim if fails refusal { rules.is_right(refusal, self, [], Int.min_value()) }
 
   @schedules().draw()
 }
@@ -76,9 +75,8 @@ pub fn Plan.draw(self) -> List<Int> fails Refusal uses Random {
 // the gap after all of them. They can be in any order, and don't have to obey the plan themselves.
 pub fn Plan.redraw(self, sent: [Int], from: Int) -> List<Int> fails Refusal uses Random {
   claim if succeeds { rules.is_valid(self, sent, from, result) }
-  claim if fails Refusal.too_many(largest) {
-    largest < @count and rules.is_largest_count(self, sent, from, largest)
-  }
+  claim succeeds == rules.fits(self, sent, from, @count)
+  claim if fails refusal { rules.is_right(refusal, self, sent, from) }
 
   // Whatever was sent, a redraw never crowds anyone, or takes them over the count.
   claim if succeeds {
@@ -108,9 +106,8 @@ pub fn Plan.schedules(self, sent: [Int] = [], from: Int = Int.min_value()) -> Sc
     identical(result.plan, self) and result.sent == sent and result.from == from
   }
 
-  claim if fails Refusal.too_many(largest) {
-    largest < @count and rules.is_largest_count(self, sent, from, largest)
-  }
+  claim succeeds == rules.fits(self, sent, from, @count)
+  claim if fails refusal { rules.is_right(refusal, self, sent, from) }
 
   layout = Layout(self, sent, from)
   if fit.refusal(layout, @count) is some(reason) { fail reason }

@@ -15,9 +15,16 @@ import ./rules { Schedule }
 // Says why a layout has no schedule of `count` prompts, counting those that were sent, or
 // returns none if it has one.
 pub fn refusal(layout: Layout, count: Count) -> Refusal? {
+  claim (result is none) == layout.fits(count) by { counts_form_a_range(layout, count) }
   claim if result is some(:too_many(largest)) {
     largest < count and layout.fits(largest) and every other: Count {
       if layout.fits(other) { other <= largest }
+    }
+  }
+
+  claim if result is some(:too_few(smallest)) {
+    smallest > count and layout.fits(smallest) and every other: Count {
+      if layout.fits(other) { other >= smallest }
     }
   }
 

@@ -1,7 +1,7 @@
 // Says what a valid schedule is, and checks one against the plan as the caller gave it. Nothing
 // here depends on how schedules are counted or drawn.
 
-import ../moments { Count, Plan, Quota }
+import ../moments { Count, Plan, Quota, Refusal }
 
 pub spec fn is_open(plan: Plan, time: Int) -> Bool {
   (any window in plan.windows { window.start <= time < window.end })
@@ -60,6 +60,22 @@ pub spec fn fits(plan: Plan, sent: [Int], from: Int, count: Int) -> Bool {
 pub spec fn is_largest_count(plan: Plan, sent: [Int], from: Int, largest: Int) -> Bool {
   fits(plan, sent, from, largest) and every count: Count {
     if fits(plan, sent, from, count) { count <= largest }
+  }
+}
+
+// This count fits, and no smaller one does.
+pub spec fn is_smallest_count(plan: Plan, sent: [Int], from: Int, smallest: Int) -> Bool {
+  fits(plan, sent, from, smallest) and every count: Count {
+    if fits(plan, sent, from, count) { count >= smallest }
+  }
+}
+
+// The refusal's case and its numbers are true of the plan.
+pub spec fn is_right(refusal: Refusal, plan: Plan, sent: [Int], from: Int) -> Bool {
+  match refusal {
+    :too_many(largest) => largest < plan.count and is_largest_count(plan, sent, from, largest)
+    :too_few(smallest) => smallest > plan.count and is_smallest_count(plan, sent, from, smallest)
+    :quota_unmet(_, _) => true
   }
 }
 

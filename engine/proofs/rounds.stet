@@ -223,3 +223,36 @@ proof fn round_settles_one(
     raising_settles_one(layout, ceiling, before, after, low.times, packed.times, broken, count)
   }
 }
+
+proof fn raise_to_count(layout: Layout, low: Schedule, high: [Int], count: Int) {
+  require layout.allows(low.times), layout.allows(high)
+  require low.times.size <= count - layout.sent <= high.size
+  decreases high.size - low.times.size
+  claim layout.fits(count)
+
+  if layout.sent + low.times.size < count {
+    raised_is_allowed(layout, low.times, high)
+    raise_to_count(layout, Schedule { times: raised(low.times, high) }, high, count)
+  }
+}
+
+// A count fits if it's between two that do.
+proof fn counts_form_a_range(layout: Layout, count: Int) {
+  claim every low: Count {
+    every high: Count {
+      if low <= count <= high and layout.fits(low) and layout.fits(high) { layout.fits(count) }
+    }
+  }
+
+  prove every low: Schedule {
+    every high: Schedule {
+      if layout.allows(low.times)
+          and layout.allows(high.times)
+          and low.times.size <= count - layout.sent <= high.times.size {
+        layout.fits(count)
+      }
+    }
+  } by {
+    raise_to_count(layout, low, high.times, count)
+  }
+}

@@ -28,24 +28,46 @@ pub fn refusal(layout: Layout, count: Count) -> Refusal? {
     }
   }
 
+  claim if result is some(:quota_unmet(index, largest)) {
+    index < layout.limits.size
+      and layout.falls_short(index, largest - layout.sent_by_quota[index])
+      and every other: Count { not layout.fits(other) }
+  }
+
   largest = most_prompts(layout, Int.max_value()) else return unmet_quota(layout)
   if largest < count { return :too_many(largest) }
   if most_prompts(layout, count) is not none { return none }
   :too_few(first_passing(count, largest, tried => most_prompts(layout, tried) is not none))
 }
 
-fn can_meet_limits(layout: Layout) -> Bool { most_prompts(layout, Int.max_value()) is not none }
+// Returns true if some count fits, once the minimum at `index` is changed and the later ones are
+// taken away.
+fn can_meet(layout: Layout, index: Size, at_least: Count) -> Bool {
+  claim result == layout.can_meet(index, at_least)
+
+  lowered = layout.with_minimums_up_to(index, at_least)
+  prove every schedule: Schedule {
+    if lowered.allows(schedule.times) { lowered.fits(lowered.sent + schedule.times.size) }
+  }
+
+  most_prompts(lowered, Int.max_value()) is not none
+}
 
 // Finds the first minimum that's out of reach, in a layout whose limits can't all be met.
 fn unmet_quota(layout: Layout) -> Refusal {
-  claim result is :quota_unmet(_, _)
+  proved require every count: Count { not layout.fits(count) }
+  claim result is :quota_unmet(index, largest)
+    and index < layout.limits.size
+    and layout.falls_short(index, largest - layout.sent_by_quota[index])
 
+  proof minimums_run_out(layout)
   quota = first_passing(-1, layout.limits.size - 1, index => {
-    not can_meet_limits(layout.with_minimums_up_to(index, layout.limits[index].at_least))
+    not can_meet(layout, index, layout.limits[index].at_least)
   })
 
+  proof next_minimum_starts_at_zero(layout, quota)
   too_much = first_passing(0, layout.limits[quota].at_least, at_least => {
-    not can_meet_limits(layout.with_minimums_up_to(quota, at_least))
+    not can_meet(layout, quota, at_least)
   })
 
   :quota_unmet(quota, layout.sent_by_quota[quota] + too_much - 1)

@@ -18,6 +18,7 @@ pub type Layout {
 }
   claim are_in_order(@stretches)
   claim every limit in @limits { limit.first <= limit.end <= @stretches.size }
+  claim @sent_by_quota.size == @limits.size
 
 // Bounds on the number of prompts in the stretches from `first` up to, but not including, `end`.
 pub data Limit { first: Size, end: Size, at_least: Count, at_most: Count }
@@ -58,8 +59,32 @@ pub spec fn Layout.fits(self, count: Int) -> Bool {
   }
 }
 
+// The new times would obey the layout, if the minimum at `index` were `at_least` and the later
+// limits had none.
+pub spec fn Layout.allows_up_to(self, index: Int, at_least: Int, times: [Int]) -> Bool {
+  are_placed(@stretches, @gap, times) and every i, limit in @limits {
+    minimum = rules.minimum_up_to(i, limit.at_least, index, at_least)
+    minimum <= count_inside(@stretches, limit, times) <= limit.at_most
+  }
+}
+
+pub spec fn Layout.can_meet(self, index: Int, at_least: Int) -> Bool {
+  any schedule: Schedule {
+    @sent + schedule.times.size <= Int.max_value()
+      and @allows_up_to(index, at_least, schedule.times)
+  }
+}
+
+// The limit can have this minimum but no more, which is less than it asks for.
+pub spec fn Layout.falls_short(self, index: Int, most: Int) -> Bool {
+  0 <= index < @limits.size
+    and 0 <= most < @limits[index].at_least
+    and @can_meet(index, most)
+    and not @can_meet(index, most + 1)
+}
+
 pub fn Layout.new(plan: Plan, sent: [Int], from: Int) -> Layout {
-  claim result.sent == sent.size and result.gap == plan.gap
+  claim result.is_for(plan, sent, from)
   claim every time: Int {
     is_covered(result.stretches, time)
       == (rules.is_open(plan, time) and rules.is_future(sent, from, plan.gap, time))
@@ -76,6 +101,15 @@ pub fn Layout.new(plan: Plan, sent: [Int], from: Int) -> Layout {
 
   claim every count: Count { result.fits(count) == rules.fits(plan, sent, from, count) }
 
+  // They still do if their minimums are lowered.
+  claim every i, had in result.sent_by_quota {
+    every at_least: Count {
+      result.can_meet(i, at_least) == rules.can_meet(plan, sent, from, i, had + at_least)
+    }
+  } by {
+    can_meet_the_same(result, plan, sent, from, i, at_least)
+  }
+
   stretches = open_stretches(plan, too_early(sent, from, plan.gap))
   sent_by_quota: List<Count> = plan.quotas.map(quota => sent.count(time => quota.part.has(time)))
   limits =
@@ -85,13 +119,16 @@ pub fn Layout.new(plan: Plan, sent: [Int], from: Int) -> Layout {
     is_limit_for(limits[i], quota, sent, sent_by_quota[i], stretches)
   }
 
-  layout = Layout { stretches, gap: plan.gap, limits, sent: sent.size, sent_by_quota }
-  prove layout.is_for(plan, sent, from)
-  layout
+  Layout { stretches, gap: plan.gap, limits, sent: sent.size, sent_by_quota }
 }
 
 // Changes the minimum of the limit at `index`, and takes away the minimums after it.
 pub fn Layout.with_minimums_up_to(self, index: Size, at_least: Count) -> Layout {
+  claim result.sent == @sent
+  claim every schedule: Schedule {
+    result.allows(schedule.times) == @allows_up_to(index, at_least, schedule.times)
+  }
+
   var lowered = copy self
   for edit limit in lowered.limits[index + 1..] { limit.at_least = 0 }
   lowered.limits[index].at_least = at_least

@@ -70,12 +70,32 @@ pub spec fn is_smallest_count(plan: Plan, sent: [Int], from: Int, smallest: Int)
   }
 }
 
+// The minimum of quota `i`, if the one at `index` is changed and those after it are taken away.
+pub spec fn minimum_up_to(i: Int, minimum: Int, index: Int, changed: Int) -> Int {
+  if i < index { minimum } else if i == index { changed } else { 0 }
+}
+
+// Some count would fit, if this quota's minimum were `at_least` and the later ones had none.
+pub spec fn can_meet(plan: Plan, sent: [Int], from: Int, index: Int, at_least: Int) -> Bool {
+  any schedule: Schedule {
+    sent.size + schedule.times.size <= Int.max_value()
+      and are_available(plan, sent, from, schedule.times)
+      and every i, quota in plan.quotas {
+        meets(quota, minimum_up_to(i, quota.at_least, index, at_least), sent, schedule.times)
+      }
+  }
+}
+
 // The refusal's case and its numbers are true of the plan.
 pub spec fn is_right(refusal: Refusal, plan: Plan, sent: [Int], from: Int) -> Bool {
   match refusal {
     :too_many(largest) => largest < plan.count and is_largest_count(plan, sent, from, largest)
     :too_few(smallest) => smallest > plan.count and is_smallest_count(plan, sent, from, smallest)
-    :quota_unmet(_, _) => true
+    :quota_unmet(index, largest) => index < plan.quotas.size
+      and largest < plan.quotas[index].at_least
+      and can_meet(plan, sent, from, index, largest)
+      and not can_meet(plan, sent, from, index, largest + 1)
+      and every count: Count { not fits(plan, sent, from, count) }
   }
 }
 

@@ -134,3 +134,28 @@ proof fn pack_one_more(
 
   prove count_before(layout.stretches, at + 1, times + added) == times.size + taken
 }
+
+// With no minimums the empty schedule is allowed, and with all of them the layout is as it was.
+proof fn minimums_run_out(layout: Layout) {
+  require every count: Count { not layout.fits(count) }
+
+  spec last = layout.limits.size - 1
+  claim layout.can_meet(0, 0)
+  claim last >= 0 and not layout.can_meet(last, layout.limits[last].at_least)
+
+  empty = Schedule { times: [] }
+  prove layout.allows_up_to(0, 0, empty.times)
+  prove if last < 0 { layout.allows(empty.times) and layout.fits(layout.sent) }
+  prove every schedule: Schedule {
+    if layout.allows_up_to(last, layout.limits[last].at_least, schedule.times) {
+      layout.allows(schedule.times) and layout.fits(layout.sent + schedule.times.size)
+    }
+  }
+}
+
+proof fn next_minimum_starts_at_zero(layout: Layout, index: Int) {
+  claim if 0 < index < layout.limits.size
+      and layout.can_meet(index - 1, layout.limits[index - 1].at_least) {
+    layout.can_meet(index, 0)
+  }
+}

@@ -107,3 +107,50 @@ proof fn allows_the_same(layout: Layout, plan: Plan, sent: [Int], from: Int, tim
     }
   }
 }
+
+proof fn can_meet_the_same(
+  layout: Layout,
+  plan: Plan,
+  sent: [Int],
+  from: Int,
+  index: Int,
+  at_least: Int,
+) {
+  require layout.is_for(plan, sent, from), 0 <= index < plan.quotas.size, at_least >= 0
+
+  spec minimum = layout.sent_by_quota[index] + at_least
+  claim layout.can_meet(index, at_least) == rules.can_meet(plan, sent, from, index, minimum)
+
+  prove every schedule: Schedule {
+    if schedule.times.size <= Int.max_value() {
+      layout.allows_up_to(index, at_least, schedule.times)
+        == (rules.are_available(plan, sent, from, schedule.times)
+          and every i, quota in plan.quotas {
+            rules.meets(
+              quota,
+              rules.minimum_up_to(i, quota.at_least, index, minimum),
+              sent,
+              schedule.times,
+            )
+          })
+    }
+  } by {
+    times = schedule.times
+    places_the_same(layout, plan, sent, from, times)
+    if are_placed(layout.stretches, layout.gap, times) {
+      prove every i, quota in plan.quotas {
+        count_inside(layout.stretches, layout.limits[i], times)
+          == times.count(time => quota.part.start <= time < quota.part.end)
+      } by {
+        limit_counts_part(
+          layout.stretches,
+          quota,
+          layout.limits[i],
+          sent,
+          layout.sent_by_quota[i],
+          times,
+        )
+      }
+    }
+  }
+}

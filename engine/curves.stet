@@ -20,6 +20,7 @@
 // piece that it sums.
 
 import big { Integer }
+import ./shapes { Part, Shape }
 
 // Wider than a tick, so that adding a gap to any tick can't overflow.
 pub type Time = i128
@@ -28,7 +29,20 @@ pub type Time = i128
 // always 0.
 pub type Curve = index of Curves.pieces
 
-pub type Curves { gap: Time, pieces: List<Piece> }
+pub type Curves {
+  pub readonly gap: Time,
+  pieces: List<Piece>,
+  // What the curve that starts with each piece means.
+  pub readonly shapes: ProofOnly<List<Shape>>,
+}
+  claim @shapes.size == @pieces.size
+  claim every i, piece in @pieces {
+    are_links_known(piece, @shapes)
+      and @shapes[i] == shape_of_piece(piece, @shapes)
+      and piece.ways_at_start.value() == shapes.total(@shapes[i])
+  }
+  // A curve never changes once it's built.
+  claim every method { @gap == old @gap and (old @shapes).is_prefix_of(@shapes) }
 
 pub type Piece {
   start: Time,
@@ -42,7 +56,39 @@ pub type Piece {
   ways_at_start: Integer,
 }
 
-pub fn Curves.new(gap: Time) -> Curves { Curves { gap, pieces: [] } }
+pub spec fn is_known(curve: Curve?, known: [Shape]) -> Bool {
+  if curve is some(id) { Int(id) < known.size }
+}
+
+pub spec fn shape_of(curve: Curve?, known: [Shape]) -> Shape {
+  if curve is some(id) and Int(id) < known.size { known[Int(id)] } else { :zero }
+}
+
+spec fn are_links_known(piece: Piece, known: [Shape]) -> Bool {
+  is_known(piece.rest, known) and is_known(piece.next, known)
+}
+
+spec fn shape_of_piece(piece: Piece, known: [Shape]) -> Shape {
+  rest = shape_of(piece.rest, known)
+  next = shape_of(piece.next, known)
+  :piece(Part {
+    left: if rest is :piece(part) {
+      part.left + 1
+    } else if next is :piece(part) {
+      part.left
+    } else {
+      0
+    },
+    start: piece.start,
+    end: piece.end,
+    origin: piece.origin,
+    constant: piece.constant.value(),
+    rest,
+    next,
+  })
+}
+
+pub fn Curves.new(gap: Time) -> Curves { Curves { gap, pieces: [], shapes: proof_only([]) } }
 
 // Returns the curve of a schedule that's complete, which can be finished in just one way. It covers
 // each time that a prompt before `end` can lead to.
@@ -52,6 +98,8 @@ pub fn Curves.finished(edit self, end: Time) -> Curve {
 
 // Returns the number of ways from the time at which a curve starts.
 pub fn Curves.total(self, curve: Curve?) -> Integer {
+  claim is_known(curve, @shapes) and result.value() == shapes.total(shape_of(curve, @shapes))
+
   if curve is some(first) { @pieces[first].ways_at_start } else { Integer.from_int(0) }
 }
 
@@ -133,14 +181,24 @@ fn Curves.ways_at(self, piece: Piece, time: Time) -> Integer {
 
 // Evaluates all but the constant term of a polynomial that sums the piece `rest`.
 fn Curves.higher_terms(self, rest: Curve?, x: Time) -> Integer {
+  claim result.value() == shapes.terms(shape_of(rest, @shapes), 1, x)
+
   var sum = Integer.from_int(0), basis = Integer.from_int(1), degree = 0, at = rest
   if x == 0 { return sum }
   while at is some(id) {
+    invariant degree >= 0 and basis.value() == shapes.basis(degree, x)
+    invariant sum.value() + shapes.terms(shape_of(at, @shapes), degree + 1, x)
+      == shapes.terms(shape_of(rest, @shapes), 1, x)
+
     product = basis.mul(Integer.from_i128(x + degree))
     degree += 1
     division = product.div_rem_floor(Integer.from_int(degree)) else panic("the degree isn't 0")
     basis = division.quotient
     sum = sum.add(basis.mul(@pieces[id].constant))
+    prove basis.value() == shapes.basis(degree, x)
+    prove shapes.terms(shape_of(id, @shapes), degree, x)
+      == basis.value() * @pieces[id].constant.value()
+        + shapes.terms(shape_of(@pieces[id].rest, @shapes), degree + 1, x)
     at = @pieces[id].rest
   }
 
@@ -159,6 +217,12 @@ fn Curves.pieces_between(self, curve: Curve?, start: Time, end: Time) -> List<Cu
 }
 
 fn Curves.add(edit self, take piece: Piece) -> Curve {
+  proved require are_links_known(piece, @shapes)
+  proved require piece.ways_at_start.value() == shapes.total(shape_of_piece(piece, @shapes))
+  claim Int(result) == old @shapes.size
+    and @shapes == old @shapes + [shape_of_piece(piece, old @shapes)]
+
+  @shapes = proof_only(@shapes + [shape_of_piece(piece, @shapes)])
   @pieces.push(piece)
   Curve.at(@pieces, @pieces.size - 1)
 }

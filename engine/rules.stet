@@ -45,6 +45,12 @@ pub spec fn are_available(plan: Plan, sent: [Int], from: Int, times: [Int]) -> B
   }
 }
 
+// `a` is before `b` in dictionary order.
+pub spec fn comes_before(a: [Int], b: [Int]) -> Bool {
+  if a.size == 0 or b.size == 0 { return b.size > 0 }
+  if a[0] == b[0] { comes_before(a[1..], b[1..]) } else { a[0] < b[0] }
+}
+
 // Any number of new times. An `every` over Lists would leave out those that don't fit in memory,
 // and a count can be larger than that.
 pub spec data Schedule { times: List<Int> }

@@ -5,6 +5,8 @@
 
 part proofs/shapes
 
+import ./rules { Schedule }
+
 pub spec type Shape = zero | piece(Part)
 
 // The fields are those of a piece, apart from `left`, which is how many prompts it has to place.
@@ -102,4 +104,178 @@ pub proof fn ways_never_rise(shape: Shape, gap: Int, time: Int, later: Int) {
       ways_never_rise(shape, gap, time + 1, later)
     }
   }
+}
+
+pub spec fn starts_from(times: [Int], earliest: Int) -> Bool {
+  times.size == 0 or times[0] >= earliest
+}
+
+// This is one of the schedules that the curve counts.
+pub spec fn holds(shape: Shape, gap: Int, times: [Int]) -> Bool {
+  match shape {
+    :zero => false
+    :piece(part) => if times.size == 0 {
+      part.left == 0
+    } else if times[0] >= part.end {
+      holds(part.next, gap, times)
+    } else {
+      times[0] >= part.start
+        and starts_from(times[1..], times[0] + gap)
+        and holds(part.rest, gap, times[1..])
+    }
+  }
+}
+
+// How many of the curve's schedules come after this one in dictionary order.
+pub spec fn later_than(shape: Shape, times: [Int]) -> Int {
+  match shape {
+    :zero => 0
+    :piece(part) => if times.size == 0 {
+      0
+    } else if times[0] >= part.end {
+      later_than(part.next, times)
+    } else {
+      ways(shape, times[0] + 1) + later_than(part.rest, times[1..])
+    }
+  }
+}
+
+// The schedules that start from a time are numbered below the curve's value at that time.
+pub proof fn numbers_are_in_range(shape: Shape, gap: Int, time: Int, times: [Int]) {
+  require is_sound(shape, gap), holds(shape, gap, times), starts_from(times, time)
+  require shape is :piece(part) and part.start <= time and (part.left > 0 or time < part.end)
+  claim 0 <= later_than(shape, times) < ways(shape, time)
+  claim if times.size > 0 { later_than(shape, times) >= ways(shape, times[0] + 1) }
+
+  if shape is :piece(part) and times.size > 0 {
+    first = times[0]
+    ways_never_rise(shape, gap, time, first)
+    if first >= part.end {
+      numbers_are_in_range(part.next, gap, first, times)
+    } else {
+      ways_add_up(part, gap, first)
+      ways_are_natural(shape, gap, first + 1)
+      numbers_are_in_range(part.rest, gap, first + gap, times[1..])
+    }
+  }
+}
+
+// The numbers follow dictionary order, so no two schedules share one.
+pub proof fn numbers_are_in_order(shape: Shape, gap: Int, a: [Int], b: [Int]) {
+  require is_sound(shape, gap), holds(shape, gap, a), holds(shape, gap, b)
+  claim (later_than(shape, a) > later_than(shape, b)) == rules.comes_before(a, b)
+  claim if later_than(shape, a) == later_than(shape, b) { a == b }
+
+  if shape is :piece(part) {
+    prove (a.size == 0) == (b.size == 0)
+    if a.size > 0 {
+      if a[0] != b[0] {
+        numbers_are_in_range(shape, gap, a[0], a)
+        numbers_are_in_range(shape, gap, b[0], b)
+        ways_never_rise(shape, gap, min(a[0], b[0]) + 1, max(a[0], b[0]))
+      } else if a[0] >= part.end {
+        numbers_are_in_order(part.next, gap, a, b)
+      } else {
+        numbers_are_in_order(part.rest, gap, a[1..], b[1..])
+        prove a == [a[0]] + a[1..] and b == [b[0]] + b[1..]
+      }
+    }
+  }
+}
+
+// `times` lead from the whole curve to `part`, where the next prompt can't be before `from`, and
+// `passed` schedules come after all that begin this way.
+pub spec fn leads_to(
+  whole: Shape,
+  gap: Int,
+  times: [Int],
+  passed: Int,
+  shape: Shape,
+  from: Int,
+) -> Bool {
+  opaque
+  every rest: Schedule {
+    if holds(shape, gap, rest.times) and starts_from(rest.times, from) {
+      holds(whole, gap, times + rest.times)
+        and later_than(whole, times + rest.times) == passed + later_than(shape, rest.times)
+    }
+  }
+}
+
+pub proof fn leads_to_itself(whole: Shape, gap: Int, from: Int) {
+  claim leads_to(whole, gap, [], 0, whole, from)
+
+  unfold leads_to(whole, gap, [], 0, whole, from)
+}
+
+pub proof fn leads_on(
+  whole: Shape,
+  gap: Int,
+  times: [Int],
+  passed: Int,
+  shape: Shape,
+  from: Int,
+  rest: Schedule,
+) {
+  require leads_to(whole, gap, times, passed, shape, from)
+  require holds(shape, gap, rest.times), starts_from(rest.times, from)
+  claim holds(whole, gap, times + rest.times)
+  claim later_than(whole, times + rest.times) == passed + later_than(shape, rest.times)
+
+  unfold leads_to(whole, gap, times, passed, shape, from)
+}
+
+pub proof fn leads_to_next(
+  whole: Shape,
+  gap: Int,
+  times: [Int],
+  passed: Int,
+  part: Part,
+  from: Int,
+) {
+  require fits_links(part, gap), from <= part.end
+  require leads_to(whole, gap, times, passed, :piece(part), from)
+  claim leads_to(whole, gap, times, passed, part.next, part.end)
+
+  prove every rest: Schedule {
+    if holds(part.next, gap, rest.times) and starts_from(rest.times, part.end) {
+      holds(whole, gap, times + rest.times)
+        and later_than(whole, times + rest.times) == passed + later_than(part.next, rest.times)
+    }
+  } by {
+    leads_on(whole, gap, times, passed, :piece(part), from, rest)
+  }
+
+  unfold leads_to(whole, gap, times, passed, part.next, part.end)
+}
+
+pub proof fn leads_to_rest(
+  whole: Shape,
+  gap: Int,
+  times: [Int],
+  passed: Int,
+  part: Part,
+  from: Int,
+  time: Int,
+) {
+  require part.start <= from <= time < part.end
+  require leads_to(whole, gap, times, passed, :piece(part), from)
+
+  spec all_passed = passed + ways(:piece(part), time + 1)
+  claim leads_to(whole, gap, times + [time], all_passed, part.rest, time + gap)
+
+  prove every rest: Schedule {
+    if holds(part.rest, gap, rest.times) and starts_from(rest.times, time + gap) {
+      holds(whole, gap, (times + [time]) + rest.times)
+        and later_than(whole, (times + [time]) + rest.times)
+          == all_passed + later_than(part.rest, rest.times)
+    }
+  } by {
+    longer = Schedule { times: [time] + rest.times }
+    prove longer.times[1..] == rest.times
+    prove times + longer.times == (times + [time]) + rest.times
+    leads_on(whole, gap, times, passed, :piece(part), from, longer)
+  }
+
+  unfold leads_to(whole, gap, times + [time], all_passed, part.rest, time + gap)
 }

@@ -91,11 +91,77 @@ spec fn shape_of_piece(piece: Piece, known: [Shape]) -> Shape {
   })
 }
 
+// The shape counts the same schedules as `base`, and starts by `start`.
+pub spec fn is_padded(shape: Shape, base: Shape, gap: Int, start: Int) -> Bool {
+  is_extension(shape, base, :zero, gap, start, start)
+}
+
+// The shape counts the schedules of `base`, and those with a first prompt from `start` up to `end`
+// that goes on with one of `rest`'s.
+pub spec fn is_extension(
+  shape: Shape,
+  base: Shape,
+  rest: Shape,
+  gap: Int,
+  start: Int,
+  end: Int,
+) -> Bool {
+  shapes.is_sound(shape, gap)
+    and (if base is :piece(was) {
+      shape is :piece(now)
+        and now.start == min(start, was.start)
+        and now.left == was.left
+        and (now.left > 0 or now.end == was.end)
+    } else if shape is :piece(now) {
+      start < end
+        and now.start == start
+        and rest is :piece(after)
+        and now.left == after.left + 1
+        and now.left > 0
+    } else {
+      true
+    })
+    and every schedule: Schedule {
+      shapes.holds(shape, gap, schedule.times)
+        == (shapes.holds(base, gap, schedule.times)
+          or starts_in(rest, gap, start, end, schedule.times))
+    }
+}
+
+pub spec fn starts_in(rest: Shape, gap: Int, start: Int, end: Int, times: [Int]) -> Bool {
+  times.size > 0
+    and start <= times[0] < end
+    and shapes.starts_from(times[1..], times[0] + gap)
+    and shapes.holds(rest, gap, times[1..])
+}
+
+// What `extend_open` needs of its curves.
+pub spec fn can_extend(base: Shape, rest: Shape, gap: Int, start: Int, end: Int) -> Bool {
+  shapes.is_sound(base, gap)
+    and (if base is :piece(was) { end <= was.start <= max(start, end) })
+    and if start < end and rest is :piece(after) {
+      shapes.is_sound(rest, gap)
+        and after.start <= start + gap
+        and (after.left > 0 or after.end >= end + gap)
+        and if base is :piece(was) { was.left == after.left + 1 }
+    }
+}
+
 pub fn Curves.new(gap: Time) -> Curves { Curves { gap, pieces: [], shapes: proof_only([]) } }
 
 // Returns the curve of a schedule that's complete, which can be finished in just one way. It covers
 // each time that a prompt before `end` can lead to.
 pub fn Curves.finished(edit self, end: Time) -> Curve {
+  claim is_known(result, @shapes)
+  claim if @gap >= 1 {
+    shape = shape_of(result, @shapes)
+    shapes.is_sound(shape, @gap)
+      and shape is :piece(part)
+      and part.left == 0
+      and part.start == end
+      and part.end == end + @gap
+  }
+
   @add(flat_piece(end, end + @gap, Integer.from_int(1), none))
 }
 
@@ -108,6 +174,10 @@ pub fn Curves.total(self, curve: Curve?) -> Integer {
 
 // Extends a curve back to `start`, through time that takes no prompts.
 pub fn Curves.extend_closed(edit self, curve: Curve?, start: Time) -> Curve? {
+  spec base = shape_of(curve, old @shapes)
+  claim is_known(curve, old @shapes) and is_known(result, @shapes)
+  claim if shapes.is_sound(base, @gap) { is_padded(shape_of(result, @shapes), base, @gap, start) }
+
   first = try curve
   piece = @pieces[first]
   if start >= piece.start { return first }
@@ -131,17 +201,61 @@ pub fn Curves.extend_open(
   end: Time,
   rest: Curve?,
 ) -> Curve? {
+  spec base = shape_of(curve, old @shapes)
+  spec after = shape_of(rest, old @shapes)
+  spec is_possible = is_known(curve, old @shapes)
+    and is_known(rest, old @shapes)
+    and can_extend(base, after, old @gap, start, end)
+  claim is_known(result, @shapes)
+  claim if is_possible {
+    is_extension(shape_of(result, @shapes), base, after, @gap, start, end)
+  }
+
   var result = curve
-  for part in reverse @pieces_between(rest, start + @gap, end + @gap) {
+  parts = @pieces_between(rest, start + @gap, end + @gap)
+  spec var done = max(start, end)
+  for _at, part in reverse parts {
+    invariant @gap == old @gap and (old @shapes).is_prefix_of(@shapes)
+    invariant done
+      == if _at == parts.size {
+        max(start, end)
+      } else {
+        max(part_of(parts[_at], old @shapes).start - @gap, start)
+      }
+
+    invariant if is_possible {
+      is_known(result, @shapes)
+        and is_extension(shape_of(result, @shapes), base, after, @gap, done, end)
+    }
+
     part_start = max(@pieces[part].start - @gap, start)
     part_end = min(@pieces[part].end - @gap, end)
 
     // This only adds a piece if `rest` has fallen to 0 before the open time is over.
+    spec so_far = shape_of(result, @shapes)
     result = @extend_closed(result, part_end)
+    spec padded = shape_of(result, @shapes)
+    proof if is_possible {
+      padding_extends(padded, so_far, base, after, @gap, part_end, done, end)
+    }
+
+    proof if is_possible { tail_is_sound(after, @gap, part_start + @gap) }
     result = @extend_by_sum(result, part_start, part_end, part)
+    prove shape_of(part, @shapes) == shape_of(part, old @shapes)
+    proof if is_possible {
+      sum_extends(shape_of(result, @shapes), padded, base, after, @gap, part_start, part_end, end)
+    }
+
+    spec done = part_start
   }
 
-  @extend_closed(result, start)
+  spec so_far = shape_of(result, @shapes)
+  result = @extend_closed(result, start)
+  proof if is_possible {
+    padding_extends(shape_of(result, @shapes), so_far, base, after, @gap, start, done, end)
+  }
+
+  result
 }
 
 // Returns the schedule of `count` prompts that has `later` others after it in dictionary order.
@@ -224,6 +338,16 @@ pub fn Curves.schedule(self, curve: Curve, count: Int, take later: Integer) -> L
 }
 
 fn Curves.extend_by_sum(edit self, next: Curve?, start: Time, end: Time, rest: Curve) -> Curve {
+  claim is_known(result, @shapes)
+  claim is_sum(
+    shape_of(result, @shapes),
+    shape_of(next, old @shapes),
+    shape_of(rest, old @shapes),
+    @gap,
+    start,
+    end,
+  )
+
   origin = @pieces[rest].origin - @gap
 
   // The constant is whatever makes this piece meet the next one.
@@ -264,8 +388,38 @@ fn Curves.higher_terms(self, rest: Curve?, x: Time) -> Integer {
 
 // Lists the pieces of a curve that overlap a range of times.
 fn Curves.pieces_between(self, curve: Curve?, start: Time, end: Time) -> List<Curve> {
+  spec whole = shape_of(curve, @shapes)
+  spec is_possible = shapes.is_sound(whole, @gap)
+    and if whole is :piece(first) { first.start <= start }
+  claim every id in result { start < end and is_known(id, @shapes) }
+  claim if is_possible {
+    reached = end_of(result, result.size, @shapes, start)
+    are_parts(result, @shapes, whole, start, end)
+      and (reached >= end or tail_at(whole, reached) is :zero)
+  }
+
   var found = List<Curve>(), at = curve
   while start < end and at is some(id) and @pieces[id].start < end {
+    spec reached = end_of(found, found.size, @shapes, start)
+
+    invariant every id in found { start < end and is_known(id, @shapes) }
+    invariant if is_possible {
+      reached >= start and are_parts(found, @shapes, whole, start, end)
+    }
+
+    invariant if is_possible {
+      shapes.is_sound(shape_of(at, @shapes), @gap)
+        and if shape_of(at, @shapes) is :piece(part) {
+          if found.is_empty() { part.start <= start } else { part.start == reached }
+        }
+    }
+
+    invariant if is_possible {
+      every time: Time {
+        if time >= reached { tail_at(whole, time) == tail_at(shape_of(at, @shapes), time) }
+      }
+    }
+
     if @pieces[id].end > start { found.push(id) }
     at = @pieces[id].next
   }

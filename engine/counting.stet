@@ -3,9 +3,13 @@
 // A forward pass finds the states that a schedule can reach in each stretch. A backward pass then
 // gives each of them a curve, from its two choices: place a prompt, or move to the next stretch.
 
-import ../moments { Count }
+part proofs/states, proofs/reach
+
+import ../moments { Count, Span }
 import ./curves { Curve, Curves, Time }
-import ./layout { Layout, Limit }
+import ./layout { Layout, Limit, are_in_order, are_placed, count_before, is_covered, keeps_limit }
+import ./rules { Schedule }
+import ./shapes { Shape }
 
 // What the rest of a schedule still has to do. The limits are those that cover the current stretch,
 // less the prompts that they've had so far.
@@ -14,12 +18,22 @@ data State { left: Count, limits: List<Limit> }
 // Returns none if the limits are out of reach. A limit that can no longer be broken is dropped, so
 // that states with the same future are equal, and share a curve.
 fn State.of_limits(left: Count, limits: [Limit]) -> State? {
+  claim if result is some(state) { state.left == left and has_ends_of(state.limits, limits) }
+  claim every stretches: List<Span> {
+    every schedule: Schedule {
+      is_kept(result, stretches, schedule.times)
+        == keeps(stretches, left, limits, 0, schedule.times)
+    }
+  }
+
   if limits.any(limit => limit.at_least > left) { return none }
   binding = limits.filter(limit => limit.at_least > 0 or limit.at_most < left)
   State { left, limits: binding.map(limit => Limit { ..limit, at_most: min(limit.at_most, left) }) }
 }
 
 fn State.after_prompt(self) -> State? {
+  claim follows_prompt(self, result)
+
   if @left == 0 or @limits.any(limit => limit.at_most == 0) { return none }
   State.of_limits(@left - 1, @limits.map(limit => {
     Limit { ..limit, at_least: max(limit.at_least - 1, 0), at_most: limit.at_most - 1 }
@@ -28,6 +42,8 @@ fn State.after_prompt(self) -> State? {
 
 // Returns the state on entering a stretch, or none if a limit ends there without its minimum.
 fn State.entering(self, stretch: Size, starting: [Limit]) -> State? {
+  claim follows_move(self, stretch, starting, result)
+
   limits = @limits + starting
   if limits.any(limit => limit.end == stretch and limit.at_least > 0) { return none }
   State.of_limits(@left, limits.filter(limit => limit.end > stretch))
@@ -37,7 +53,15 @@ fn State.entering(self, stretch: Size, starting: [Limit]) -> State? {
 pub fn build(edit curves: Curves, layout: Layout, count: Count) -> Curve? {
   // The limits that start at each stretch, and then those that start after the last.
   var starting = List.filled(layout.stretches.size + 1, List<Limit>())
-  for limit in layout.limits { starting[limit.first].push(limit) }
+  for _done, limit in layout.limits {
+    invariant starting.size == layout.stretches.size + 1
+    invariant every i in 0.._done { starting[layout.limits[i].first].has(layout.limits[i]) }
+    invariant every at, limits in starting {
+      every each in limits { each.first == at and layout.limits.has(each) }
+    }
+
+    starting[limit.first].push(limit)
+  }
 
   first = try State { left: count, limits: [] }.entering(0, starting[0])
   reached = reachable_states(layout, starting, first)
@@ -73,16 +97,38 @@ fn reachable_states(
   starting: [List<Limit>],
   first: State,
 ) -> List<Map<State, Time>> {
+  proved require are_starting(starting, layout), are_current(first.limits, 0, layout.stretches)
+  claim result.size == layout.stretches.size and are_reachable(layout, starting, first, result)
+
   var reached = List<Map<State, Time>>(), arriving = List<(State, Time)>()
   if layout.stretches.first() is some(stretch) { arriving.push((first, stretch.start)) }
 
   for at, stretch in layout.stretches {
+    invariant reached.size == at and are_reachable(layout, starting, first, reached)
+    invariant at == layout.stretches.size
+      or are_arriving(layout, starting, first, reached, arriving)
+
     var here = Map<State, Time>()
-    for (arrival, arrival_time) in arriving {
+    for _done, (arrival, arrival_time) in arriving {
+      invariant is_complete(layout, at, here)
+      invariant every i in 0.._done { is_reached(here, arriving[i].0, arriving[i].1) }
+
       var state = arrival, earliest = arrival_time
 
       // If a state was already reached as early, then so was everything that follows from it.
       while not (here.get(state) is some(known) and known <= earliest) {
+        invariant can_be_in(layout, at, state, earliest)
+        invariant every i in 0.._done { is_reached(here, arriving[i].0, arriving[i].1) }
+        invariant is_reached(here, arrival, arrival_time)
+          or (state == arrival and earliest == arrival_time)
+        invariant every known, time in here {
+          can_be_in(layout, at, known, time)
+            and if time < stretch.end and known.after_prompt() is some(next) {
+              wanted = max(time, stretch.start) + layout.gap
+              is_reached(here, next, wanted) or (next == state and earliest <= wanted)
+            }
+        }
+
         here[state] = earliest
         if earliest >= stretch.end { break }
         state = state.after_prompt() else break
@@ -90,10 +136,21 @@ fn reachable_states(
       }
     }
 
+    prove every state, _ in here {
+      if state.entering(at + 1, starting[at + 1]) is some(next) {
+        are_current(next.limits, at + 1, layout.stretches)
+      }
+    } by {
+      if state.entering(at + 1, starting[at + 1]) is some(next) {
+        moving_stays_current(layout, starting, at + 1, state, next)
+      }
+    }
+
     arriving = here.filter_map((state, earliest) => {
       (try state.entering(at + 1, starting[at + 1]), max(earliest, stretch.end))
     })
 
+    prove every (state, earliest) in arriving { can_be_in(layout, at + 1, state, earliest) }
     reached.push(here)
   }
 

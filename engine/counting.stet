@@ -3,10 +3,12 @@
 // A forward pass finds the states that a schedule can reach in each stretch. A backward pass then
 // gives each of them a curve, from its two choices: place a prompt, or move to the next stretch.
 
-part proofs/states, proofs/reach
+part proofs/states, proofs/reach, proofs/choices, proofs/build
 
 import ../moments { Count, Span }
-import ./curves { Curve, Curves, Time }
+import ./curves {
+  Curve, Curves, Time, can_extend, is_extension, is_finished, is_known, is_padded, shape_of,
+}
 import ./layout { Layout, Limit, are_in_order, are_placed, count_before, is_covered, keeps_limit }
 import ./rules { Schedule }
 import ./shapes { Shape }
@@ -51,6 +53,10 @@ fn State.entering(self, stretch: Size, starting: [Limit]) -> State? {
 
 // Returns the curve for placing `count` more prompts, or none if there aren't any.
 pub fn build(edit curves: Curves, layout: Layout, count: Count) -> Curve? {
+  proved require curves.gap == layout.gap
+  claim curves.gap == layout.gap and is_known(result, curves.shapes)
+  claim counts_schedules(shape_of(result, curves.shapes), layout, count)
+
   // The limits that start at each stretch, and then those that start after the last.
   var starting = List.filled(layout.stretches.size + 1, List<Limit>())
   for _done, limit in layout.limits {
@@ -63,6 +69,11 @@ pub fn build(edit curves: Curves, layout: Layout, count: Count) -> Curve? {
     starting[limit.first].push(limit)
   }
 
+  spec empty = State { left: count, limits: [] }
+  proof if empty.entering(0, starting[0]) is none {
+    first_counts_all(:zero, layout, starting, empty, none)
+  }
+
   first = try State { left: count, limits: [] }.entering(0, starting[0])
   reached = reachable_states(layout, starting, first)
 
@@ -70,21 +81,92 @@ pub fn build(edit curves: Curves, layout: Layout, count: Count) -> Curve? {
   ahead[State { left: 0, limits: [] }] = curves.finished(layout.stretches.last()?.end else 0)
 
   for at, stretch in reverse layout.stretches {
+    invariant curves.gap == layout.gap and is_ahead(ahead, curves.shapes, layout, at, reached)
+
     var here = Map<State, Curve>()
 
     // A prompt leads to a state with fewer left, so those are built first.
-    for entry in reached[at].entry_list().sorted_by(entry => entry.key.left) {
+    entries = reached[at].entry_list().sorted_by(entry => entry.key.left)
+    prove every entry in entries { reached[at].get(entry.key) == entry.value }
+    prove every state, earliest in reached[at] {
+      any entry in entries { entry.key == state and entry.value == earliest }
+    }
+
+    for _done, entry in entries {
+      invariant curves.gap == layout.gap and is_ahead(ahead, curves.shapes, layout, at + 1, reached)
+      invariant are_right(here, curves.shapes, layout, at, reached[at])
+      invariant every i in 0.._done { is_built(here, layout, at, entries[i].key, entries[i].value) }
+
       state = entry.key
       earliest = entry.value
-      moved_on = curve_of(state.entering(at + 1, starting[at + 1]), ahead)
-      rest = curve_of(state.after_prompt(), here)
+      moved = state.entering(at + 1, starting[at + 1])
+      prompted = state.after_prompt()
+      moved_on = curve_of(moved, ahead)
+      rest = curve_of(prompted, here)
+      spec known = curves.shapes
+      spec choices = Choices {
+        moved,
+        base: shape_of(moved_on, known),
+        prompted,
+        rest: shape_of(rest, known),
+      }
+
+      prove can_be_in(layout, at, state, earliest)
+      proof {
+        if moved is some(next) { moving_stays_current(layout, starting, at + 1, state, next) }
+        ahead_has_curve(ahead, known, layout, at + 1, reached, moved, max(earliest, stretch.end))
+        if earliest < stretch.end and prompted is some(next) {
+          prove is_reached(reached[at], next, max(earliest, stretch.start) + layout.gap)
+          prove any i in 0.._done {
+            entries[i].key == next and entries[i].value <= max(earliest, stretch.start) + layout.gap
+          }
+
+          prove is_curve_for(
+            choices.rest,
+            layout,
+            at,
+            next,
+            max(earliest, stretch.start) + layout.gap,
+          )
+        }
+
+        choices_can_extend(choices, layout, starting, at, state, earliest)
+      }
+
       open = curves.extend_open(moved_on, max(earliest, stretch.start), stretch.end, rest)
-      if curves.extend_closed(open, earliest) is some(curve) { here[state] = curve }
+      spec opened = shape_of(open, curves.shapes)
+      closed = curves.extend_closed(open, earliest)
+      proof {
+        choices_make_curve(
+          choices,
+          layout,
+          starting,
+          at,
+          state,
+          earliest,
+          opened,
+          shape_of(closed, curves.shapes),
+        )
+        ahead_stays(ahead, known, curves.shapes, layout, at + 1, reached)
+        right_stays(here, known, curves.shapes, layout, at, reached[at])
+      }
+
+      if closed is some(curve) { here[state] = curve }
     }
 
     ahead = here
   }
 
+  proof ahead_has_curve(
+    ahead,
+    curves.shapes,
+    layout,
+    0,
+    reached,
+    first,
+    turn_of(layout.stretches, 0),
+  )
+  proof first_counts_all(shape_of(ahead.get(first), curves.shapes), layout, starting, empty, first)
   ahead.get(first)
 }
 

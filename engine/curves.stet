@@ -91,6 +91,15 @@ spec fn shape_of_piece(piece: Piece, known: [Shape]) -> Shape {
   })
 }
 
+// The shape counts just the empty schedule.
+pub spec fn is_finished(shape: Shape, gap: Int, end: Int) -> Bool {
+  shapes.is_sound(shape, gap)
+    and shape is :piece(part)
+    and part.left == 0
+    and part.start == end
+    and part.end == end + gap
+}
+
 // The shape counts the same schedules as `base`, and starts by `start`.
 pub spec fn is_padded(shape: Shape, base: Shape, gap: Int, start: Int) -> Bool {
   is_extension(shape, base, :zero, gap, start, start)
@@ -153,14 +162,7 @@ pub fn Curves.new(gap: Time) -> Curves { Curves { gap, pieces: [], shapes: proof
 // each time that a prompt before `end` can lead to.
 pub fn Curves.finished(edit self, end: Time) -> Curve {
   claim is_known(result, @shapes)
-  claim if @gap >= 1 {
-    shape = shape_of(result, @shapes)
-    shapes.is_sound(shape, @gap)
-      and shape is :piece(part)
-      and part.left == 0
-      and part.start == end
-      and part.end == end + @gap
-  }
+  claim if @gap >= 1 { is_finished(shape_of(result, @shapes), @gap, end) }
 
   @add(flat_piece(end, end + @gap, Integer.from_int(1), none))
 }

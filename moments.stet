@@ -5,13 +5,16 @@
 
 pub module
 
+part proofs/moments
+
 import big { Nat }
 import random
 import ./engine/counting
-import ./engine/curves { Curve, Curves }
+import ./engine/curves { Curve, Curves, shape_of }
 import ./engine/fit
 import ./engine/layout { Layout }
-import ./engine/rules
+import ./engine/rules { Schedule }
+import ./engine/shapes { Shape }
 import ./engine/uniform
 
 // The ticks from `start` up to, but not including, `end`.
@@ -97,6 +100,32 @@ pub type Schedules {
   curves: Curves,
   curve: Curve,
 }
+  claim @curves.gap == @plan.gap
+  claim counts_valid(shape_of(@curve, @curves.shapes), @plan, @sent, @from)
+
+// How many positions there are. The claims of `get` say that each has a valid schedule, and that
+// each valid schedule has just one.
+pub spec fn Schedules.size(self) -> Int { shapes.total(shape_of(@curve, @curves.shapes)) }
+
+pub spec fn Schedules.position_of(self, times: [Int]) -> Int {
+  @size() - 1 - shapes.later_than(shape_of(@curve, @curves.shapes), times)
+}
+
+// Positions follow dictionary order.
+pub proof fn positions_are_in_order(schedules: Schedules, a: [Int], b: [Int]) {
+  require rules.is_valid(schedules.plan, schedules.sent, schedules.from, a)
+  require rules.is_valid(schedules.plan, schedules.sent, schedules.from, b)
+  claim (schedules.position_of(a) < schedules.position_of(b)) == rules.comes_before(a, b)
+
+  valid_has_position(schedules, Schedule { times: a })
+  valid_has_position(schedules, Schedule { times: b })
+  shapes.numbers_are_in_order(
+    shape_of(schedules.curve, schedules.curves.shapes),
+    schedules.plan.gap,
+    a,
+    b,
+  )
+}
 
 // Counts the valid schedules, or fails if there are none. With `sent` and `from`, it counts those
 // that `redraw` chooses among.
@@ -119,12 +148,44 @@ pub fn Plan.schedules(self, sent: [Int] = [], from: Int = Int.min_value()) -> Sc
 }
 
 // Returns exactly how many schedules there are.
-pub fn Schedules.total(self) -> Nat { @curves.total(@curve).magnitude }
+pub fn Schedules.total(self) -> Nat {
+  claim result.value() == @size() and @size() >= 1
+
+  proof has_a_position(self)
+  @curves.total(@curve).magnitude
+}
 
 // Returns the schedule at this position in dictionary order, counting from 0, or none if there
 // aren't that many. Its times are in order.
 pub fn Schedules.get(self, position: Nat) -> List<Int>? {
-  claim if result is some(times) { rules.is_valid(@plan, @sent, @from, times) }
+  // Each position below the total has a valid schedule, and no two have the same one.
+  claim (result is not none) == (position.value() < @size())
+  claim if result is some(times) {
+    rules.is_valid(@plan, @sent, @from, times) and @position_of(times) == position.value()
+  }
+
+  // No valid schedule is left out.
+  claim every schedule: Schedule {
+    if rules.is_valid(@plan, @sent, @from, schedule.times) {
+      0 <= @position_of(schedule.times) < @size()
+        and if @position_of(schedule.times) == position.value() {
+          result is some(times) and times == schedule.times
+        }
+    }
+  } by {
+    if rules.is_valid(@plan, @sent, @from, schedule.times) {
+      valid_has_position(self, schedule)
+      if result is some(times) {
+        valid_has_position(self, Schedule { times })
+        shapes.numbers_are_in_order(
+          shape_of(@curve, @curves.shapes),
+          @plan.gap,
+          times,
+          schedule.times,
+        )
+      }
+    }
+  }
 
   later = try @total().checked_sub(position.add(Nat.from_u64(1)))
   times = @curves.schedule(@curve, @plan.count - @sent.size, later.to_integer())

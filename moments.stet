@@ -68,6 +68,9 @@ pub fn Plan.draw(self) -> List<Int> fails Refusal uses Random {
   claim succeeds == rules.fits(self, [], Int.min_value(), @count)
   claim if fails refusal { rules.is_right(refusal, self, [], Int.min_value()) }
 
+  // It's one draw among all the valid schedules.
+  claim if succeeds { is_one_draw(self, [], Int.min_value(), result) }
+
   @schedules().draw()
 }
 
@@ -89,7 +92,17 @@ pub fn Plan.redraw(self, sent: [Int], from: Int) -> List<Int> fails Refusal uses
     }
   }
 
+  // It's one draw among all the ways to finish.
+  claim if succeeds { is_one_draw(self, sent, from, result) }
+
   @schedules(sent, from).draw()
+}
+
+spec fn is_one_draw(plan: Plan, sent: [Int], from: Int, times: [Int]) -> Bool {
+  Schedules.draw.calls.size == 1
+    and any Schedules.draw(all) returned drawn {
+      identical(all.plan, plan) and all.sent == sent and all.from == from and drawn == times
+    }
 }
 
 // All the valid schedules of a plan, or all the ways to finish one. There's at least one.
@@ -199,6 +212,7 @@ pub fn Schedules.get(self, position: Nat) -> List<Int>? {
 // Draws one of the schedules, each equally likely, using the system's randomness.
 pub fn Schedules.draw(self) -> List<Int> uses Random {
   claim rules.is_valid(@plan, @sent, @from, result)
+  claim @is_at_random_position(result)
 
   @draw_from(() => Random.bytes(8).load_le64(0))
 }
@@ -207,8 +221,16 @@ pub fn Schedules.draw(self) -> List<Int> uses Random {
 // generator can't reach more schedules than it has seeds.
 pub fn Schedules.draw_seeded(self, edit rng: random.Rng) -> List<Int> {
   claim rules.is_valid(@plan, @sent, @from, result)
+  claim @is_at_random_position(result)
 
   @draw_from(() => rng.next())
+}
+
+// One number was drawn from all of those below the total, and the times are at that position.
+spec fn Schedules.is_at_random_position(self, times: [Int]) -> Bool {
+  uniform.below.calls.size == 1 and any uniform.below(bound, _) returned position {
+    bound.value() == @size() and @position_of(times) == position.value()
+  }
 }
 
 fn Schedules.draw_from(self, random_word: fn() -> u64) -> List<Int> {

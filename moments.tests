@@ -80,6 +80,7 @@ test "a quota bounds the prompts in its part" {
 test "quotas that need more than the count are refused, with the smallest count" {
   quotas = [Quota { part: span(0, 5), at_least: 2 }, Quota { part: span(4, 9), at_least: 2 }]
   expect Plan { windows: [span(0, 9)], count: 1, gap: 1, quotas }.draw() fails :too_few(3)
+  expect "{Refusal.too_few(3)}" == "the count is too small: it has to be at least 3"
 }
 
 test "a quota that no count can meet is named" {

@@ -130,8 +130,6 @@ pub proof fn positions_are_in_order(schedules: Schedules, a: [Int], b: [Int]) {
   require rules.is_valid(schedules.plan, schedules.sent, schedules.from, b)
   claim (schedules.position_of(a) < schedules.position_of(b)) == rules.comes_before(a, b)
 
-  valid_has_position(schedules, Schedule { times: a })
-  valid_has_position(schedules, Schedule { times: b })
   shapes.numbers_are_in_order(
     shape_of(schedules.curve, schedules.curves.shapes),
     schedules.plan.gap,
@@ -189,7 +187,6 @@ pub fn Schedules.get(self, position: Nat) -> List<Int>? {
     if rules.is_valid(@plan, @sent, @from, schedule.times) {
       valid_has_position(self, schedule)
       if result is some(times) {
-        valid_has_position(self, Schedule { times })
         shapes.numbers_are_in_order(
           shape_of(@curve, @curves.shapes),
           @plan.gap,

@@ -274,7 +274,6 @@ pub fn Curves.schedule(self, curve: Curve, count: Int, take later: Integer) -> L
 
   var times = List<Int>(), at = curve, skip = later
   spec var from = part_of(curve, @shapes).start
-  proof shapes.leads_to_itself(whole, @gap, from)
   for _placed in 0..count {
     invariant if is_possible {
       is_search(whole, @gap, count, wanted, times, skip.value(), shape_of(at, @shapes), from)
@@ -379,9 +378,6 @@ fn Curves.higher_terms(self, rest: Curve?, x: Time) -> Integer {
     basis = division.quotient
     sum = sum.add(basis.mul(@pieces[id].constant))
     prove basis.value() == shapes.basis(degree, x)
-    prove shapes.terms(shape_of(id, @shapes), degree, x)
-      == basis.value() * @pieces[id].constant.value()
-        + shapes.terms(shape_of(@pieces[id].rest, @shapes), degree + 1, x)
     at = @pieces[id].rest
   }
 

@@ -120,9 +120,6 @@ fn most_prompts(layout: Layout, ceiling: Count) -> Count? {
       invariant every bound in most { layout.sent <= bound <= ceiling }
       invariant are_lower(most, packed)
       invariant every i in 0.._done { was_applied(layout.limits[i], packed, most) }
-      invariant every schedule: Schedule {
-        if is_within(layout, ceiling, schedule.times) { are_bounds(layout, most, schedule.times) }
-      }
 
       if most[limit.end] - layout.sent < limit.at_least { return none }
       inside = most[limit.end] - most[limit.first]
@@ -158,7 +155,7 @@ fn pack(layout: Layout, edit most: [Count]) {
   var earliest = i128(Int.min_value())
   spec var packed: List<Int> = []
   for at, stretch in layout.stretches {
-    invariant every i, bound in most { layout.sent <= bound <= (old most)[i] }
+    // The bounds so far are the counts of a real schedule, and no other is ahead of it.
     invariant is_packed_up_to(layout, most, at, packed, earliest)
     invariant every schedule: Schedule {
       if layout.allows(schedule.times) and are_bounds(layout, old most, schedule.times) {

@@ -212,8 +212,10 @@ fn subtract(open: Cover, closed: Cover, cuts: Set<Int>) -> List<Span> {
     // Nothing changes between one edge and the next, so the first tick speaks for them all.
     start = edges[i - 1]
 
-    // That holds for both covers.
+    // That holds for the open time.
     proof same_between_edges(open.spans, edges, start, edges[i])
+
+    // It holds for the closed time too.
     proof same_between_edges(closed.spans, edges, start, edges[i])
     if open.has(start) and not closed.has(start) {
       add_stretch(edit stretches, Span { start, end: edges[i] }, cuts)

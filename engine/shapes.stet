@@ -85,8 +85,6 @@ pub proof fn ways_add_up(part: Part, gap: Int, time: Int) {
   claim ways(:piece(part), time) == ways(:piece(part), time + 1) + ways(part.rest, time + gap)
 
   terms_add_up(part.rest, 1, part.origin - time)
-  prove ways(:piece(part), time + 1) == polynomial(part, time + 1)
-  prove ways(part.rest, time + gap) == terms(part.rest, 0, part.origin - time)
 }
 
 pub proof fn ways_never_rise(shape: Shape, gap: Int, time: Int, later: Int) {
@@ -94,7 +92,6 @@ pub proof fn ways_never_rise(shape: Shape, gap: Int, time: Int, later: Int) {
   decreases (piece_count(shape), later - time)
   claim ways(shape, time) >= ways(shape, later) >= 0
 
-  ways_are_natural(shape, gap, later)
   if shape is :piece(part) and time < later and part.left > 0 {
     if time >= part.end {
       ways_never_rise(part.next, gap, time, later)
@@ -167,7 +164,6 @@ pub proof fn numbers_are_in_order(shape: Shape, gap: Int, a: [Int], b: [Int]) {
   claim if later_than(shape, a) == later_than(shape, b) { a == b }
 
   if shape is :piece(part) {
-    prove (a.size == 0) == (b.size == 0)
     if a.size > 0 {
       if a[0] != b[0] {
         numbers_are_in_range(shape, gap, a[0], a)
@@ -177,13 +173,12 @@ pub proof fn numbers_are_in_order(shape: Shape, gap: Int, a: [Int], b: [Int]) {
         numbers_are_in_order(part.next, gap, a, b)
       } else {
         numbers_are_in_order(part.rest, gap, a[1..], b[1..])
-        prove a == [a[0]] + a[1..] and b == [b[0]] + b[1..]
       }
     }
   }
 }
 
-// `times` lead from the whole curve to `part`, where the next prompt can't be before `from`, and
+// `times` lead from the whole curve to `shape`, where the next prompt can't be before `from`, and
 // `passed` schedules come after all that begin this way.
 pub spec fn leads_to(
   whole: Shape,
@@ -202,12 +197,6 @@ pub spec fn leads_to(
   }
 }
 
-pub proof fn leads_to_itself(whole: Shape, gap: Int, from: Int) {
-  claim leads_to(whole, gap, [], 0, whole, from)
-
-  unfold leads_to(whole, gap, [], 0, whole, from)
-}
-
 pub proof fn leads_on(
   whole: Shape,
   gap: Int,
@@ -221,8 +210,6 @@ pub proof fn leads_on(
   require holds(shape, gap, rest.times), starts_from(rest.times, from)
   claim holds(whole, gap, times + rest.times)
   claim later_than(whole, times + rest.times) == passed + later_than(shape, rest.times)
-
-  unfold leads_to(whole, gap, times, passed, shape, from)
 }
 
 pub proof fn leads_to_next(
@@ -236,17 +223,6 @@ pub proof fn leads_to_next(
   require fits_links(part, gap), from <= part.end
   require leads_to(whole, gap, times, passed, :piece(part), from)
   claim leads_to(whole, gap, times, passed, part.next, part.end)
-
-  prove every rest: Schedule {
-    if holds(part.next, gap, rest.times) and starts_from(rest.times, part.end) {
-      holds(whole, gap, times + rest.times)
-        and later_than(whole, times + rest.times) == passed + later_than(part.next, rest.times)
-    }
-  } by {
-    leads_on(whole, gap, times, passed, :piece(part), from, rest)
-  }
-
-  unfold leads_to(whole, gap, times, passed, part.next, part.end)
 }
 
 pub proof fn leads_to_rest(

@@ -89,17 +89,6 @@ proof fn ahead_has_curve(
 
   claim is_known(curve_in(built, state), known)
   claim is_curve_for(shape_of(curve_in(built, state), known), layout, at, state, earliest)
-
-  if state is some(next) and at == reached.size {
-    prove next.limits.size == 0 by {
-      if next.limits.size > 0 { prove at < next.limits[0].end <= at }
-    }
-
-    prove if next.left == 0 { next == State { left: 0, limits: [] } }
-    prove every schedule: Schedule {
-      finishes(layout, at, state, schedule.times) == (next.left == 0 and schedule.times.size == 0)
-    }
-  }
 }
 
 proof fn ahead_stays(
@@ -112,8 +101,6 @@ proof fn ahead_stays(
 ) {
   require is_ahead(built, known, layout, at, reached), known.is_prefix_of(more)
   claim is_ahead(built, more, layout, at, reached)
-
-  prove every _, curve in built { shape_of(curve, more) == shape_of(curve, known) }
 }
 
 proof fn right_stays(
@@ -126,8 +113,6 @@ proof fn right_stays(
 ) {
   require are_right(built, known, layout, at, reached), known.is_prefix_of(more)
   claim are_right(built, more, layout, at, reached)
-
-  prove every _, curve in built { shape_of(curve, more) == shape_of(curve, known) }
 }
 
 // A state's two choices, and the curves that they lead to.
@@ -213,16 +198,8 @@ proof fn choices_make_curve(
     if shapes.starts_from(times, stretch.end) {
       passing_finishes(layout, starting, at, state, choices.moved, schedule)
     } else {
-      prove not shapes.holds(choices.base, layout.gap, times)
       if times[0] >= stretch.start {
         prompting_finishes(layout, at, state, choices.prompted, times)
-        rest = Schedule { times: times[1..] }
-        prove if shapes.starts_from(rest.times, times[0] + layout.gap) {
-          shapes.holds(choices.rest, layout.gap, rest.times)
-            == finishes(layout, at, choices.prompted, rest.times)
-        }
-      } else {
-        prove count_before(layout.stretches, at, times) > 0
       }
     }
   }
@@ -251,20 +228,4 @@ proof fn first_counts_all(
     follows_move(state, 0, starting[0], first)
   require is_curve_for(shape, layout, 0, first, turn_of(layout.stretches, 0))
   claim counts_schedules(shape, layout, state.left)
-
-  prove every schedule: Schedule {
-    shapes.holds(shape, layout.gap, schedule.times)
-      == (schedule.times.size == state.left and layout.allows(schedule.times))
-  } by {
-    times = schedule.times
-    if are_placed(layout.stretches, layout.gap, times) {
-      prove every time in times {
-        layout.stretches.size > 0 and time >= layout.stretches[0].start
-      }
-
-      prove count_before(layout.stretches, 0, times) == 0
-      prove shapes.starts_from(times, turn_of(layout.stretches, 0))
-      moving_finishes(layout, starting, 0, state, first, schedule)
-    }
-  }
 }

@@ -123,12 +123,6 @@ proof fn padding_extends(
   }
 
   claim is_extension(padded, base, rest, gap, start, end)
-
-  prove every schedule: Schedule { not starts_in(rest, gap, start, done, schedule.times) } by {
-    if starts_in(rest, gap, start, done, schedule.times) {
-      tail_holds(rest, gap, start + gap, schedule.times[1..])
-    }
-  }
 }
 
 proof fn sum_extends(
@@ -150,7 +144,6 @@ proof fn sum_extends(
   claim is_extension(shape, base, rest, gap, start, end)
 
   tail_is_sound(rest, gap, start + gap)
-  prove shapes.is_sound(shape, gap)
   prove every schedule: Schedule {
     shapes.holds(shape, gap, schedule.times)
       == (shapes.holds(next, gap, schedule.times)

@@ -121,18 +121,6 @@ proof fn pack_one_more(
     times + evenly_spaced(first, layout.gap, taken),
     first + taken * layout.gap,
   )
-
-  added = evenly_spaced(first, layout.gap, taken)
-  stretch = layout.stretches[at]
-  prove every time in added { stretch.start <= time < stretch.end }
-  prove every time in times { time < stretch.start }
-  prove rules.is_spaced(times + added, layout.gap)
-  prove every time in times + added { is_covered(layout.stretches, time) }
-  prove every i in 0..=at {
-    count_before(layout.stretches, i, times + added) == count_before(layout.stretches, i, times)
-  }
-
-  prove count_before(layout.stretches, at + 1, times + added) == times.size + taken
 }
 
 // With no minimums the empty schedule is allowed, and with all of them the layout is as it was.
@@ -143,9 +131,6 @@ proof fn minimums_run_out(layout: Layout) {
   claim layout.can_meet(0, 0)
   claim last >= 0 and not layout.can_meet(last, layout.limits[last].at_least)
 
-  empty = Schedule { times: [] }
-  prove layout.allows_up_to(0, 0, empty.times)
-  prove if last < 0 { layout.allows(empty.times) and layout.fits(layout.sent) }
   prove every schedule: Schedule {
     if layout.allows_up_to(last, layout.limits[last].at_least, schedule.times) {
       layout.allows(schedule.times) and layout.fits(layout.sent + schedule.times.size)

@@ -74,29 +74,17 @@ proof fn limit_counts_part(
   claim count_inside(stretches, limit, times)
     == times.count(time => quota.part.start <= time < quota.part.end)
 
-  // The times in the part are those before its end, less those before its start.
+  // The times in the part are those before its end.
   count_before_cut(stretches, limit.end, quota.part.end, times)
+
+  // Those before its start are then left out.
   count_before_cut(stretches, limit.first, quota.part.start, times)
-}
-
-proof fn places_the_same(layout: Layout, plan: Plan, sent: [Int], from: Int, times: [Int]) {
-  require layout.is_for(plan, sent, from)
-  claim are_placed(layout.stretches, layout.gap, times)
-    == rules.are_available(plan, sent, from, times)
-
-  prove every time in times {
-    is_covered(layout.stretches, time)
-      == (rules.is_open(plan, time) and rules.is_future(sent, from, plan.gap, time))
-  } by {
-    cases Int.min_value() <= time <= Int.max_value()
-  }
 }
 
 proof fn allows_the_same(layout: Layout, plan: Plan, sent: [Int], from: Int, times: [Int]) {
   require layout.is_for(plan, sent, from), times.size <= Int.max_value()
   claim layout.allows(times) == rules.is_allowed(plan, sent, from, times)
 
-  places_the_same(layout, plan, sent, from, times)
   if are_placed(layout.stretches, layout.gap, times) {
     prove every i, quota in plan.quotas {
       keeps_limit(layout.stretches, layout.limits[i], times)
@@ -136,7 +124,6 @@ proof fn can_meet_the_same(
     }
   } by {
     times = schedule.times
-    places_the_same(layout, plan, sent, from, times)
     if are_placed(layout.stretches, layout.gap, times) {
       prove every i, quota in plan.quotas {
         count_inside(layout.stretches, layout.limits[i], times)

@@ -38,11 +38,6 @@ proof fn raised_count(stretches: [Span], gap: Int, low: [Int], high: [Int], at: 
   }
 }
 
-proof fn raised_is_placed(stretches: [Span], gap: Int, low: [Int], high: [Int]) {
-  require are_placed(stretches, gap, low), are_placed(stretches, gap, high)
-  claim are_placed(stretches, gap, raised(low, high))
-}
-
 // `high` breaks the limit, and `low` can't be raised toward it without breaking the limit too.
 spec fn is_stopped_by(stretches: [Span], limit: Limit, low: [Int], high: [Int]) -> Bool {
   inside = count_inside(stretches, limit, high)
@@ -57,11 +52,12 @@ proof fn raised_is_allowed(layout: Layout, low: [Int], high: [Int]) {
   require every limit in layout.limits { not is_stopped_by(layout.stretches, limit, low, high) }
   claim layout.allows(raised(low, high))
 
-  raised_is_placed(layout.stretches, layout.gap, low, high)
   prove every limit in layout.limits {
     keeps_limit(layout.stretches, limit, raised(low, high))
   } by {
     raised_count(layout.stretches, layout.gap, low, high, limit.first)
+
+    // A limit only depends on the counts at its two ends.
     raised_count(layout.stretches, layout.gap, low, high, limit.end)
   }
 }
@@ -91,18 +87,6 @@ spec fn has_settled(layout: Layout, ceiling: Int, most: [Count], count: Int) -> 
     is_within(layout, ceiling, schedule.times)
       and settled_count(layout, most, schedule.times) >= count
   }
-}
-
-proof fn shows_settled(
-  layout: Layout,
-  ceiling: Int,
-  most: [Count],
-  count: Int,
-  schedule: Schedule,
-) {
-  require is_within(layout, ceiling, schedule.times)
-  require settled_count(layout, most, schedule.times) >= count
-  claim has_settled(layout, ceiling, most, count)
 }
 
 proof fn count_grows(limits: [Limit], was: fn(Limit) -> Bool, now: fn(Limit) -> Bool) {
@@ -151,13 +135,6 @@ proof fn raising_settles_one(
         is_settled(layout, limit, after, low) and not is_settled(layout, limit, before, low)
       }
     }
-
-    count_grows(
-      layout.limits,
-      limit => is_settled(layout, limit, before, low),
-      limit => is_settled(layout, limit, after, low),
-    )
-    shows_settled(layout, ceiling, after, count + 1, Schedule { times: low })
   } else {
     higher = raised(low, packed)
     raised_is_allowed(layout, low, packed)

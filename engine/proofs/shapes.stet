@@ -36,9 +36,6 @@ proof fn terms_add_up(shape: Shape, degree: Int, x: Int) {
 
   if shape is :piece(part) {
     basis_is_pascal(degree, x)
-    basis_is_pascal(degree, x - 1)
-    basis_is_pascal(degree - 1, x)
-    prove basis(degree, x) == basis(degree, x - 1) + basis(degree - 1, x)
     terms_add_up(part.rest, degree + 1, x)
   }
 }

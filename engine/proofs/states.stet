@@ -76,6 +76,4 @@ proof fn moving_stays_current(
   require are_current(state.limits, at - 1, layout.stretches),
     follows_move(state, at, starting[at], next)
   claim are_current(next.limits, at, layout.stretches)
-
-  prove every limit in state.limits + starting[at] { limit.end <= layout.stretches.size }
 }

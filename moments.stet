@@ -199,6 +199,9 @@ pub fn Schedules.get(self, position: Nat) -> List<Int>? {
 
   later = try @total().checked_sub(position.add(Nat.from_u64(1)))
   times = @curves.schedule(@curve, @plan.count - @sent.size, later.to_integer())
+
+  // The check can't fail. It stays as a second line of defense.
+  prove rules.is_valid(@plan, @sent, @from, times)
   if not rules.passes(@plan, @sent, @from, times) {
     panic("a schedule broke the rules of its plan")
   }

@@ -104,6 +104,7 @@ pub fn build(edit curves: Curves, layout: Layout, count: Count) -> Curve? {
       moved_on = curve_of(moved, ahead)
       rest = curve_of(prompted, here)
       spec known = curves.shapes
+      prove can_be_in(layout, at, state, earliest)
       spec choices = Choices {
         moved,
         base: shape_of(moved_on, known),
@@ -111,23 +112,15 @@ pub fn build(edit curves: Curves, layout: Layout, count: Count) -> Curve? {
         rest: shape_of(rest, known),
       }
 
-      prove can_be_in(layout, at, state, earliest)
+      // Both choices lead to a curve that's already built.
       proof {
         if moved is some(next) { moving_stays_current(layout, starting, at + 1, state, next) }
         ahead_has_curve(ahead, known, layout, at + 1, reached, moved, max(earliest, stretch.end))
         if earliest < stretch.end and prompted is some(next) {
-          prove is_reached(reached[at], next, max(earliest, stretch.start) + layout.gap)
-          prove any i in 0.._done {
-            entries[i].key == next and entries[i].value <= max(earliest, stretch.start) + layout.gap
-          }
-
-          prove is_curve_for(
-            choices.rest,
-            layout,
-            at,
-            next,
-            max(earliest, stretch.start) + layout.gap,
-          )
+          time = max(earliest, stretch.start) + layout.gap
+          prove is_reached(reached[at], next, time)
+          prove any i in 0.._done { entries[i].key == next and entries[i].value <= time }
+          prove is_curve_for(choices.rest, layout, at, next, time)
         }
 
         choices_can_extend(choices, layout, starting, at, state, earliest)
@@ -137,16 +130,8 @@ pub fn build(edit curves: Curves, layout: Layout, count: Count) -> Curve? {
       spec opened = shape_of(open, curves.shapes)
       closed = curves.extend_closed(open, earliest)
       proof {
-        choices_make_curve(
-          choices,
-          layout,
-          starting,
-          at,
-          state,
-          earliest,
-          opened,
-          shape_of(closed, curves.shapes),
-        )
+        built = shape_of(closed, curves.shapes)
+        choices_make_curve(choices, layout, starting, at, state, earliest, opened, built)
         ahead_stays(ahead, known, curves.shapes, layout, at + 1, reached)
         right_stays(here, known, curves.shapes, layout, at, reached[at])
       }
@@ -157,16 +142,12 @@ pub fn build(edit curves: Curves, layout: Layout, count: Count) -> Curve? {
     ahead = here
   }
 
-  proof ahead_has_curve(
-    ahead,
-    curves.shapes,
-    layout,
-    0,
-    reached,
-    first,
-    turn_of(layout.stretches, 0),
-  )
-  proof first_counts_all(shape_of(ahead.get(first), curves.shapes), layout, starting, empty, first)
+  proof {
+    known = curves.shapes
+    ahead_has_curve(ahead, known, layout, 0, reached, first, turn_of(layout.stretches, 0))
+    first_counts_all(shape_of(ahead.get(first), known), layout, starting, empty, first)
+  }
+
   ahead.get(first)
 }
 

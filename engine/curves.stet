@@ -59,103 +59,6 @@ pub type Piece {
   ways_at_start: Integer,
 }
 
-pub spec fn is_known(curve: Curve?, known: [Shape]) -> Bool {
-  if curve is some(id) { Int(id) < known.size }
-}
-
-pub spec fn shape_of(curve: Curve?, known: [Shape]) -> Shape {
-  if curve is some(id) and Int(id) < known.size { known[Int(id)] } else { :zero }
-}
-
-spec fn are_links_known(piece: Piece, known: [Shape]) -> Bool {
-  is_known(piece.rest, known) and is_known(piece.next, known)
-}
-
-spec fn shape_of_piece(piece: Piece, known: [Shape]) -> Shape {
-  rest = shape_of(piece.rest, known)
-  next = shape_of(piece.next, known)
-  :piece(Part {
-    left: if rest is :piece(part) {
-      part.left + 1
-    } else if next is :piece(part) {
-      part.left
-    } else {
-      0
-    },
-    start: piece.start,
-    end: piece.end,
-    origin: piece.origin,
-    constant: piece.constant.value(),
-    rest,
-    next,
-  })
-}
-
-// The shape counts just the empty schedule.
-pub spec fn is_finished(shape: Shape, gap: Int, end: Int) -> Bool {
-  shapes.is_sound(shape, gap)
-    and shape is :piece(part)
-    and part.left == 0
-    and part.start == end
-    and part.end == end + gap
-}
-
-// The shape counts the same schedules as `base`, and starts by `start`.
-pub spec fn is_padded(shape: Shape, base: Shape, gap: Int, start: Int) -> Bool {
-  is_extension(shape, base, :zero, gap, start, start)
-}
-
-// The shape counts the schedules of `base`, and those with a first prompt from `start` up to `end`
-// that goes on with one of `rest`'s.
-pub spec fn is_extension(
-  shape: Shape,
-  base: Shape,
-  rest: Shape,
-  gap: Int,
-  start: Int,
-  end: Int,
-) -> Bool {
-  shapes.is_sound(shape, gap)
-    and (if base is :piece(was) {
-      shape is :piece(now)
-        and now.start == min(start, was.start)
-        and now.left == was.left
-        and (now.left > 0 or now.end == was.end)
-    } else if shape is :piece(now) {
-      start < end
-        and now.start == start
-        and rest is :piece(after)
-        and now.left == after.left + 1
-        and now.left > 0
-    } else {
-      true
-    })
-    and every schedule: Schedule {
-      shapes.holds(shape, gap, schedule.times)
-        == (shapes.holds(base, gap, schedule.times)
-          or starts_in(rest, gap, start, end, schedule.times))
-    }
-}
-
-pub spec fn starts_in(rest: Shape, gap: Int, start: Int, end: Int, times: [Int]) -> Bool {
-  times.size > 0
-    and start <= times[0] < end
-    and shapes.starts_from(times[1..], times[0] + gap)
-    and shapes.holds(rest, gap, times[1..])
-}
-
-// What `extend_open` needs of its curves.
-pub spec fn can_extend(base: Shape, rest: Shape, gap: Int, start: Int, end: Int) -> Bool {
-  shapes.is_sound(base, gap)
-    and (if base is :piece(was) { end <= was.start <= max(start, end) })
-    and if start < end and rest is :piece(after) {
-      shapes.is_sound(rest, gap)
-        and after.start <= start + gap
-        and (after.left > 0 or after.end >= end + gap)
-        and if base is :piece(was) { was.left == after.left + 1 }
-    }
-}
-
 pub fn Curves.new(gap: Time) -> Curves { Curves { gap, pieces: [], shapes: proof_only([]) } }
 
 // Returns the curve of a schedule that's complete, which can be finished in just one way. It covers
@@ -233,8 +136,9 @@ pub fn Curves.extend_open(
     part_start = max(@pieces[part].start - @gap, start)
     part_end = min(@pieces[part].end - @gap, end)
 
-    // This only adds a piece if `rest` has fallen to 0 before the open time is over.
     spec so_far = shape_of(result, @shapes)
+
+    // This only adds a piece if `rest` has fallen to 0 before the open time is over.
     result = @extend_closed(result, part_end)
     spec padded = shape_of(result, @shapes)
     proof if is_possible {
@@ -438,4 +342,102 @@ fn Curves.add(edit self, take piece: Piece) -> Curve {
 
 fn flat_piece(start: Time, end: Time, ways: Integer, next: Curve?) -> Piece {
   Piece { start, end, origin: end, constant: ways, rest: none, next, ways_at_start: ways }
+}
+
+// `known` has the shape of each piece that has been added so far.
+pub spec fn is_known(curve: Curve?, known: [Shape]) -> Bool {
+  if curve is some(id) { Int(id) < known.size }
+}
+
+pub spec fn shape_of(curve: Curve?, known: [Shape]) -> Shape {
+  if curve is some(id) and Int(id) < known.size { known[Int(id)] } else { :zero }
+}
+
+spec fn are_links_known(piece: Piece, known: [Shape]) -> Bool {
+  is_known(piece.rest, known) and is_known(piece.next, known)
+}
+
+spec fn shape_of_piece(piece: Piece, known: [Shape]) -> Shape {
+  rest = shape_of(piece.rest, known)
+  next = shape_of(piece.next, known)
+  :piece(Part {
+    left: if rest is :piece(part) {
+      part.left + 1
+    } else if next is :piece(part) {
+      part.left
+    } else {
+      0
+    },
+    start: piece.start,
+    end: piece.end,
+    origin: piece.origin,
+    constant: piece.constant.value(),
+    rest,
+    next,
+  })
+}
+
+// The shape counts just the empty schedule.
+pub spec fn is_finished(shape: Shape, gap: Int, end: Int) -> Bool {
+  shapes.is_sound(shape, gap)
+    and shape is :piece(part)
+    and part.left == 0
+    and part.start == end
+    and part.end == end + gap
+}
+
+// The shape counts the same schedules as `base`, and starts by `start`.
+pub spec fn is_padded(shape: Shape, base: Shape, gap: Int, start: Int) -> Bool {
+  is_extension(shape, base, :zero, gap, start, start)
+}
+
+// The shape counts the schedules of `base`, and those with a first prompt from `start` up to `end`
+// that goes on with one of `rest`'s.
+pub spec fn is_extension(
+  shape: Shape,
+  base: Shape,
+  rest: Shape,
+  gap: Int,
+  start: Int,
+  end: Int,
+) -> Bool {
+  shapes.is_sound(shape, gap)
+    and (if base is :piece(was) {
+      shape is :piece(now)
+        and now.start == min(start, was.start)
+        and now.left == was.left
+        and (now.left > 0 or now.end == was.end)
+    } else if shape is :piece(now) {
+      start < end
+        and now.start == start
+        and rest is :piece(after)
+        and now.left == after.left + 1
+        and now.left > 0
+    } else {
+      true
+    })
+    and every schedule: Schedule {
+      shapes.holds(shape, gap, schedule.times)
+        == (shapes.holds(base, gap, schedule.times)
+          or starts_in(rest, gap, start, end, schedule.times))
+    }
+}
+
+pub spec fn starts_in(rest: Shape, gap: Int, start: Int, end: Int, times: [Int]) -> Bool {
+  times.size > 0
+    and start <= times[0] < end
+    and shapes.starts_from(times[1..], times[0] + gap)
+    and shapes.holds(rest, gap, times[1..])
+}
+
+// What `extend_open` needs of its curves.
+pub spec fn can_extend(base: Shape, rest: Shape, gap: Int, start: Int, end: Int) -> Bool {
+  shapes.is_sound(base, gap)
+    and (if base is :piece(was) { end <= was.start <= max(start, end) })
+    and if start < end and rest is :piece(after) {
+      shapes.is_sound(rest, gap)
+        and after.start <= start + gap
+        and (after.left > 0 or after.end >= end + gap)
+        and if base is :piece(was) { was.left == after.left + 1 }
+    }
 }

@@ -16,3 +16,4 @@
 - A time that's in `sent` twice counts as two prompts.
 - A new time always comes after every prompt in `sent`, even if `from` is earlier than some of them.
 - A quota is judged before the count. If neither can be met, the refusal names the quota.
+- A count is an Int. Minimums that would need more prompts than the largest Int are refused as a quota that can't be met.

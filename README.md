@@ -70,10 +70,23 @@ The cost doesn't depend on how many ticks the windows hold, apart from the size 
 | 90 days with 450 prompts that can fall on any day | 5 s, and 1.6 GB |
 
 ## What's proved, checked and tested
-**Proved,** for every plan:
-- When a count is refused as too many, no valid schedule has more prompts than the number that's reported.
-- The open time that's worked out from a plan is exactly its windows, less the blackouts, the snooze and the gap after what was sent. Counting the schedules in that time is only tested.
+A schedule is *valid* if its times are open, aren't before `from`, keep the gap from each other and from what was sent, and meet the count and the quotas. engine/rules.stet says that exactly.
 
-**Checked on every call:** each schedule is checked against the plan before it's returned, and would panic rather than break it. It's proved that no call skips the check, and that the check passes exactly when the times are open, aren't before `from`, keep the gap from each other and from what was sent, and meet the count and the quotas.
+**Proved,** for every plan, whatever was sent, and for each call that doesn't panic or run forever:
+- Each schedule that's returned is valid.
+- A plan is refused exactly when it has no valid schedule.
+- A refusal's numbers are exact. The count in `:too_many` fits and no larger one does, and the count in `:too_few` fits and no smaller one does. With `:quota_unmet` no count fits, and the quota could have the minimum that's reported, but no more, given the minimums before it and every maximum.
+- `total()` is exactly the number of valid schedules. Each of them is at exactly one position below it, in dictionary order, and `get` returns it there.
+- Each draw and redraw picks one number below that total, and returns the schedule at that position. So the schedules are equally likely if those numbers are. Picking the number fairly is only tested.
 
-**Only tested:** that the total is exact, that each valid schedule has exactly one position and so is equally likely, that the reported largest count does fit, that the other two refusals are right, and that no call panics or runs forever. Small plans are compared with a model that lists every schedule, and larger ones with a tick-by-tick count.
+The proofs rely on the claims of Stet's `big`, `random` and standard libraries.
+
+**Also checked on every call:** each schedule is checked against the plan before it's returned, though it's proved to pass.
+
+**Only tested:**
+- That random words become a number with no bias, and that none of their bits is lost. For the day in the example above, in minutes and in milliseconds, each way of drawing is given known words and has to return the schedule that they pick, and its draws have to fall evenly. The system's randomness and `random.Rng` are trusted to be random.
+- That no call panics or runs forever. That's tried on small plans, on plans of real size, and on numbers as large as an Int. A large enough plan runs out of time or memory.
+- That the definition of a valid schedule is the one that's meant. Small plans are compared with a separate model that lists every schedule, and larger ones with a tick-by-tick count.
+- The wording of a refusal, and the demo.
+
+The times under Speed were measured by hand.

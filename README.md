@@ -77,14 +77,15 @@ A schedule is *valid* if its times are open, aren't before `from`, keep the gap 
 - A plan is refused exactly when it has no valid schedule.
 - A refusal's numbers are exact. The count in `:too_many` fits and no larger one does, and the count in `:too_few` fits and no smaller one does. With `:quota_unmet` no count fits, and the quota could have the minimum that's reported, but no more, given the minimums before it and every maximum.
 - `total()` is exactly the number of valid schedules. Each of them is at exactly one position below it, in dictionary order, and `get` returns it there.
-- Each draw and redraw picks one number below that total, and returns the schedule at that position. So the schedules are equally likely if those numbers are. Picking the number fairly is only tested.
+- Each draw and redraw picks one number below that total, and returns the schedule at that position.
+- That number is the first try that's below the total, and each try is the low bits of enough words to reach every position. So the schedules are equally likely if those words are random. Where the words come from is only tested.
 
 The proofs rely on the claims of Stet's `big`, `random` and standard libraries.
 
 **Also checked on every call:** each schedule is checked against the plan before it's returned, though it's proved to pass.
 
 **Only tested:**
-- That random words become a number with no bias, and that none of their bits is lost. For the day in the example above, in minutes and in milliseconds, each way of drawing is given known words and has to return the schedule that they pick, and its draws have to fall evenly. The system's randomness and `random.Rng` are trusted to be random.
+- That each try gets new words from the system or the generator, with none of their bits lost. For the day in the example above, in minutes and in milliseconds, each way of drawing is given known words and has to return the schedule that they pick, and its draws have to fall evenly. The system's randomness and `random.Rng` are trusted to be random.
 - That no call panics or runs forever. That's tried on small plans, on plans of real size, and on numbers as large as an Int. A large enough plan runs out of time or memory.
 - That the definition of a valid schedule is the one that's meant. Small plans are compared with a separate model that lists every schedule, and larger ones with a tick-by-tick count.
 - The wording of a refusal, and the demo.

@@ -80,13 +80,15 @@ A schedule is *valid* if its times are open, aren't before `from`, keep the gap 
 - Each draw and redraw picks one number below that total, and returns the schedule at that position.
 - That number is the first try that's below the total, and each try is the low bits of enough words to reach every position. So the schedules are equally likely if those words are random. Where the words come from is only tested.
 
+It's also proved that `schedules` and `get` come to an end, and that working out whether to refuse a plan, and why, never panics. Neither rules out running out of time or memory.
+
 The proofs rely on the claims of Stet's `big`, `random` and standard libraries.
 
 **Also checked on every call:** each schedule is checked against the plan before it's returned, though it's proved to pass.
 
 **Only tested:**
 - That each try gets new words from the system or the generator, with none of their bits lost. For the day in the example above, in minutes and in milliseconds, each way of drawing is given known words and has to return the schedule that they pick, and its draws have to fall evenly. The system's randomness and `random.Rng` are trusted to be random.
-- That no call panics or runs forever. That's tried on small plans, on plans of real size, and on numbers as large as an Int. A large enough plan runs out of time or memory.
+- That counting and drawing don't panic. That's tried on small plans, on plans of real size, and on numbers as large as an Int. A large enough plan runs out of time or memory.
 - That the definition of a valid schedule is the one that's meant. Small plans are compared with a separate model that lists every schedule, and larger ones with a tick-by-tick count.
 - The wording of a refusal, and the demo.
 

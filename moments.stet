@@ -148,6 +148,7 @@ pub fn Plan.schedules(self, sent: [Int] = [], from: Int = Int.min_value()) -> Sc
 
   claim succeeds == rules.fits(self, sent, from, @count)
   claim if fails refusal { rules.is_right(refusal, self, sent, from) }
+  claim terminates
 
   layout = Layout(self, sent, from)
   if fit.refusal(layout, @count) is some(reason) { fail reason }
@@ -196,6 +197,8 @@ pub fn Schedules.get(self, position: Nat) -> List<Int>? {
       }
     }
   }
+
+  claim terminates
 
   later = try @total().checked_sub(position.add(Nat.from_u64(1)))
   times = @curves.schedule(@curve, @plan.count - @sent.size, later.to_integer())

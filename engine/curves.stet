@@ -44,6 +44,10 @@ pub type Curves {
       and @shapes[i] == shape_of_piece(piece, @shapes)
       and piece.ways_at_start.value() == shapes.total(@shapes[i])
   }
+  // Links only lead to older pieces, so following them comes to an end.
+  claim every i, piece in @pieces {
+    most_pieces(piece.rest) <= i and most_pieces(piece.next) <= i
+  }
   // A curve never changes once it's built.
   claim every method { @gap == old @gap and (old @shapes).is_prefix_of(@shapes) }
 
@@ -187,6 +191,7 @@ pub fn Curves.schedule(self, curve: Curve, count: Int, take later: Integer) -> L
 
     // The next prompt is at the last time that has more ways than there are to skip.
     while @pieces[at].next is some(next) and @pieces[next].ways_at_start.compare(skip) > 0 {
+      decreases Int(at)
       invariant if is_possible {
         is_search(whole, @gap, count, wanted, times, skip.value(), shape_of(at, @shapes), from)
       }
@@ -272,6 +277,7 @@ fn Curves.higher_terms(self, rest: Curve?, x: Time) -> Integer {
   var sum = Integer.from_int(0), basis = Integer.from_int(1), degree = 0, at = rest
   if x == 0 { return sum }
   while at is some(id) {
+    decreases most_pieces(at)
     invariant degree >= 0 and basis.value() == shapes.basis(degree, x)
     invariant sum.value() + shapes.terms(shape_of(at, @shapes), degree + 1, x)
       == shapes.terms(shape_of(rest, @shapes), 1, x)
@@ -302,6 +308,8 @@ fn Curves.pieces_between(self, curve: Curve?, start: Time, end: Time) -> List<Cu
 
   var found = List<Curve>(), at = curve
   while start < end and at is some(id) and @pieces[id].start < end {
+    decreases most_pieces(at)
+
     spec reached = end_of(found, found.size, @shapes, start)
 
     invariant every id in found { start < end and is_known(id, @shapes) }
@@ -355,6 +363,11 @@ pub spec fn shape_of(curve: Curve?, known: [Shape]) -> Shape {
 
 spec fn are_links_known(piece: Piece, known: [Shape]) -> Bool {
   is_known(piece.rest, known) and is_known(piece.next, known)
+}
+
+// The most pieces that a chain of links can have, if it starts with this one.
+spec fn most_pieces(curve: Curve?) -> Int {
+  if curve is some(id) { Int(id) + 1 } else { 0 }
 }
 
 spec fn shape_of_piece(piece: Piece, known: [Shape]) -> Shape {

@@ -34,15 +34,18 @@ pub fn refusal(layout: Layout, count: Count) -> Refusal? {
       and every other: Count { not layout.fits(other) }
   }
 
+  claim never panics
+
   largest = most_prompts(layout, Int.max_value()) else return unmet_quota(layout)
   if largest < count { return :too_many(largest) }
   if most_prompts(layout, count) is not none { return none }
   :too_few(first_passing(count, largest, tried => most_prompts(layout, tried) is not none))
 }
 
-// Returns true if some count fits, once the minimum at `index` is changed and the later ones are
+// Returns true if some count fits, once the minimum at `index` is lowered and the later ones are
 // taken away.
 fn can_meet(layout: Layout, index: Size, at_least: Count) -> Bool {
+  require index < layout.limits.size, at_least <= layout.limits[index].at_least
   claim result == layout.can_meet(index, at_least)
 
   lowered = layout.with_minimums_up_to(index, at_least)
@@ -66,11 +69,18 @@ fn unmet_quota(layout: Layout) -> Refusal {
   })
 
   proof next_minimum_starts_at_zero(layout, quota)
-  too_much = first_passing(0, layout.limits[quota].at_least, at_least => {
-    not can_meet(layout, quota, at_least)
-  })
+  :quota_unmet(quota, layout.sent_by_quota[quota] + largest_minimum(layout, quota))
+}
 
-  :quota_unmet(quota, layout.sent_by_quota[quota] + too_much - 1)
+// Returns the most that a limit can ask for, if what it does ask for is out of reach.
+fn largest_minimum(layout: Layout, index: Size) -> Count {
+  proved require index < layout.limits.size, layout.limits[index].at_least > 0
+  proved require layout.can_meet(index, 0),
+    not layout.can_meet(index, layout.limits[index].at_least)
+  claim layout.falls_short(index, result)
+
+  asked = layout.limits[index].at_least
+  first_passing(0, asked, at_least => not can_meet(layout, index, at_least)) - 1
 }
 
 // Searches between a number that fails a test and a larger one that passes it.
@@ -149,12 +159,18 @@ fn pack(layout: Layout, edit most: [Count]) {
     }
   }
 
-  for at in reverse 0..layout.stretches.size { most[at] = min(most[at], most[at + 1]) }
+  for at in reverse 0..layout.stretches.size {
+    invariant every i in at..layout.stretches.size { most[i] <= most[i + 1] }
+
+    most[at] = min(most[at], most[at + 1])
+  }
 
   most[0] = layout.sent
   var earliest = i128(Int.min_value())
   spec var packed: List<Int> = []
   for at, stretch in layout.stretches {
+    invariant every i in at..layout.stretches.size { most[i] <= most[i + 1] }
+
     // The bounds so far are the counts of a real schedule, and no other is ahead of it.
     invariant is_packed_up_to(layout, most, at, packed, earliest)
     invariant every schedule: Schedule {

@@ -19,6 +19,7 @@ pub type Layout {
   claim are_in_order(@stretches)
   claim every limit in @limits { limit.first <= limit.end <= @stretches.size }
   claim @sent_by_quota.size == @limits.size
+  claim every i, limit in @limits { @sent_by_quota[i] + limit.at_least <= Int.max_value() }
 
 // Bounds on the number of prompts in the stretches from `first` up to, but not including, `end`.
 pub data Limit { first: Size, end: Size, at_least: Count, at_most: Count }
@@ -110,6 +111,8 @@ pub fn Layout.new(plan: Plan, sent: [Int], from: Int) -> Layout {
     can_meet_the_same(result, plan, sent, from, i, at_least)
   }
 
+  claim never panics
+
   stretches = open_stretches(plan, too_early(sent, from, plan.gap))
   sent_by_quota: List<Count> = plan.quotas.map(quota => sent.count(time => quota.part.has(time)))
   limits =
@@ -122,8 +125,9 @@ pub fn Layout.new(plan: Plan, sent: [Int], from: Int) -> Layout {
   Layout { stretches, gap: plan.gap, limits, sent: sent.size, sent_by_quota }
 }
 
-// Changes the minimum of the limit at `index`, and takes away the minimums after it.
+// Lowers the minimum of the limit at `index`, and takes away the minimums after it.
 pub fn Layout.with_minimums_up_to(self, index: Size, at_least: Count) -> Layout {
+  require index < @limits.size, at_least <= @limits[index].at_least
   claim result.sent == @sent
   claim every schedule: Schedule {
     result.allows(schedule.times) == @allows_up_to(index, at_least, schedule.times)

@@ -15,11 +15,15 @@ import ./shapes { Shape }
 
 // What the rest of a schedule still has to do. The limits are those that cover the current stretch,
 // less the prompts that they've had so far.
-data State { left: Count, limits: List<Limit> }
+type State { left: Count, limits: List<Limit> }
+  // Limits that end together bound the same prompts. If a state kept them apart, or kept where each
+  // began, there would be a state for every way that the past could have gone.
+  claim are_merged(@limits)
 
 // Returns none if the limits are out of reach. A limit that can no longer be broken is dropped, so
 // that states with the same future are equal, and share a curve.
 fn State.of_limits(left: Count, limits: [Limit]) -> State? {
+  proved require are_merged(limits)
   claim if result is some(state) { state.left == left and has_ends_of(state.limits, limits) }
   claim every stretches: List<Span> {
     every schedule: Schedule {

@@ -18,6 +18,15 @@ spec fn are_current(limits: [Limit], at: Int, stretches: [Span]) -> Bool {
   every limit in limits { at < limit.end <= stretches.size }
 }
 
+// There's at most one limit for each end, in order, and they all start together.
+spec fn are_merged(limits: [Limit]) -> Bool {
+  every j in 0..limits.size {
+    every i in 0..j {
+      limits[i].end < limits[j].end and limits[i].first == limits[j].first
+    }
+  }
+}
+
 spec fn has_ends_of(limits: [Limit], others: [Limit]) -> Bool {
   every limit in limits {
     any other in others { other.end == limit.end }

@@ -52,7 +52,33 @@ fn State.entering(self, stretch: Size, starting: [Limit]) -> State? {
 
   limits = @limits + starting
   if limits.any(limit => limit.end == stretch and limit.at_least > 0) { return none }
-  State.of_limits(@left, limits.filter(limit => limit.end > stretch))
+  State.of_limits(@left, merged(limits.filter(limit => limit.end > stretch), stretch))
+}
+
+// Makes one limit out of those that end together. Each then covers the stretches from `first` on.
+fn merged(limits: [Limit], first: Size) -> List<Limit> {
+  claim are_merged(result) and has_ends_of(result, limits)
+  claim are_as_strict(result, limits) and are_as_strict(limits, result)
+
+  by_end = limits.sorted_by(limit => limit.end)
+  var found = List<Limit>()
+  for _done, limit in by_end {
+    invariant are_merged(found) and every kept in found {
+      kept.first == first and every i in _done..by_end.size { kept.end <= by_end[i].end }
+    }
+
+    invariant are_as_strict(found, by_end[.._done]) and are_as_strict(limits, found)
+
+    if found.last() is some(last) and last.end == limit.end {
+      at_least = max(last.at_least, limit.at_least)
+      at_most = min(last.at_most, limit.at_most)
+      found[found.size - 1] = Limit { ..last, at_least, at_most }
+    } else {
+      found.push(Limit { ..limit, first })
+    }
+  }
+
+  found
 }
 
 // Returns the curve for placing `count` more prompts, or none if there aren't any.

@@ -27,6 +27,14 @@ spec fn are_merged(limits: [Limit]) -> Bool {
   }
 }
 
+// Each bound of the others is matched or beaten by a limit with the same end.
+spec fn are_as_strict(limits: [Limit], others: [Limit]) -> Bool {
+  every other in others {
+    (any limit in limits { limit.end == other.end and limit.at_least >= other.at_least })
+      and any limit in limits { limit.end == other.end and limit.at_most <= other.at_most }
+  }
+}
+
 spec fn has_ends_of(limits: [Limit], others: [Limit]) -> Bool {
   every limit in limits {
     any other in others { other.end == limit.end }

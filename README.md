@@ -88,8 +88,9 @@ The proofs rely on the claims of Stet's `big`, `random` and standard libraries.
 
 **Only tested:**
 - That each try gets new words from the system or the generator, with none of their bits lost. For the day in the example above, in minutes and in milliseconds, each way of drawing is given known words and has to return the schedule that they pick, and its draws have to fall evenly. The system's randomness and `random.Rng` are trusted to be random.
-- That counting and drawing don't panic. That's tried on small plans, on plans of real size, and on numbers as large as an Int. A large enough plan runs out of time or memory.
+- That counting and drawing don't panic. That's tried on small plans, on plans of real size with up to a year's prompts, and on numbers as large as an Int. A large enough plan runs out of time or memory.
 - That the definition of a valid schedule is the one that's meant. Small plans are compared with a separate model that lists every schedule, and larger ones with a tick-by-tick count.
+- That quotas which end together are cheap to count.
 - The wording of a refusal, and the demo.
 
 The times under Speed were measured by hand.

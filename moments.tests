@@ -1,3 +1,5 @@
+import sim
+import tasks
 import ./tests/model { span }
 
 fn total(plan: Plan) -> Text { plan.schedules().total().decimal() }
@@ -135,4 +137,17 @@ test "nothing is left once the count has been sent, and more than the count is r
 test "a gap that reaches past the largest Int leaves no room" {
   plan = Plan { windows: [span(0, Int.max_value())], count: 2, gap: Int.max_value() }
   expect plan.redraw([5], 0) fails :too_many(1)
+}
+
+fn panics(make: concurrent fn()) -> Bool {
+  sim.allow_panics(1)
+  tasks.isolated(() => make()) catch _ { return true }
+  false
+}
+
+// A maximum gives way to prompts that were already sent, so such a quota could pass for one that's
+// met.
+test "a quota's minimum can't be above its maximum" {
+  at_least = each(2, 3)
+  expect panics(() => { _ = Quota { part: span(0, 9), at_least, at_most: 2 } }) == (at_least > 2)
 }

@@ -41,7 +41,7 @@ demo/main.stet goes through a whole day, and shows how to carry on with fewer pr
 | `schedules.total()` | Their exact number, as a `big.Nat`. |
 | `schedules.get(position)` | The one at that position in dictionary order, or none. |
 | `schedules.draw()` | One of them, by the system's randomness. |
-| `schedules.draw_seeded(edit rng)` | One of them, by a `random.Rng`, so that a seed repeats it. This needs no grant, but whoever knows the seed can predict it. |
+| `schedules.draw_seeded(edit rng)` | One of them, by a `random.Rng`, so that a seed repeats it. This needs no grant, but whoever knows the seed can predict it, and it can't reach more schedules than there are seeds. |
 
 A plan with no valid schedule is refused, and the package never changes it for you.
 
@@ -54,11 +54,11 @@ A plan with no valid schedule is refused, and the package never changes it for y
 - A tick is any Int, in any unit, so Unix milliseconds work. Write a window that crosses midnight with an end past 24:00.
 - Two prompts may be exactly `gap` apart. Windows, blackouts and quotas can be in any order, and can overlap.
 - Prompts in `sent` count toward the count, the quotas and the numbers in a refusal. They don't have to obey the plan, since it may have changed. A part that has already had its maximum, or more, gets no new prompts.
-- To keep the gap from yesterday's last prompt without counting it, call `redraw([], last + gap)`.
+- To keep the gap from yesterday's last prompt without counting it, call `redraw([], max(now, last + gap))`.
 - A span that ends before it starts, a negative count, a gap below 1, or a quota whose minimum is above its maximum is a caller's mistake, and panics where it's made.
 
 ## Speed
-The cost doesn't depend on how many ticks the windows hold, apart from the size of the numbers. It grows with the number of windows, steeply with the count, and exponentially with how many quotas overlap at one time. There's no built-in limit, so bound those if they come from strangers. These plans are all in milliseconds:
+The cost doesn't depend on how many ticks the windows hold, apart from the size of the numbers. It grows with the number of windows, steeply with the count, and exponentially with how many quotas overlap at one time, unless they start together or end together. There's no built-in limit, so bound those if they come from strangers. These plans are all in milliseconds:
 
 | Plan | To count and draw |
 |-|-|
@@ -67,6 +67,9 @@ The cost doesn't depend on how many ticks the windows hold, apart from the size 
 | A day with 20 windows and 200 prompts | 0.7 s |
 | A day with 1 window and 1,000 prompts | 11 s |
 | A year with a quota of exactly 5 for each day | 0.15 s |
+| The same year with quotas of at most 5 | 1.2 s, and 280 MB |
+| A day with 10 prompts, and a quota of at most 4 for the 4 hours from each quarter hour | 0.5 s, and 170 MB |
+| The same with a quota from every fifth minute | More than 7 GB |
 | 90 days with 450 prompts that can fall on any day | 5 s, and 1.6 GB |
 
 ## What's proved, checked and tested

@@ -68,7 +68,10 @@ fn unmet_quota(layout: Layout) -> Refusal {
     not can_meet(layout, index, layout.limits[index].at_least)
   })
 
+  // A minimum of 0 could be met, so the one that can't is above that.
   proof next_minimum_starts_at_zero(layout, quota)
+  prove layout.can_meet(quota, 0)
+  prove not layout.can_meet(quota, layout.limits[quota].at_least)
   :quota_unmet(quota, layout.sent_by_quota[quota] + largest_minimum(layout, quota))
 }
 

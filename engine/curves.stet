@@ -10,18 +10,11 @@
 //
 //     ways(t) = ways(t + 1) + rest(t + gap)    if tick t is open
 //     ways(t) = ways(t + 1)                    if it's closed
-//
-// Polynomials are written in a basis that makes this sum trivial. With x = origin - t, they are
-//
-//     c0 + c1 * x + c2 * x(x + 1)/2! + c3 * x(x + 1)(x + 2)/3! + ...
-//
-// The running sum of each of those terms is the next term, so summing a polynomial just moves its
-// coefficients along and adds a new c0. A piece therefore stores only its c0, and a link to the
-// piece that it sums.
 
 part proofs/curves
 
 import big { Integer }
+import ./polynomials { Sum, sum_up_to }
 import ./rules { Schedule }
 import ./shapes { Part, Shape }
 
@@ -55,7 +48,8 @@ pub type Piece {
   start: Time,
   end: Time,
   origin: Time,
-  constant: Integer,
+  // A polynomial in `origin` less the time.
+  ways: Frozen<Sum>,
   // The piece that this one sums, a gap later. A flat piece has none, and takes no prompts.
   rest: Curve?,
   // The piece that starts where this one ends.
@@ -94,7 +88,7 @@ pub fn Curves.extend_closed(edit self, curve: Curve?, start: Time) -> Curve? {
   // Two flat pieces are joined, or their boundary would split every curve that's built on them.
   @add(
     if piece.rest is none {
-      flat_piece(start, piece.end, piece.constant, piece.next)
+      flat_piece(start, piece.end, piece.ways_at_start, piece.next)
     } else {
       flat_piece(start, piece.start, piece.ways_at_start, first)
     }
@@ -218,7 +212,7 @@ pub fn Curves.schedule(self, curve: Curve, count: Int, take later: Integer) -> L
       }
 
       middle = low + (high - low) / 2
-      ways = @ways_at(piece, middle)
+      ways = piece.ways_at(middle)
       if ways.compare(skip) > 0 { low = middle } else { (high, ways_at_high) = (middle, ways) }
     }
 
@@ -261,37 +255,15 @@ fn Curves.extend_by_sum(edit self, next: Curve?, start: Time, end: Time, rest: C
   origin = @pieces[rest].origin - @gap
 
   // The constant is whatever makes this piece meet the next one.
-  constant = @total(next).sub(@higher_terms(rest, origin - end))
-  ways_at_start = constant.add(@higher_terms(rest, origin - start))
-  @add(Piece { start, end, origin, constant, rest, next, ways_at_start })
+  slope = some(@pieces[rest].ways)
+  constant = @total(next).sub(sum_up_to(slope, origin - end))
+  ways_at_start = constant.add(sum_up_to(slope, origin - start))
+  ways = Frozen.of(Sum { constant, slope })
+  @add(Piece { start, end, origin, ways, rest, next, ways_at_start })
 }
 
-fn Curves.ways_at(self, piece: Piece, time: Time) -> Integer {
-  piece.constant.add(@higher_terms(piece.rest, piece.origin - time))
-}
-
-// Evaluates all but the constant term of a polynomial that sums the piece `rest`.
-fn Curves.higher_terms(self, rest: Curve?, x: Time) -> Integer {
-  claim result.value() == shapes.terms(shape_of(rest, @shapes), 1, x)
-
-  var sum = Integer.from_int(0), basis = Integer.from_int(1), degree = 0, at = rest
-  if x == 0 { return sum }
-  while at is some(id) {
-    decreases most_pieces(at)
-    invariant degree >= 0 and basis.value() == shapes.basis(degree, x)
-    invariant sum.value() + shapes.terms(shape_of(at, @shapes), degree + 1, x)
-      == shapes.terms(shape_of(rest, @shapes), 1, x)
-
-    product = basis.mul(Integer.from_i128(x + degree))
-    degree += 1
-    division = product.div_rem_floor(Integer.from_int(degree)) else panic("the degree isn't 0")
-    basis = division.quotient
-    sum = sum.add(basis.mul(@pieces[id].constant))
-    prove basis.value() == shapes.basis(degree, x)
-    at = @pieces[id].rest
-  }
-
-  sum
+fn Piece.ways_at(self, time: Time) -> Integer {
+  @ways.constant.add(sum_up_to(@ways.slope, @origin - time))
 }
 
 // Lists the pieces of a curve that overlap a range of times.
@@ -349,7 +321,8 @@ fn Curves.add(edit self, take piece: Piece) -> Curve {
 }
 
 fn flat_piece(start: Time, end: Time, ways: Integer, next: Curve?) -> Piece {
-  Piece { start, end, origin: end, constant: ways, rest: none, next, ways_at_start: ways }
+  flat = Frozen.of(Sum { constant: ways, slope: none })
+  Piece { start, end, origin: end, ways: flat, rest: none, next, ways_at_start: ways }
 }
 
 // `known` has the shape of each piece that has been added so far.
@@ -384,7 +357,8 @@ spec fn shape_of_piece(piece: Piece, known: [Shape]) -> Shape {
     start: piece.start,
     end: piece.end,
     origin: piece.origin,
-    constant: piece.constant.value(),
+    constant: piece.ways.constant.value(),
+    slope: piece.ways.slope,
     rest,
     next,
   })

@@ -5,6 +5,7 @@
 
 part proofs/shapes
 
+import ./polynomials { Polynomial, terms }
 import ./rules { Schedule }
 
 pub spec type Shape = zero | piece(Part)
@@ -16,25 +17,9 @@ pub spec data Part {
   end: Int,
   origin: Int,
   constant: Int,
+  slope: Polynomial,
   rest: Shape,
   next: Shape,
-}
-
-// x(x + 1)(x + 2).../degree!, with `degree` factors.
-pub spec fn basis(degree: Int, x: Int) -> Int {
-  claim if degree > 0 and x == 0 { result == 0 }
-
-  if degree <= 0 { 1 } else { (basis(degree - 1, x) * (x + degree - 1)).floor_div(degree) }
-}
-
-// The terms of a polynomial from this degree up, given the piece that has that one's coefficient.
-pub spec fn terms(shape: Shape, degree: Int, x: Int) -> Int {
-  claim if degree > 0 and x == 0 { result == 0 }
-
-  match shape {
-    :zero => 0
-    :piece(part) => basis(degree, x) * part.constant + terms(part.rest, degree + 1, x)
-  }
 }
 
 // The curve's value at a time.
@@ -46,7 +31,7 @@ pub spec fn ways(shape: Shape, time: Int) -> Int {
 }
 
 pub spec fn polynomial(part: Part, time: Int) -> Int {
-  part.constant + terms(part.rest, 1, part.origin - time)
+  part.constant + terms(part.slope, 1, part.origin - time)
 }
 
 // The curve's value at its start.
@@ -71,6 +56,11 @@ pub spec fn fits_links(part: Part, gap: Int) -> Bool {
         and rest.origin == part.origin + gap
         and rest.start <= part.start + gap
         and rest.end >= part.end + gap
+        and part.slope is some(sum)
+        and sum.constant.value() == rest.constant
+        and identical(sum.slope, rest.slope)
+    } else {
+      part.slope is none
     })
     and if part.left == 0 {
       part.constant == 1 and part.rest is :zero and part.next is :zero
@@ -84,7 +74,7 @@ pub proof fn ways_add_up(part: Part, gap: Int, time: Int) {
   require is_sound(:piece(part), gap), part.left > 0, part.start <= time < part.end
   claim ways(:piece(part), time) == ways(:piece(part), time + 1) + ways(part.rest, time + gap)
 
-  terms_add_up(part.rest, 1, part.origin - time)
+  polynomials.terms_add_up(part.slope, 1, part.origin - time)
 }
 
 pub proof fn ways_never_rise(shape: Shape, gap: Int, time: Int, later: Int) {

@@ -4,7 +4,7 @@ part of curves
 
 spec fn part_of(curve: Curve, known: [Shape]) -> Part {
   if shape_of(curve, known) is :piece(part) { return part }
-  Part { left: 0, start: 0, end: 0, origin: 0, constant: 0, rest: :zero, next: :zero }
+  Part { left: 0, start: 0, end: 0, origin: 0, constant: 0, slope: none, rest: :zero, next: :zero }
 }
 
 // The schedule that has `wanted` after it begins with `times`. It goes on with the one in `shape`

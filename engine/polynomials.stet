@@ -1,0 +1,60 @@
+// Polynomials in a basis that makes a running sum trivial:
+//
+//     c0 + c1 * x + c2 * x(x + 1)/2! + c3 * x(x + 1)(x + 2)/3! + ...
+//
+// The running sum of each of those terms is the next term, so summing a polynomial just moves its
+// coefficients along and adds a new c0. A polynomial therefore stores only its c0, and shares the
+// rest with the one that it sums.
+
+part proofs/polynomials
+
+import big { Integer }
+
+// None is the polynomial that's always 0.
+pub type Polynomial = Frozen<Sum>?
+
+// Its value at x is the constant, plus the slope's values from 1 to x.
+pub data Sum { constant: Integer, slope: Polynomial }
+
+// x(x + 1)(x + 2).../degree!, with `degree` factors.
+pub spec fn basis(degree: Int, x: Int) -> Int {
+  claim if degree > 0 and x == 0 { result == 0 }
+
+  if degree <= 0 { 1 } else { (basis(degree - 1, x) * (x + degree - 1)).floor_div(degree) }
+}
+
+// The polynomial's value at x, once it has been summed `degree` times.
+pub spec fn terms(polynomial: Polynomial, degree: Int, x: Int) -> Int {
+  claim if degree > 0 and x == 0 { result == 0 }
+
+  if polynomial is some(sum) {
+    basis(degree, x) * sum.constant.value() + terms(sum.slope, degree + 1, x)
+  } else {
+    0
+  }
+}
+
+// Adds up a polynomial's values from 1 to x.
+pub fn sum_up_to(polynomial: Polynomial, x: i128) -> Integer {
+  claim result.value() == terms(polynomial, 1, x)
+
+  var sum = Integer.from_int(0), factor = Integer.from_int(1), degree = 0
+  if x == 0 { return sum }
+
+  var at: read Polynomial = polynomial
+  while at is some(term) {
+    decreases term_count(at)
+    invariant degree >= 0 and factor.value() == basis(degree, x)
+    invariant sum.value() + terms(at, degree + 1, x) == terms(polynomial, 1, x)
+
+    product = factor.mul(Integer.from_i128(x + degree))
+    degree += 1
+    division = product.div_rem_floor(Integer.from_int(degree)) else panic("the degree isn't 0")
+    factor = division.quotient
+    sum = sum.add(factor.mul(term.constant))
+    prove factor.value() == basis(degree, x)
+    at = term.slope
+  }
+
+  sum
+}

@@ -156,7 +156,7 @@ pub fn build(edit curves: Curves, layout: Layout, count: Count) -> Curve? {
         choices_can_extend(choices, layout, starting, at, state, earliest)
       }
 
-      open = curves.extend_open(moved_on, max(earliest, stretch.start), stretch.end, rest)
+      open = curves.extend_open(moved_on, max(earliest, stretch.start), stretch.end, rest, [])
       spec opened = shape_of(open, curves.shapes)
       closed = curves.extend_closed(open, earliest)
       proof {

@@ -10,11 +10,15 @@
 //
 //     ways(t) = ways(t + 1) + rest(t + gap)    if tick t is open
 //     ways(t) = ways(t + 1)                    if it's closed
+//
+// If the prompt after one at t has to come before t + reach, the ways from then on are taken off:
+//
+//     ways(t) = ways(t + 1) + rest(t + gap) - rest(t + reach)
 
 part proofs/curves
 
 import big { Integer }
-import ./polynomials { Sum, sum_up_to }
+import ./polynomials { Polynomial, Sum, sum_up_to }
 import ./rules { Schedule }
 import ./shapes { Part, Shape }
 
@@ -50,11 +54,27 @@ pub type Piece {
   origin: Time,
   // A polynomial in `origin` less the time.
   ways: Frozen<Sum>,
-  // The piece that this one sums, a gap later. A flat piece has none, and takes no prompts.
+  // The piece that a prompt here leads to, a gap later. A flat piece takes no prompts.
   rest: Curve?,
+  has_deadline: Bool,
   // The piece that starts where this one ends.
   next: Curve?,
   ways_at_start: Integer,
+}
+
+// A prompt before `end` has to be followed by another within `wait` ticks. A list of these has
+// the shortest wait first. If none of them applies, the prompt can be the last.
+pub data Deadline { end: Time, wait: Time }
+
+// Open time in which one polynomial gives the ways to go on from a prompt.
+data Segment {
+  start: Time,
+  end: Time,
+  // The piece that a prompt here leads to, a gap later.
+  rest: Curve,
+  // How much later it's too late for the next prompt, and the piece for then, if there is one.
+  reach: Time?,
+  late: Curve?,
 }
 
 pub fn Curves.new(gap: Time) -> Curves { Curves { gap, pieces: [], shapes: proof_only([]) } }
@@ -103,6 +123,7 @@ pub fn Curves.extend_open(
   start: Time,
   end: Time,
   rest: Curve?,
+  deadlines: [Deadline],
 ) -> Curve? {
   spec base = shape_of(curve, old @shapes)
   spec after = shape_of(rest, old @shapes)
@@ -115,51 +136,18 @@ pub fn Curves.extend_open(
   }
 
   var result = curve
-  parts = @pieces_between(rest, start + @gap, end + @gap)
-  spec var done = max(start, end)
-  for _at, part in reverse parts {
-    invariant @gap == old @gap and (old @shapes).is_prefix_of(@shapes)
-    invariant done
-      == if _at == parts.size {
-        max(start, end)
-      } else {
-        max(part_of(parts[_at], old @shapes).start - @gap, start)
-      }
+  segments = @segments(rest, start, end, deadlines)
+  for segment in reverse segments {
+    (slope, origin) = @ways_to_go_on(segment)
 
-    invariant if is_possible {
-      is_known(result, @shapes)
-        and is_extension(shape_of(result, @shapes), base, after, @gap, done, end)
-    }
-
-    part_start = max(@pieces[part].start - @gap, start)
-    part_end = min(@pieces[part].end - @gap, end)
-
-    spec so_far = shape_of(result, @shapes)
-
-    // This only adds a piece if `rest` has fallen to 0 before the open time is over.
-    result = @extend_closed(result, part_end)
-    spec padded = shape_of(result, @shapes)
-    proof if is_possible {
-      padding_extends(padded, so_far, base, after, @gap, part_end, done, end)
-    }
-
-    proof if is_possible { tail_is_sound(after, @gap, part_start + @gap) }
-    result = @extend_by_sum(result, part_start, part_end, part)
-    prove shape_of(part, @shapes) == shape_of(part, old @shapes)
-    proof if is_possible {
-      sum_extends(shape_of(result, @shapes), padded, base, after, @gap, part_start, part_end, end)
-    }
-
-    spec done = part_start
+    // Time in which no prompt can meet its deadline is as good as closed, and needs no piece of its
+    // own. Under a tight limit that's nearly all of it.
+    if slope is none { continue }
+    result = @extend_closed(result, segment.end)
+    result = @extend_by_sum(result, segment, slope, origin)
   }
 
-  spec so_far = shape_of(result, @shapes)
-  result = @extend_closed(result, start)
-  proof if is_possible {
-    padding_extends(shape_of(result, @shapes), so_far, base, after, @gap, start, done, end)
-  }
-
-  result
+  @extend_closed(result, start)
 }
 
 // Returns the schedule of `count` prompts that has `later` others after it in dictionary order.
@@ -222,8 +210,14 @@ pub fn Curves.schedule(self, curve: Curve, count: Int, take later: Integer) -> L
 
     spec from = low + @gap
     times.push(Int(low))
-    skip = skip.sub(ways_at_high)
     at = piece.rest else panic("a curve only falls where a prompt can go")
+
+    // The ways to go on are the first of those in `rest`. Any others miss the deadline.
+    skip = if piece.has_deadline {
+      skip.sub(piece.ways_at(low)).add(@pieces[at].ways_at(low + @gap))
+    } else {
+      skip.sub(ways_at_high)
+    }
   }
 
   proof if is_possible {
@@ -241,72 +235,92 @@ pub fn Curves.schedule(self, curve: Curve, count: Int, take later: Integer) -> L
   times
 }
 
-fn Curves.extend_by_sum(edit self, next: Curve?, start: Time, end: Time, rest: Curve) -> Curve {
+// Returns the ways to go on from a prompt in a segment, as a polynomial and its origin.
+fn Curves.ways_to_go_on(self, segment: Segment) -> (Polynomial, Time) {
+  rest = @pieces[segment.rest]
+  origin = rest.origin - @gap
+  (some(reach), some(id)) = (segment.reach, segment.late) else return (rest.ways, origin)
+
+  late = @pieces[id]
+  end = segment.end
+  (polynomials.difference(rest.ways, origin - end, late.ways, late.origin - reach - end), end)
+}
+
+fn Curves.extend_by_sum(
+  edit self,
+  next: Curve?,
+  segment: Segment,
+  take slope: Polynomial,
+  origin: Time,
+) -> Curve {
   claim is_known(result, @shapes)
   claim is_sum(
     shape_of(result, @shapes),
     shape_of(next, old @shapes),
-    shape_of(rest, old @shapes),
+    shape_of(segment.rest, old @shapes),
     @gap,
-    start,
-    end,
+    segment.start,
+    segment.end,
   )
 
-  origin = @pieces[rest].origin - @gap
+  Segment { start, end, rest, reach, .. } = segment
 
   // The constant is whatever makes this piece meet the next one.
-  slope = some(@pieces[rest].ways)
   constant = @total(next).sub(sum_up_to(slope, origin - end))
   ways_at_start = constant.add(sum_up_to(slope, origin - start))
   ways = Frozen.of(Sum { constant, slope })
-  @add(Piece { start, end, origin, ways, rest, next, ways_at_start })
+  has_deadline = reach is not none
+  @add(Piece { start, end, origin, ways, rest, has_deadline, next, ways_at_start })
 }
 
 fn Piece.ways_at(self, time: Time) -> Integer {
   @ways.constant.add(sum_up_to(@ways.slope, @origin - time))
 }
 
-// Lists the pieces of a curve that overlap a range of times.
-fn Curves.pieces_between(self, curve: Curve?, start: Time, end: Time) -> List<Curve> {
-  spec whole = shape_of(curve, @shapes)
-  spec is_possible = shapes.is_sound(whole, @gap)
-    and if whole is :piece(first) { first.start <= start }
-  claim every id in result { start < end and is_known(id, @shapes) }
-  claim if is_possible {
-    reached = end_of(result, result.size, @shapes, start)
-    are_parts(result, @shapes, whole, start, end)
-      and (reached >= end or tail_at(whole, reached) is :zero)
-  }
-
-  var found = List<Curve>(), at = curve
-  while start < end and at is some(id) and @pieces[id].start < end {
-    decreases most_pieces(at)
-
-    spec reached = end_of(found, found.size, @shapes, start)
-
-    invariant every id in found { start < end and is_known(id, @shapes) }
-    invariant if is_possible {
-      reached >= start and are_parts(found, @shapes, whole, start, end)
+// Splits open time into segments, in order, for as long as a prompt there leads to a piece.
+fn Curves.segments(
+  self,
+  curve: Curve?,
+  start: Time,
+  end: Time,
+  deadlines: [Deadline],
+) -> List<Segment> {
+  var found = List<Segment>(), time = start, rest = curve, late = curve
+  while time < end {
+    piece = @piece_at(rest, time + @gap) else break
+    var segment = Segment {
+      start: time,
+      end: min(end, @pieces[piece].end - @gap),
+      rest: piece,
+      reach: none,
+      late: none,
     }
 
-    invariant if is_possible {
-      shapes.is_sound(shape_of(at, @shapes), @gap)
-        and if shape_of(at, @shapes) is :piece(part) {
-          if found.is_empty() { part.start <= start } else { part.start == reached }
-        }
+    if deadlines.first_where(each => time < each.end) is some(deadline) {
+      reach = max(deadline.wait + 1, @gap)
+      late = @piece_at(late, time + reach)
+      segment = Segment { ..segment, end: min(segment.end, deadline.end), reach, late }
+      if late is some(id) { segment.end = min(segment.end, @pieces[id].end - reach) }
     }
 
-    invariant if is_possible {
-      every time: Time {
-        if time >= reached { tail_at(whole, time) == tail_at(shape_of(at, @shapes), time) }
-      }
-    }
-
-    if @pieces[id].end > start { found.push(id) }
-    at = @pieces[id].next
+    found.push(segment)
+    time = segment.end
+    rest = piece
   }
 
   found
+}
+
+// Follows a curve to its first piece that ends after a time.
+fn Curves.piece_at(self, curve: Curve?, time: Time) -> Curve? {
+  var at = curve
+  while at is some(id) and @pieces[id].end <= time {
+    decreases most_pieces(at)
+
+    at = @pieces[id].next
+  }
+
+  at
 }
 
 fn Curves.add(edit self, take piece: Piece) -> Curve {
@@ -322,7 +336,16 @@ fn Curves.add(edit self, take piece: Piece) -> Curve {
 
 fn flat_piece(start: Time, end: Time, ways: Integer, next: Curve?) -> Piece {
   flat = Frozen.of(Sum { constant: ways, slope: none })
-  Piece { start, end, origin: end, ways: flat, rest: none, next, ways_at_start: ways }
+  Piece {
+    start,
+    end,
+    origin: end,
+    ways: flat,
+    rest: none,
+    has_deadline: false,
+    next,
+    ways_at_start: ways,
+  }
 }
 
 // `known` has the shape of each piece that has been added so far.

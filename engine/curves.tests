@@ -1,8 +1,8 @@
 // Builds the curve for some prompts in one window that starts at 0.
-fn one_window(edit curves: Curves, size: Int, count: Int) -> Curve? {
+fn one_window(edit curves: Curves, size: Int, count: Int, deadlines: [Deadline] = []) -> Curve? {
   end = curves.finished(size)
   var curve = curves.extend_closed(end, 0)
-  for _ in 0..count { curve = curves.extend_open(none, 0, size, curve) }
+  for _ in 0..count { curve = curves.extend_open(none, 0, size, curve, deadlines) }
   curve
 }
 
@@ -37,4 +37,18 @@ test "a longer window takes no more pieces" {
   _ = one_window(edit short, 100, 5)
   _ = one_window(edit long, 1_000_000_000_000, 5)
   expect long.pieces.size == short.pieces.size
+}
+
+test "a prompt with a deadline is followed in time, and isn't the last" {
+  var curves = Curves(2)
+  curve = one_window(edit curves, 6, 2, [Deadline { end: 4, wait: 3 }]) else panic("two fit")
+  expect curves.total(curve) == Integer.from_int(4)
+
+  listed = List.filled_by(4, later => curves.schedule(curve, 2, Integer.from_int(later)))
+  expect listed == [[3, 5], [2, 5], [2, 4], [1, 4]]
+}
+
+test "a deadline that comes within the gap leaves no curve" {
+  var curves = Curves(3)
+  expect one_window(edit curves, 9, 2, [Deadline { end: 7, wait: each(1, 2) }]) is none
 }

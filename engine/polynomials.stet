@@ -58,3 +58,37 @@ pub fn sum_up_to(polynomial: Polynomial, x: i128) -> Integer {
 
   sum
 }
+
+fn value_at(polynomial: Polynomial, x: i128) -> Integer {
+  claim result.value() == terms(polynomial, 0, x)
+
+  sum = polynomial else return Integer.from_int(0)
+  sum.constant.add(sum_up_to(sum.slope, x))
+}
+
+fn slope_of(polynomial: Polynomial) -> Polynomial { (try polynomial).slope }
+
+// Returns the polynomial whose value at x is a(a_from + x) - b(b_from + x).
+pub fn difference(a: Polynomial, a_from: i128, b: Polynomial, b_from: i128) -> Polynomial {
+  // A coefficient is the value at 0 of a slope, or of a slope's slope, and so on.
+  var constants = List<Integer>(), plus = copy a, minus = copy b
+  while plus is not none or minus is not none {
+    constants.push(value_at(plus, a_from).sub(value_at(minus, b_from)))
+    plus = slope_of(plus)
+    minus = slope_of(minus)
+  }
+
+  with_coefficients(constants)
+}
+
+// Zeros at the end are left out, so that a polynomial that's always 0 is none.
+fn with_coefficients(constants: [Integer]) -> Polynomial {
+  var built: Polynomial = none
+  for constant in reverse constants {
+    if built is not none or not constant.is_zero() {
+      built = Frozen.of(Sum { constant, slope: built })
+    }
+  }
+
+  built
+}

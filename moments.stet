@@ -25,6 +25,9 @@ pub fn Span.has(self, time: Int) -> Bool { @start <= time < @end }
 pub type Count = Int where it >= 0
 pub type Gap = Int where it >= 1
 
+// A number of open ticks without a prompt. One window can hold more ticks than the largest Int.
+pub type Silence = i128 where it >= 1
+
 // Bounds on how many of a schedule's prompts fall in one part of the day.
 pub data Quota { part: Span, at_least: Count = 0, at_most: Count? = none }
   where at_least <= (at_most else at_least)
@@ -96,6 +99,15 @@ pub fn Plan.redraw(self, sent: [Int], from: Int) -> List<Int> fails Refusal uses
   claim if succeeds { is_one_draw(self, sent, from, result) }
 
   @schedules(sent, from).draw()
+}
+
+// Returns the smallest limit on silence that the plan's count can keep, whatever limit it has now.
+// Fails if it has no schedule even without one. `sent` and `from` are as in `redraw`.
+pub fn Plan.smallest_limit(self, sent: [Int] = [], from: Int = Int.min_value()) -> Silence
+    fails Refusal {
+  layout = Layout(self, sent, from)
+  if fit.refusal(layout, @count) is some(reason) { fail reason }
+  fit.smallest_limit(layout, @count)
 }
 
 spec fn is_one_draw(plan: Plan, sent: [Int], from: Int, times: [Int]) -> Bool {

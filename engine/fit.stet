@@ -4,9 +4,9 @@
 // Every rule bounds the difference between the numbers of prompts before two times. That makes the
 // largest count a shortest-path problem, and it means that the counts which fit form one range.
 
-part proofs/fit, proofs/rounds
+part silence, proofs/fit, proofs/rounds
 
-import ../moments { Count, Refusal, Span }
+import ../moments { Count, Refusal, Silence, Span }
 import ./layout {
   Layout, Limit, are_in_order, are_placed, count_before, count_inside, is_covered, keeps_limit,
 }
@@ -88,6 +88,10 @@ fn largest_minimum(layout: Layout, index: Size) -> Count {
 
 // Searches between a number that fails a test and a larger one that passes it.
 fn first_passing(failing: Int, passing: Int, passes: fn(Int) -> Bool) -> Int {
+  Int(first_passing_i128(failing, passing, tried => passes(Int(tried))))
+}
+
+fn first_passing_i128(failing: i128, passing: i128, passes: fn(i128) -> Bool) -> i128 {
   var low = failing, high = passing
   while high - low > 1 {
     middle = low + (high - low) / 2
@@ -123,7 +127,7 @@ fn most_prompts(layout: Layout, ceiling: Count) -> Count? {
     }
 
     spec start = most
-    pack(layout, edit most)
+    if not spread(layout, edit most) { return none }
     if layout.limits.all(limit => limit.allows(most[limit.end] - most[limit.first])) {
       return most[layout.stretches.size]
     }

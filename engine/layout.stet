@@ -2,7 +2,7 @@
 
 part proofs/layout
 
-import ../moments { Count, Gap, Plan, Quota, Span }
+import ../moments { Count, Gap, Plan, Quota, Silence, Span }
 import ./rules { Schedule }
 
 pub type Layout {
@@ -15,6 +15,11 @@ pub type Layout {
   // How many prompts were already sent, in all and in each quota's part.
   pub readonly sent: Size,
   pub readonly sent_by_quota: List<Count>,
+  pub readonly longest_silence: Silence?,
+  // The open ticks from the start of each stretch on, and then a 0.
+  pub readonly ticks_left: List<i128>,
+  // The open ticks from the start of the current silence on, even those that are too early to use.
+  pub readonly all_ticks: i128,
 }
   claim are_in_order(@stretches)
   claim every limit in @limits { limit.first <= limit.end <= @stretches.size }
@@ -113,7 +118,8 @@ pub fn Layout.new(plan: Plan, sent: [Int], from: Int) -> Layout {
 
   claim never panics
 
-  stretches = open_stretches(plan, too_early(sent, from, plan.gap))
+  open = open_stretches(plan)
+  stretches = from_on(open, earliest_time(sent, from, plan.gap))
   sent_by_quota: List<Count> = plan.quotas.map(quota => sent.count(time => quota.part.has(time)))
   limits =
     List.filled_by(plan.quotas.size, i => limit_for(plan.quotas[i], sent_by_quota[i], stretches))
@@ -122,7 +128,26 @@ pub fn Layout.new(plan: Plan, sent: [Int], from: Int) -> Layout {
     is_limit_for(limits[i], quota, sent, sent_by_quota[i], stretches)
   }
 
-  Layout { stretches, gap: plan.gap, limits, sent: sent.size, sent_by_quota }
+  Layout {
+    stretches,
+    gap: plan.gap,
+    limits,
+    sent: sent.size,
+    sent_by_quota,
+    longest_silence: none,
+    ticks_left: ticks_from_each(stretches),
+    all_ticks: ticks_from_each(from_on(open, sent.max() else Int.min_value()))[0],
+  }
+}
+
+pub fn Layout.with_longest_silence(self, longest_silence: Silence?) -> Layout {
+  Layout { ..self, longest_silence }
+}
+
+// Returns the closed time between a tick in one stretch and a tick in the same or a later one.
+pub fn Layout.closed_between(self, first: Size, last: Size) -> i128 {
+  on_the_clock = i128(@stretches[last].start) - @stretches[first].start
+  on_the_clock - (@ticks_left[first] - @ticks_left[last])
 }
 
 // Lowers the minimum of the limit at `index`, and takes away the minimums after it.
@@ -139,16 +164,29 @@ pub fn Layout.with_minimums_up_to(self, index: Size, at_least: Count) -> Layout 
   lowered
 }
 
-// Returns the time that's before `from`, or less than a gap after the latest prompt.
-fn too_early(sent: [Int], from: Int, gap: Gap) -> Span {
+// Returns the first time that isn't before `from`, or less than a gap after the latest prompt.
+fn earliest_time(sent: [Int], from: Int, gap: Gap) -> Int {
   claim every time: Int {
-    if time < Int.max_value() { result.has(time) != rules.is_future(sent, from, gap, time) }
+    if time < Int.max_value() { (time >= result) == rules.is_future(sent, from, gap, time) }
   }
 
-  latest = sent.max() else return Span { start: Int.min_value(), end: from }
+  latest = sent.max() else return from
 
   // A gap that reaches past the largest Int closes every window.
-  Span { start: Int.min_value(), end: max(from, latest.checked_add(gap) else Int.max_value()) }
+  max(from, latest.checked_add(gap) else Int.max_value())
+}
+
+// Leaves out the time that's before `start`.
+fn from_on(spans: [Span], start: Int) -> List<Span> {
+  var rest = copy spans[spans.partition_point(span => span.end <= start)..]
+  if rest.first() is some(first) and first.start < start { rest[0] = Span { ..first, start } }
+  rest
+}
+
+fn ticks_from_each(spans: [Span]) -> List<i128> {
+  var ticks = List.filled(spans.size + 1, i128(0))
+  for at, span in reverse spans { ticks[at] = ticks[at + 1] + span.end - span.start }
+  ticks
 }
 
 // A part that has already had more than its maximum just gets no more.
@@ -161,18 +199,15 @@ fn limit_for(quota: Quota, sent: Count, stretches: [Span]) -> Limit {
   }
 }
 
-fn open_stretches(plan: Plan, past: Span) -> List<Span> {
+fn open_stretches(plan: Plan) -> List<Span> {
   claim are_in_order(result)
-  claim every time: Int {
-    is_covered(result, time) == (rules.is_open(plan, time) and not past.has(time))
-  }
+  claim every time: Int { is_covered(result, time) == rules.is_open(plan, time) }
 
   claim every quota in plan.quotas {
     is_cut_at(result, quota.part.start) and is_cut_at(result, quota.part.end)
   }
 
-  closed = plan.blackouts + [past]
-  subtract(Cover(plan.windows), Cover(closed), quota_edges(plan.quotas))
+  subtract(Cover(plan.windows), Cover(plan.blackouts), quota_edges(plan.quotas))
 }
 
 fn quota_edges(quotas: [Quota]) -> Set<Int> {

@@ -44,3 +44,19 @@ test "busy redraws have the model's outcome" (seed: u64) {
     expect outcome(plan, sent, from) == model.outcome(plan, sent, from)
   }
 }
+
+test "the smallest limit is the least that any of the model's schedules needs" (seed: u64) {
+  var rng = random.new(seed)
+  for _ in 0..20 {
+    plan = busy_plan(edit rng)
+    sent = List.filled_by(rng.between(0, 1), _ => rng.between(-2, 6))
+    from = rng.between(-5, 7)
+    match model.outcome(plan, sent, from) {
+      :refused(reason) => expect plan.smallest_limit(sent, from) fails reason
+      :schedules(all) => {
+        needed = all.map(times => max(model.longest_silence(plan, sent, times), 1))
+        expect needed.min() == Int(plan.smallest_limit(sent, from))
+      }
+    }
+  }
+}

@@ -50,6 +50,18 @@ pub fn outcome(plan: Plan, sent: [Int], from: Int) -> Outcome {
   panic("with all the minimums back, nothing meets the quotas")
 }
 
+// Walks through the ticks from the latest prompt that was sent, and counts the open ones.
+pub fn longest_silence(plan: Plan, sent: [Int], times: [Int], end: Int = last_tick) -> Int {
+  var longest = 0, current = 0
+  for time in (sent.max() else 0)..end {
+    if times.has(time) { current = 0 }
+    if is_open(plan, time) { current += 1 }
+    longest = max(longest, current)
+  }
+
+  longest
+}
+
 pub type Outcome = schedules(List<List<Int>>) | refused(Refusal)
 
 fn meeting(quotas: [Quota], sent: [Int], sets: [List<Int>]) -> List<List<Int>> {

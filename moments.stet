@@ -11,6 +11,7 @@ import big { Nat }
 import random
 import ./engine/counting
 import ./engine/curves { Curve, Curves, shape_of }
+import ./engine/deadlines
 import ./engine/fit
 import ./engine/layout { Layout }
 import ./engine/rules { Schedule }
@@ -42,18 +43,23 @@ pub data Plan {
   // Times that are closed, even inside a window.
   blackouts: List<Span> = [],
   quotas: List<Quota> = [],
+  // The most open ticks from one prompt up to the next, before the first, or from the last one on.
+  // Closed time neither adds to a silence nor ends it.
+  longest_silence: Silence? = none,
 }
 
 // Why a plan has no valid schedule. Each count here includes the prompts that were already sent.
 pub type Refusal =
   // The count can't fit. This is the largest one that can.
   | too_many(largest: Count)
-  // The quotas, or the prompts already sent, come to more than the count. This is the smallest
-  // count that fits.
+  // The quotas, the limit on silence or the prompts already sent call for more than the count. This
+  // is the smallest count that fits.
   | too_few(smallest: Count)
   // No count meets the quotas. This is the index of the first one whose minimum can't be met along
   // with the minimums before it, and the largest `at_least` that it could have.
   | quota_unmet(quota: Size, largest: Count)
+  // No count keeps the limit on silence. This is the smallest limit that some count could keep.
+  | limit_too_short(smallest: Silence)
 
 Refusal is Shown {
   fn text(self) -> Text {
@@ -61,6 +67,8 @@ Refusal is Shown {
       :too_many(largest) => "the count is too large: the most that can fit is {largest}"
       :too_few(smallest) => "the count is too small: it has to be at least {smallest}"
       :quota_unmet(quota, largest) => "quota {quota} can't be met: the most it can get is {largest}"
+      :limit_too_short(smallest) =>
+        "the longest silence is too short: it has to be at least {smallest}"
     }
   }
 }
@@ -82,6 +90,9 @@ pub fn Plan.draw(self) -> List<Int> fails Refusal uses Random {
 //
 // The prompts in `sent` count toward the plan's count and quotas, and every new time is at least
 // the gap after all of them. They can be in any order, and don't have to obey the plan themselves.
+//
+// The current silence runs from the latest of them, or from the first open tick if there are none.
+// Open time before `from` counts toward it, so make a snooze a blackout too if it shouldn't.
 pub fn Plan.redraw(self, sent: [Int], from: Int) -> List<Int> fails Refusal uses Random {
   claim if succeeds { rules.is_valid(self, sent, from, result) }
   claim succeeds == rules.fits(self, sent, from, @count)
@@ -105,7 +116,7 @@ pub fn Plan.redraw(self, sent: [Int], from: Int) -> List<Int> fails Refusal uses
 // Fails if it has no schedule even without one. `sent` and `from` are as in `redraw`.
 pub fn Plan.smallest_limit(self, sent: [Int] = [], from: Int = Int.min_value()) -> Silence
     fails Refusal {
-  layout = Layout(self, sent, from)
+  layout = Layout(Plan { ..self, longest_silence: none }, sent, from)
   if fit.refusal(layout, @count) is some(reason) { fail reason }
   fit.smallest_limit(layout, @count)
 }
@@ -124,6 +135,8 @@ pub type Schedules {
   pub readonly from: Int,
   curves: Curves,
   curve: Curve,
+  // The valid schedules are this many of the curve's. Any that come after them begin too late.
+  valid: Nat,
 }
   claim @curves.gap == @plan.gap
   claim counts_valid(shape_of(@curve, @curves.shapes), @plan, @sent, @from)
@@ -168,7 +181,8 @@ pub fn Plan.schedules(self, sent: [Int] = [], from: Int = Int.min_value()) -> Sc
   var curves = Curves(@gap)
   curve = counting.build(edit curves, layout, @count - sent.size)
     else panic("a count that fits has a schedule")
-  Schedules { plan: self, sent, from, curves, curve }
+  valid = curves.total_by(curve, deadlines.for_first_prompt(layout)).magnitude
+  Schedules { plan: self, sent, from, curves, curve, valid }
 }
 
 // Returns exactly how many schedules there are.
@@ -176,7 +190,7 @@ pub fn Schedules.total(self) -> Nat {
   claim result.value() == @size() and @size() >= 1
 
   proof has_a_position(self)
-  @curves.total(@curve).magnitude
+  @valid
 }
 
 // Returns the schedule at this position in dictionary order, counting from 0, or none if there
@@ -212,8 +226,9 @@ pub fn Schedules.get(self, position: Nat) -> List<Int>? {
 
   claim terminates
 
-  later = try @total().checked_sub(position.add(Nat.from_u64(1)))
-  times = @curves.schedule(@curve, @plan.count - @sent.size, later.to_integer())
+  if position.compare(@valid) >= 0 { return none }
+  later = @curves.total(@curve).sub(position.add(Nat.from_u64(1)).to_integer())
+  times = @curves.schedule(@curve, @plan.count - @sent.size, later)
 
   // The check can't fail. It stays as a second line of defense.
   prove rules.is_valid(@plan, @sent, @from, times)

@@ -23,7 +23,7 @@ fn redraw_what_fits(edit plan: Plan, sent: [Int], from: Int) -> List<Int> {
         :quota_unmet(index, largest) => {
           plan.quotas[index] = Quota { ..plan.quotas[index], at_least: largest }
         }
-        :too_few(_) => fail refusal
+        :too_few(_) | :limit_too_short(_) => fail refusal
       }
 
       continue

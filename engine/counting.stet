@@ -9,6 +9,7 @@ import ../moments { Count, Span }
 import ./curves {
   Curve, Curves, Time, can_extend, is_extension, is_finished, is_known, is_padded, shape_of,
 }
+import ./deadlines
 import ./layout { Layout, Limit, are_in_order, are_placed, count_before, is_covered, keeps_limit }
 import ./rules { Schedule }
 import ./shapes { Shape }
@@ -114,6 +115,7 @@ pub fn build(edit curves: Curves, layout: Layout, count: Count) -> Curve? {
     invariant curves.gap == layout.gap and is_ahead(ahead, curves.shapes, layout, at, reached)
 
     var here = Map<State, Curve>()
+    due = deadlines.after_prompt_in(layout, at)
 
     // A prompt leads to a state with fewer left, so those are built first.
     entries = reached[at].entry_list().sorted_by(entry => entry.key.left)
@@ -156,7 +158,7 @@ pub fn build(edit curves: Curves, layout: Layout, count: Count) -> Curve? {
         choices_can_extend(choices, layout, starting, at, state, earliest)
       }
 
-      open = curves.extend_open(moved_on, max(earliest, stretch.start), stretch.end, rest, [])
+      open = curves.extend_open(moved_on, max(earliest, stretch.start), stretch.end, rest, due)
       spec opened = shape_of(open, curves.shapes)
       closed = curves.extend_closed(open, earliest)
       proof {

@@ -95,6 +95,13 @@ pub fn Curves.total(self, curve: Curve?) -> Integer {
   if curve is some(first) { @pieces[first].ways_at_start } else { Integer.from_int(0) }
 }
 
+// Returns the number of ways whose first prompt is by a deadline, if there is one.
+pub fn Curves.total_by(self, curve: Curve, deadline: Time?) -> Integer {
+  latest = deadline else return @total(curve)
+  late = @piece_at(curve, latest + 1) else return @total(curve)
+  @total(curve).sub(@pieces[late].ways_at(latest + 1))
+}
+
 // Extends a curve back to `start`, through time that takes no prompts.
 pub fn Curves.extend_closed(edit self, curve: Curve?, start: Time) -> Curve? {
   spec base = shape_of(curve, old @shapes)

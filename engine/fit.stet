@@ -36,10 +36,22 @@ pub fn refusal(layout: Layout, count: Count) -> Refusal? {
 
   claim never panics
 
-  largest = most_prompts(layout, Int.max_value()) else return unmet_quota(layout)
+  largest = most_prompts(layout, Int.max_value()) else return why_nothing_fits(layout)
   if largest < count { return :too_many(largest) }
   if most_prompts(layout, count) is not none { return none }
   :too_few(first_passing(count, largest, tried => most_prompts(layout, tried) is not none))
+}
+
+// The quotas are judged first, as if there were no limit on silence.
+fn why_nothing_fits(layout: Layout) -> Refusal {
+  longest = layout.longest_silence else return unmet_quota(layout)
+  if not can_keep(layout, none) { return unmet_quota(layout.with_longest_silence(none)) }
+  :limit_too_short(first_passing_i128(longest, layout.all_ticks, tried => can_keep(layout, tried)))
+}
+
+// Returns true if some count fits with this limit on silence.
+fn can_keep(layout: Layout, longest: Silence?) -> Bool {
+  most_prompts(layout.with_longest_silence(longest), Int.max_value()) is not none
 }
 
 // Returns true if some count fits, once the minimum at `index` is lowered and the later ones are

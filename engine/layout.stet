@@ -134,7 +134,7 @@ pub fn Layout.new(plan: Plan, sent: [Int], from: Int) -> Layout {
     limits,
     sent: sent.size,
     sent_by_quota,
-    longest_silence: none,
+    longest_silence: plan.longest_silence,
     ticks_left: ticks_from_each(stretches),
     all_ticks: ticks_from_each(from_on(open, sent.max() else Int.min_value()))[0],
   }

@@ -1,7 +1,7 @@
 // Says what a valid schedule is, and checks one against the plan as the caller gave it. Nothing
 // here depends on how schedules are counted or drawn.
 
-import ../moments { Count, Plan, Quota, Refusal }
+import ../moments { Count, Plan, Quota, Refusal, Silence, Span }
 
 pub spec fn is_open(plan: Plan, time: Int) -> Bool {
   (any window in plan.windows { window.start <= time < window.end })
@@ -27,6 +27,24 @@ pub spec fn meets(quota: Quota, at_least: Int, sent: [Int], times: [Int]) -> Boo
   total >= at_least and if quota.at_most is some(most) { total <= most or added == 0 } else { true }
 }
 
+pub spec fn open_ticks(plan: Plan, start: Int, end: Int) -> Int {
+  range_list(start, end).count(time => is_open(plan, time))
+}
+
+// Where the current silence starts. Those that ended with a sent prompt are over.
+pub spec fn silent_since(sent: [Int]) -> Int { sent.max() else Int.min_value() }
+
+// No silence is over the limit, whether it's before the new times, between two or after them.
+pub spec fn has_short_silences(plan: Plan, sent: [Int], times: [Int]) -> Bool {
+  if plan.longest_silence is some(longest) {
+    every i in 0..=times.size {
+      start = if i == 0 { silent_since(sent) } else { times[i - 1] }
+      end = if i == times.size { Int.max_value() } else { times[i] }
+      open_ticks(plan, start, end) <= longest
+    }
+  }
+}
+
 // The new times finish a schedule that began with `sent`.
 pub spec fn is_valid(plan: Plan, sent: [Int], from: Int, times: [Int]) -> Bool {
   sent.size + times.size == plan.count and is_allowed(plan, sent, from, times)
@@ -35,10 +53,11 @@ pub spec fn is_valid(plan: Plan, sent: [Int], from: Int, times: [Int]) -> Bool {
 // The new times obey everything in the plan apart from its count.
 pub spec fn is_allowed(plan: Plan, sent: [Int], from: Int, times: [Int]) -> Bool {
   are_available(plan, sent, from, times)
+    and has_short_silences(plan, sent, times)
     and every quota in plan.quotas { meets(quota, quota.at_least, sent, times) }
 }
 
-// The new times obey everything in the plan apart from its count and its quotas.
+// The new times obey everything in the plan apart from its count, its quotas and its silences.
 pub spec fn are_available(plan: Plan, sent: [Int], from: Int, times: [Int]) -> Bool {
   is_spaced(times, plan.gap) and every time in times {
     is_open(plan, time) and is_future(sent, from, plan.gap, time)
@@ -62,6 +81,11 @@ pub spec fn fits(plan: Plan, sent: [Int], from: Int, count: Int) -> Bool {
   }
 }
 
+// The plan would have a valid schedule if these were its count and its limit on silence.
+pub spec fn fits_with(plan: Plan, sent: [Int], from: Int, count: Int, longest: Silence?) -> Bool {
+  fits(Plan { ..plan, longest_silence: longest }, sent, from, count)
+}
+
 // This count fits, and no larger one does.
 pub spec fn is_largest_count(plan: Plan, sent: [Int], from: Int, largest: Int) -> Bool {
   fits(plan, sent, from, largest) and every count: Count {
@@ -81,7 +105,8 @@ pub spec fn minimum_up_to(i: Int, minimum: Int, index: Int, changed: Int) -> Int
   if i < index { minimum } else if i == index { changed } else { 0 }
 }
 
-// Some count would fit, if this quota's minimum were `at_least` and the later ones had none.
+// Some count would fit, if this quota's minimum were `at_least` and the later ones had none, and
+// there were no limit on silence.
 pub spec fn can_meet(plan: Plan, sent: [Int], from: Int, index: Int, at_least: Int) -> Bool {
   any schedule: Schedule {
     sent.size + schedule.times.size <= Int.max_value()
@@ -102,6 +127,14 @@ pub spec fn is_right(refusal: Refusal, plan: Plan, sent: [Int], from: Int) -> Bo
       and can_meet(plan, sent, from, index, largest)
       and not can_meet(plan, sent, from, index, largest + 1)
       and every count: Count { not fits(plan, sent, from, count) }
+    :limit_too_short(smallest) => plan.longest_silence is some(longest)
+      and longest < smallest
+      and (any count: Count { fits_with(plan, sent, from, count, smallest) })
+      and every other: Silence {
+        every count: Count {
+          if fits_with(plan, sent, from, count, other) { other >= smallest }
+        }
+      }
   }
 }
 
@@ -109,11 +142,49 @@ pub fn passes(plan: Plan, sent: [Int], from: Int, times: [Int]) -> Bool {
   claim result == is_valid(plan, sent, from, times)
 
   sent.size + times.size == plan.count
-    and times.all(time => plan.windows.any(window => window.has(time)))
-    and times.all(time => not plan.blackouts.any(blackout => blackout.has(time)))
+    and times.all(time => is_open_at(plan, time))
     and times.all(time => time >= from and sent.all(past => i128(time) - past >= plan.gap))
     and keeps_gap(times, plan.gap)
     and plan.quotas.all(quota => keeps_quota(quota, sent, times))
+    and keeps_silences_short(plan, sent, times)
+}
+
+fn keeps_silences_short(plan: Plan, sent: [Int], times: [Int]) -> Bool {
+  longest = plan.longest_silence else return true
+  var start = sent.max() else Int.min_value()
+  for time in times {
+    if count_open_ticks(plan, start, time) > longest { return false }
+    start = time
+  }
+
+  count_open_ticks(plan, start, Int.max_value()) <= longest
+}
+
+fn count_open_ticks(plan: Plan, start: Int, end: Int) -> i128 {
+  var ticks: i128 = 0, time = start
+  while time < end {
+    next = min(next_edge(plan.windows, time, end), next_edge(plan.blackouts, time, end))
+    if is_open_at(plan, time) { ticks += i128(next) - time }
+    time = next
+  }
+
+  ticks
+}
+
+// Returns the first place after `time` where a span starts or ends, or `end` if that comes first.
+fn next_edge(spans: [Span], time: Int, end: Int) -> Int {
+  var next = end
+  for span in spans {
+    if time < span.start { next = min(next, span.start) }
+    if time < span.end { next = min(next, span.end) }
+  }
+
+  next
+}
+
+fn is_open_at(plan: Plan, time: Int) -> Bool {
+  plan.windows.any(window => window.has(time))
+    and not plan.blackouts.any(blackout => blackout.has(time))
 }
 
 fn keeps_quota(quota: Quota, sent: [Int], times: [Int]) -> Bool {

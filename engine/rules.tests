@@ -29,3 +29,20 @@ test "the check keeps new times after the snooze, and a gap after what was sent"
   expect not passes(plan, [5, 1], 9, [8]) and not passes(plan, [5, 1], 0, [7])
   expect not passes(plan, [9, 15], 0, [1])
 }
+
+fn passes_with_limit(sent: [Int], times: [Int]) -> Bool {
+  windows = [span(20, 30), span(0, 10), span(2, 8)]
+  plan = Plan { windows, blackouts: [span(4, 6)], count: 2, gap: 1, longest_silence: 7 }
+  passes(plan, sent, 0, times)
+}
+
+test passes_with_limit {
+  [], [9, 26]  => true
+  [], [7, 24]  => true
+  [], [7, 25]  => false
+  [], [20, 26] => false
+  [], [9, 23]  => true
+  [], [9, 22]  => false
+  [15], [27]   => true
+  [15], [28]   => false
+}

@@ -4,7 +4,7 @@
 import big { Nat }
 import random
 import ../moments { Plan }
-import ./model { Outcome, SmallPlan, SmallTick, busy_plan }
+import ./model { Outcome, SmallPlan, SmallTick, busy_plan, ragged_plan }
 
 fn outcome(plan: Plan, sent: [Int], from: Int) -> Outcome {
   schedules = plan.schedules(sent, from) catch reason { return :refused(reason) }
@@ -45,13 +45,30 @@ test "busy redraws have the model's outcome" (seed: u64) {
   }
 }
 
+fn limited_plan(edit rng: random.Rng) -> Plan {
+  plan = if rng.chance(0.5) { busy_plan(edit rng) } else { ragged_plan(edit rng) }
+  Plan { ..plan, longest_silence: rng.between(1, 6) }
+}
+
+test "plans and redraws with a limit on silence have the model's outcome" (seed: u64) {
+  var rng = random.new(seed)
+  for _ in 0..20 {
+    plan = limited_plan(edit rng)
+    expect outcome(plan, [], 0) == model.outcome(plan, [], 0)
+
+    sent = List.filled_by(rng.between(0, 2), _ => rng.between(-2, 6))
+    from = rng.between(-1, 7)
+    expect outcome(plan, sent, from) == model.outcome(plan, sent, from)
+  }
+}
+
 test "the smallest limit is the least that any of the model's schedules needs" (seed: u64) {
   var rng = random.new(seed)
   for _ in 0..20 {
-    plan = busy_plan(edit rng)
+    plan = limited_plan(edit rng)
     sent = List.filled_by(rng.between(0, 1), _ => rng.between(-2, 6))
     from = rng.between(-5, 7)
-    match model.outcome(plan, sent, from) {
+    match model.outcome(Plan { ..plan, longest_silence: none }, sent, from) {
       :refused(reason) => expect plan.smallest_limit(sent, from) fails reason
       :schedules(all) => {
         needed = all.map(times => max(model.longest_silence(plan, sent, times), 1))

@@ -2,7 +2,7 @@
 // its types with the package.
 
 import random
-import ../moments { Plan, Quota, Refusal, Span }
+import ../moments { Plan, Quota, Refusal, Silence, Span }
 
 pub fn span(start: Int, end: Int) -> Span { Span { start, end } }
 
@@ -28,13 +28,21 @@ fn spaced_sets(plan: Plan, sent: [Int], from: Int) -> List<List<Int>> {
 // Returns the valid schedules in dictionary order, or why there are none.
 pub fn outcome(plan: Plan, sent: [Int], from: Int) -> Outcome {
   sets = spaced_sets(plan, sent, from)
-  allowed = meeting(plan.quotas, sent, sets)
+  within_quotas = meeting(plan.quotas, sent, sets)
+  allowed = within_quotas.filter(times => {
+    not (plan.longest_silence is some(limit) and longest_silence(plan, sent, times) > limit)
+  })
+
   valid = allowed.filter(times => sent.size + times.size == plan.count)
   if not valid.is_empty() { return :schedules(valid) }
 
   counts = allowed.map(times => sent.size + times.size)
   if counts.max() is some(largest) and largest < plan.count { return :refused(:too_many(largest)) }
   if counts.min() is some(smallest) { return :refused(:too_few(smallest)) }
+
+  if within_quotas.map(times => longest_silence(plan, sent, times)).min() is some(smallest) {
+    return :refused(:limit_too_short(smallest))
+  }
 
   // Put the minimums back a prompt at a time, until one is too much.
   var quotas = plan.quotas.map(quota => Quota { ..quota, at_least: 0 })
@@ -51,9 +59,9 @@ pub fn outcome(plan: Plan, sent: [Int], from: Int) -> Outcome {
 }
 
 // Walks through the ticks from the latest prompt that was sent, and counts the open ones.
-pub fn longest_silence(plan: Plan, sent: [Int], times: [Int], end: Int = last_tick) -> Int {
+pub fn longest_silence(plan: Plan, sent: [Int], times: [Int]) -> Int {
   var longest = 0, current = 0
-  for time in (sent.max() else 0)..end {
+  for time in (sent.max() else 0)..last_tick {
     if times.has(time) { current = 0 }
     if is_open(plan, time) { current += 1 }
     longest = max(longest, current)
@@ -85,6 +93,7 @@ pub const last_tick = 16
 pub type SmallTick = Int where 0 <= it <= last_tick
 pub type SmallCount = Int where 0 <= it <= 6
 pub type SmallGap = Int where 1 <= it <= 5
+pub type SmallSilence = Int where 1 <= it <= last_tick
 pub data SmallSpan { a: SmallTick, b: SmallTick }
 
 pub fn SmallSpan.span(self) -> Span { span(min(@a, @b), max(@a, @b)) }
@@ -101,6 +110,7 @@ pub data SmallPlan {
   quotas: List<SmallQuota>,
   count: SmallCount,
   gap: SmallGap,
+  longest_silence: SmallSilence?,
 } where windows.size <= 4, blackouts.size <= 2, quotas.size <= 4
 
 pub fn SmallPlan.plan(self) -> Plan {
@@ -110,6 +120,7 @@ pub fn SmallPlan.plan(self) -> Plan {
     quotas: @quotas.map(small => small.quota()),
     count: @count,
     gap: @gap,
+    longest_silence: @longest_silence.map(ticks => Silence(ticks)),
   }
 }
 
@@ -121,6 +132,18 @@ pub fn busy_plan(edit rng: random.Rng) -> Plan {
     quotas: List.filled_by(rng.between(0, 4), _ => random_quota(edit rng)),
     count: rng.between(1, 5),
     gap: rng.between(1, 4),
+  }
+}
+
+// These have many short stretches, so a limit on silence can often be kept though it's below the
+// gap.
+pub fn ragged_plan(edit rng: random.Rng) -> Plan {
+  Plan {
+    windows: [span(0, last_tick)],
+    blackouts: List.filled_by(rng.between(3, 8), _ => random_span(edit rng, 2)),
+    quotas: List.filled_by(rng.between(0, 2), _ => random_quota(edit rng)),
+    count: rng.between(1, 5),
+    gap: rng.between(2, 6),
   }
 }
 

@@ -18,6 +18,14 @@ fn main() {
     Plan { windows: waking_hours(1), count: 1_000, gap: 30_000 },
     Plan { windows: waking_hours(365), count: 5 * 365, gap: hour, quotas: daily },
     Plan { windows: waking_hours(90), count: 450, gap: hour },
+    Plan { windows: ragged, count: 5, gap: hour / 2, longest_silence: 4 * hour },
+    Plan {
+      windows: waking_hours(30),
+      count: 150,
+      gap: hour,
+      quotas: daily[..30],
+      longest_silence: 4 * hour,
+    },
   ]
 
   for plan in plans {

@@ -3,7 +3,7 @@
 
 import random
 import sim
-import ../moments { Plan, Quota }
+import ../moments { Plan, Quota, Span }
 import ./model { span }
 
 const hour = 3_600_000
@@ -35,4 +35,34 @@ test "any quotas that end together are cheap to count" (seed: u64) {
   })
 
   expect megabytes_to_count(Plan { ..day, quotas }) < 20
+}
+
+// A day in Unix milliseconds, whose breaks are shorter than an hour and differ from day to day.
+fn three_windows(day: Int) -> List<Span> {
+  midnight = 1_800_000_000_000 + day * 24 * hour
+  List.filled_by(3, i => {
+    start = midnight + (7 + 5 * i) * hour
+    span(start, start + 4 * hour + hour / 4 + 101 * (3 * day + i).pow(3))
+  })
+}
+
+// Gives a plan a limit on silence, from the tightest that it can keep to a loose one.
+fn with_each_limit(plan: Plan) -> Plan {
+  Plan { ..plan, longest_silence: plan.smallest_limit() + each(0, 1, 60_000, hour, 4 * hour) }
+}
+
+test "a day with three windows, three quotas and a limit on silence is cheap to count" {
+  windows = three_windows(0)
+  quotas = windows.map(window => {
+    Quota { part: span(window.start - 2 * hour, window.end), at_least: 2, at_most: 6 }
+  })
+
+  expect megabytes_to_count(with_each_limit(Plan { windows, count: 10, gap: hour, quotas })) < 20
+}
+
+test "a week with five prompts a day and a limit on silence is cheap to count" {
+  days = List.filled_by(7, three_windows)
+  quotas = days.map(day => Quota { part: span(day[0].start, day[2].end), at_least: 5, at_most: 5 })
+  week = Plan { windows: days.flat_map(day => day), count: 35, gap: hour, quotas }
+  expect megabytes_to_count(with_each_limit(week)) < 200
 }

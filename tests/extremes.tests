@@ -3,7 +3,7 @@
 
 import big { Nat }
 import random
-import ../moments { Count, Plan, Quota, Span }
+import ../moments { Count, Plan, Quota, Schedules, Span }
 import ./model { span }
 
 // A number that's near 0, near either end of an Int, or anywhere.
@@ -42,6 +42,14 @@ fn odd_plan(edit rng: random.Rng) -> Plan {
   }
 }
 
+fn expect_draws_in_order(schedules: Schedules, edit rng: random.Rng) {
+  last = schedules.total().checked_sub(Nat.from_u64(1)) else panic("there's a schedule")
+  earliest = schedules.get(Nat.zero()) else panic("0 is a position")
+  latest = schedules.get(last) else panic("the last position has a schedule")
+  expect earliest <= schedules.draw_seeded(edit rng) <= latest
+  expect schedules.get(schedules.total()) is none
+}
+
 test "a plan with extreme numbers is drawn or refused" (seed: u64) {
   var rng = random.new(seed)
   for _ in 0..30 {
@@ -49,13 +57,25 @@ test "a plan with extreme numbers is drawn or refused" (seed: u64) {
     sent = List.filled_by(rng.below(2), _ => odd_number(edit rng))
     from = if rng.chance(0.5) { Int.min_value() } else { odd_number(edit rng) }
     schedules = plan.schedules(sent, from) catch _ { continue }
+    expect_draws_in_order(schedules, edit rng)
 
-    last = schedules.total().checked_sub(Nat.from_u64(1)) else panic("there's a schedule")
-    earliest = schedules.get(Nat.zero()) else panic("0 is a position")
-    latest = schedules.get(last) else panic("the last position has a schedule")
-    expect earliest <= schedules.draw_seeded(edit rng) <= latest
-    expect schedules.get(schedules.total()) is none
+    smallest = plan.smallest_limit(sent, from)
+    for longest in [1, max(smallest - 1, 1), smallest, 2 * smallest, i128.max_value()] {
+      limited = Plan { ..plan, longest_silence: longest }
+      if longest < smallest {
+        expect limited.schedules(sent, from) fails _
+      } else {
+        expect_draws_in_order(limited.schedules(sent, from), edit rng)
+      }
+    }
   }
+}
+
+test "a limit that calls for a huge count is refused at once" {
+  plan = Plan { windows: [span(0, 1 << 60)], count: 5, gap: 2, longest_silence: 4 }
+  expect plan.draw() fails :too_few(288_230_376_151_711_743)
+  expect Plan { ..plan, count: 1 << 60 }.draw() fails :too_many(576_460_752_303_423_488)
+  expect Plan { ..plan, gap: 5 }.draw() fails :limit_too_short(5)
 }
 
 test "minimums as large as an Int get their exact refusals" {

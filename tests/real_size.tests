@@ -3,7 +3,7 @@
 
 import big { Nat }
 import random
-import ../moments { Plan, Quota }
+import ../moments { Plan, Quota, Silence }
 import ./model { is_open, span }
 
 // Counts schedules the plain way, one tick at a time, for a plan that lies between 0 and `end`.
@@ -99,4 +99,73 @@ test "a month in milliseconds gets five prompts every day" {
 
   times = plan.draw()
   expect days.all(day => times.count(time => day <= time < day + 24 * hour) == 5)
+}
+
+// Counts a plan that has a limit on silence and no quotas, by trying each tick for each prompt.
+fn count_by_prompts(plan: Plan, longest: Silence, end: Int) -> Nat {
+  open = List.filled_by(end, time => time).filter(time => is_open(plan, time))
+  if plan.count == 0 { return Nat.from_u64(u64(open.size <= longest)) }
+
+  // For each open tick, the ways to have had the latest prompt there.
+  var ways = List.filled_by(open.size, i => Nat.from_u64(u64(i <= longest)))
+  for _ in 1..plan.count {
+    ways = List.filled_by(open.size, j => {
+      total_where(ways, i => j - i <= longest and open[j] - open[i] >= plan.gap)
+    })
+  }
+
+  total_where(ways, i => open.size - i <= longest)
+}
+
+fn total_where(ways: [Nat], is_wanted: fn(Int) -> Bool) -> Nat {
+  var total = Nat.zero()
+  for i, count in ways {
+    if is_wanted(i) { total = total.add(count) }
+  }
+
+  total
+}
+
+test "near its smallest limit, a plan has as many schedules as a plain count finds" (seed: u64) {
+  var rng = random.new(seed)
+  plan = Plan {
+    windows: List.filled_by(10, i => span(12 * i + rng.below(6), 12 * (i + 1) - rng.below(6))),
+    count: rng.below(14),
+    gap: rng.between(1, 20),
+  }
+
+  smallest = plan.smallest_limit() catch _ {
+    expect count_by_prompts(plan, 120, 120).is_zero()
+    return
+  }
+
+  expect smallest == 1 or count_by_prompts(plan, smallest - 1, 120).is_zero()
+  for longest in [smallest, smallest + rng.between(1, 20)] {
+    limited = Plan { ..plan, longest_silence: longest }
+    expect limited.schedules().total() == count_by_prompts(plan, longest, 120)
+  }
+}
+
+test "no silence is over the limit, however often a day is redrawn" (seed: u64) {
+  var rng = random.new(seed)
+  longest = rng.between(130, 300)
+  plan = Plan {
+    windows: [span(480, 720), span(780, 1320)],
+    count: 5,
+    gap: 60,
+    longest_silence: longest,
+  }
+
+  // Time never passes a prompt that's due, so no redraw is refused.
+  var sent = List<Int>(), now = 0
+  while plan.schedules(sent, now).draw_seeded(edit rng) is [next, ..] {
+    now = min(now + rng.between(1, 200), next)
+    if now == next { sent.push(now) }
+  }
+
+  var silence = 0
+  for time in 0..1440 {
+    silence = (if sent.has(time) { 0 } else { silence }) + Int(is_open(plan, time))
+    expect silence <= longest
+  }
 }

@@ -115,7 +115,7 @@ pub fn Curves.extend_closed(edit self, curve: Curve?, start: Time) -> Curve? {
   // Two flat pieces are joined, or their boundary would split every curve that's built on them.
   @add(
     if piece.rest is none {
-      flat_piece(start, piece.end, piece.ways_at_start, piece.next)
+      Piece { ..piece, start }
     } else {
       flat_piece(start, piece.start, piece.ways_at_start, first)
     }

@@ -38,10 +38,11 @@ pub spec fn terms(polynomial: Polynomial, degree: Int, x: Int) -> Int {
 pub fn sum_up_to(polynomial: Polynomial, x: i128) -> Integer {
   claim result.value() == terms(polynomial, 1, x)
 
-  var sum = Integer.from_int(0), factor = Integer.from_int(1), degree = 0
-  if x == 0 { return sum }
+  first = polynomial else return Integer.from_int(0)
+  if x == 0 { return Integer.from_int(0) }
 
-  var at: read Polynomial = polynomial
+  var factor = Integer.from_i128(x), sum = factor.mul(first.constant), degree = 1
+  var at: read Polynomial = first.slope
   while at is some(term) {
     decreases term_count(at)
     invariant degree >= 0 and factor.value() == basis(degree, x)

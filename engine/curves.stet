@@ -41,6 +41,7 @@ pub type Curves {
       and @shapes[i] == shape_of_piece(piece, @shapes)
       and piece.ways_at_start.value() == shapes.total(@shapes[i])
   }
+  claim every piece in @pieces { piece.rest is not none or piece.ways.slope is none }
   // Links only lead to older pieces, so following them comes to an end.
   claim every i, piece in @pieces {
     most_pieces(piece.rest) <= i and most_pieces(piece.next) <= i
@@ -57,6 +58,8 @@ pub type Piece {
   // The piece that a prompt here leads to, a gap later. A flat piece takes no prompts.
   rest: Curve?,
   has_deadline: Bool,
+  // If there's a deadline, this is how much later it's too late for the next prompt.
+  reach: ProofOnly<Time>,
   // The piece that starts where this one ends.
   next: Curve?,
   ways_at_start: Integer,
@@ -97,7 +100,12 @@ pub fn Curves.total(self, curve: Curve?) -> Integer {
 
 // Returns the number of ways whose first prompt is by a deadline, if there is one.
 pub fn Curves.total_by(self, curve: Curve, deadline: Time?) -> Integer {
+  spec shape = shape_of(curve, @shapes)
+  claim result.value()
+    == shapes.total(shape) - if deadline is some(last) { shapes.ways(shape, last + 1) } else { 0 }
+
   latest = deadline else return @total(curve)
+  proof tail_has_ways(shape, latest + 1, latest + 1)
   late = @piece_at(curve, latest + 1) else return @total(curve)
   @total(curve).sub(@pieces[late].ways_at(latest + 1))
 }
@@ -136,25 +144,99 @@ pub fn Curves.extend_open(
   spec after = shape_of(rest, old @shapes)
   spec is_possible = is_known(curve, old @shapes)
     and is_known(rest, old @shapes)
-    and can_extend(base, after, old @gap, start, end)
+    and can_extend(base, after, old @gap, deadlines, start, end)
   claim is_known(result, @shapes)
   claim if is_possible {
-    is_extension(shape_of(result, @shapes), base, after, @gap, start, end)
+    is_extension(shape_of(result, @shapes), base, after, @gap, deadlines, start, end)
   }
 
   var result = curve
   segments = @segments(rest, start, end, deadlines)
-  for segment in reverse segments {
+  spec var built = max(start, end)
+  proof if is_possible {
+    none_start_past_curve(
+      after,
+      @gap,
+      deadlines,
+      start,
+      end_of(segments, segments.size, start),
+      end,
+    )
+  }
+
+  for _at, segment in reverse segments {
+    invariant @gap == old @gap and (old @shapes).is_prefix_of(@shapes)
+    invariant end_of(segments, _at, start) <= built <= max(start, end)
+    invariant if is_possible {
+      is_known(result, @shapes)
+        and is_extension(shape_of(result, @shapes), base, after, @gap, deadlines, built, end)
+        and none_start_in(after, @gap, deadlines, end_of(segments, _at, start), built)
+    }
+
+    prove shape_of(segment.rest, @shapes) == shape_of(segment.rest, old @shapes)
+    prove shape_of(segment.late, @shapes) == shape_of(segment.late, old @shapes)
     (slope, origin) = @ways_to_go_on(segment)
 
     // Time in which no prompt can meet its deadline is as good as closed, and needs no piece of its
     // own. Under a tight limit that's nearly all of it.
-    if slope is none { continue }
+    if slope is none {
+      proof if is_possible {
+        none_start_without_slope(after, @gap, deadlines, segment, old @shapes, origin)
+      }
+
+      proof if is_possible {
+        none_start_in_either(after, @gap, deadlines, segment.start, segment.end, built)
+      }
+
+      continue
+    }
+
+    spec so_far = shape_of(result, @shapes)
     result = @extend_closed(result, segment.end)
+    spec padded = shape_of(result, @shapes)
+    proof if is_possible {
+      padding_extends(padded, so_far, base, after, @gap, deadlines, segment.end, built, end)
+    }
+
+    prove shape_of(segment.rest, @shapes) == shape_of(segment.rest, old @shapes)
+    spec summed = slope
     result = @extend_by_sum(result, segment, slope, origin)
+    proof if is_possible {
+      sum_extends(
+        shape_of(result, @shapes),
+        padded,
+        base,
+        after,
+        @gap,
+        deadlines,
+        segment,
+        old @shapes,
+        summed,
+        origin,
+        end,
+      )
+    }
+
+    spec built = segment.start
   }
 
-  @extend_closed(result, start)
+  spec so_far = shape_of(result, @shapes)
+  result = @extend_closed(result, start)
+  proof if is_possible {
+    padding_extends(
+      shape_of(result, @shapes),
+      so_far,
+      base,
+      after,
+      @gap,
+      deadlines,
+      start,
+      built,
+      end,
+    )
+  }
+
+  result
 }
 
 // Returns the schedule of `count` prompts that has `later` others after it in dictionary order.
@@ -187,7 +269,7 @@ pub fn Curves.schedule(self, curve: Curve, count: Int, take later: Integer) -> L
 
       spec passed = part_of(at, @shapes)
       proof if is_possible {
-        shapes.leads_to_next(whole, @gap, times, wanted - skip.value(), passed, from)
+        shapes.leads_to_next(whole, @gap, wanted, times, skip.value(), passed, from)
       }
 
       spec from = passed.end
@@ -231,8 +313,9 @@ pub fn Curves.schedule(self, curve: Curve, count: Int, take later: Integer) -> L
     shapes.leads_on(
       whole,
       @gap,
+      wanted,
       times,
-      wanted - skip.value(),
+      skip.value(),
       shape_of(at, @shapes),
       from,
       Schedule { times: [] },
@@ -244,6 +327,23 @@ pub fn Curves.schedule(self, curve: Curve, count: Int, take later: Integer) -> L
 
 // Returns the ways to go on from a prompt in a segment, as a polynomial and its origin.
 fn Curves.ways_to_go_on(self, segment: Segment) -> (Polynomial, Time) {
+  spec after = shape_of(segment.rest, @shapes)
+  spec is_possible = is_covered_by(segment, after, shape_of(segment.late, @shapes), @gap)
+  claim if is_possible {
+    segment.end <= result.1
+      and shapes.is_slope(
+        result.0,
+        result.1,
+        after,
+        @gap,
+        reach_of(segment),
+        segment.start,
+        segment.end,
+      )
+  } by {
+    makes_slope(segment, after, shape_of(segment.late, @shapes), @gap, result.0, result.1)
+  }
+
   rest = @pieces[segment.rest]
   origin = rest.origin - @gap
   (some(reach), some(id)) = (segment.reach, segment.late) else return (rest.ways, origin)
@@ -260,14 +360,15 @@ fn Curves.extend_by_sum(
   take slope: Polynomial,
   origin: Time,
 ) -> Curve {
+  proved require is_known(segment.rest, @shapes)
   claim is_known(result, @shapes)
   claim is_sum(
     shape_of(result, @shapes),
     shape_of(next, old @shapes),
     shape_of(segment.rest, old @shapes),
-    @gap,
-    segment.start,
-    segment.end,
+    segment,
+    old slope,
+    origin,
   )
 
   Segment { start, end, rest, reach, .. } = segment
@@ -277,7 +378,17 @@ fn Curves.extend_by_sum(
   ways_at_start = constant.add(sum_up_to(slope, origin - start))
   ways = Frozen.of(Sum { constant, slope })
   has_deadline = reach is not none
-  @add(Piece { start, end, origin, ways, rest, has_deadline, next, ways_at_start })
+  @add(Piece {
+    start,
+    end,
+    origin,
+    ways,
+    rest,
+    has_deadline,
+    reach: proof_only(reach else 0),
+    next,
+    ways_at_start,
+  })
 }
 
 fn Piece.ways_at(self, time: Time) -> Integer {
@@ -292,8 +403,38 @@ fn Curves.segments(
   end: Time,
   deadlines: [Deadline],
 ) -> List<Segment> {
+  spec whole = shape_of(curve, @shapes)
+  spec is_possible = can_follow(whole, @gap, deadlines, start, end)
+  claim are_joined(result, @shapes, start, end)
+  claim end_of(result, result.size, start) >= end
+    or tail_at(whole, end_of(result, result.size, start) + @gap) is :zero
+  claim if is_possible {
+    every segment in result { is_segment_of(whole, @gap, deadlines, segment, @shapes) }
+  }
+
   var found = List<Segment>(), time = start, rest = curve, late = curve
+  spec var rest_time: Int = start + @gap
+  spec var late_time: Int = start + @gap
   while time < end {
+    decreases end - time
+    invariant start <= time
+      and time == end_of(found, found.size, start)
+      and are_joined(found, @shapes, start, end)
+    invariant rest == curve
+      or (rest_time <= time + @gap and shape_of(rest, @shapes) == tail_at(whole, rest_time))
+    invariant if is_possible {
+      late == curve
+        or (shape_of(late, @shapes) == tail_at(whole, late_time) and every each in deadlines {
+          each.end <= time or late_time <= time + max(each.wait + 1, @gap)
+        })
+    }
+
+    invariant if is_possible {
+      every each in found { is_segment_of(whole, @gap, deadlines, each, @shapes) }
+    }
+
+    proof tail_of_tail(whole, rest_time, time + @gap)
+    spec rest_time = time + @gap
     piece = @piece_at(rest, time + @gap) else break
     var segment = Segment {
       start: time,
@@ -305,9 +446,22 @@ fn Curves.segments(
 
     if deadlines.first_where(each => time < each.end) is some(deadline) {
       reach = max(deadline.wait + 1, @gap)
+      proof tail_of_tail(whole, late_time, time + reach)
+      spec late_time = time + reach
       late = @piece_at(late, time + reach)
       segment = Segment { ..segment, end: min(segment.end, deadline.end), reach, late }
       if late is some(id) { segment.end = min(segment.end, @pieces[id].end - reach) }
+    }
+
+    prove every tick in time..segment.end {
+      reach_at(deadlines, @gap, tick) == reach_of(segment)
+    } by {
+      deadline_stays(deadlines, time, tick)
+    }
+
+    prove if is_possible { is_segment_of(whole, @gap, deadlines, segment, @shapes) } by {
+      tail_is_sound(whole, @gap, time + @gap)
+      tail_of_tail(whole, time + @gap, time + (segment.reach else @gap))
     }
 
     found.push(segment)
@@ -320,9 +474,14 @@ fn Curves.segments(
 
 // Follows a curve to its first piece that ends after a time.
 fn Curves.piece_at(self, curve: Curve?, time: Time) -> Curve? {
+  claim is_known(result, @shapes)
+  claim shape_of(result, @shapes) == tail_at(shape_of(curve, @shapes), time)
+  claim if result is some(id) { @pieces[id].end > time }
+
   var at = curve
   while at is some(id) and @pieces[id].end <= time {
     decreases most_pieces(at)
+    invariant tail_at(shape_of(at, @shapes), time) == tail_at(shape_of(curve, @shapes), time)
 
     at = @pieces[id].next
   }
@@ -331,7 +490,7 @@ fn Curves.piece_at(self, curve: Curve?, time: Time) -> Curve? {
 }
 
 fn Curves.add(edit self, take piece: Piece) -> Curve {
-  proved require are_links_known(piece, @shapes)
+  proved require are_links_known(piece, @shapes), piece.rest is not none or piece.ways.slope is none
   proved require piece.ways_at_start.value() == shapes.total(shape_of_piece(piece, @shapes))
   claim Int(result) == old @shapes.size
     and @shapes == old @shapes + [shape_of_piece(piece, old @shapes)]
@@ -350,6 +509,7 @@ fn flat_piece(start: Time, end: Time, ways: Integer, next: Curve?) -> Piece {
     ways: flat,
     rest: none,
     has_deadline: false,
+    reach: proof_only(0),
     next,
     ways_at_start: ways,
   }
@@ -387,9 +547,9 @@ spec fn shape_of_piece(piece: Piece, known: [Shape]) -> Shape {
     start: piece.start,
     end: piece.end,
     origin: piece.origin,
-    constant: piece.ways.constant.value(),
-    slope: piece.ways.slope,
+    ways: piece.ways,
     rest,
+    reach: if piece.has_deadline { some(piece.reach) } else { none },
     next,
   })
 }
@@ -405,16 +565,17 @@ pub spec fn is_finished(shape: Shape, gap: Int, end: Int) -> Bool {
 
 // The shape counts the same schedules as `base`, and starts by `start`.
 pub spec fn is_padded(shape: Shape, base: Shape, gap: Int, start: Int) -> Bool {
-  is_extension(shape, base, :zero, gap, start, start)
+  is_extension(shape, base, :zero, gap, [], start, start)
 }
 
 // The shape counts the schedules of `base`, and those with a first prompt from `start` up to `end`
-// that goes on with one of `rest`'s.
+// that goes on in time with one of `rest`'s.
 pub spec fn is_extension(
   shape: Shape,
   base: Shape,
   rest: Shape,
   gap: Int,
+  deadlines: [Deadline],
   start: Int,
   end: Int,
 ) -> Bool {
@@ -436,25 +597,62 @@ pub spec fn is_extension(
     and every schedule: Schedule {
       shapes.holds(shape, gap, schedule.times)
         == (shapes.holds(base, gap, schedule.times)
-          or starts_in(rest, gap, start, end, schedule.times))
+          or starts_in(rest, gap, deadlines, start, end, schedule.times))
     }
 }
 
-pub spec fn starts_in(rest: Shape, gap: Int, start: Int, end: Int, times: [Int]) -> Bool {
+pub spec fn starts_in(
+  rest: Shape,
+  gap: Int,
+  deadlines: [Deadline],
+  start: Int,
+  end: Int,
+  times: [Int],
+) -> Bool {
   times.size > 0
     and start <= times[0] < end
     and shapes.starts_from(times[1..], times[0] + gap)
+    and shapes.is_in_reach(reach_at(deadlines, gap, times[0]), times)
     and shapes.holds(rest, gap, times[1..])
 }
 
+// How long after a prompt at this time it's too late for the next one, if it ever is.
+pub spec fn reach_at(deadlines: [Deadline], gap: Int, time: Int) -> Int? {
+  deadline = try deadlines.first_where(each => time < each.end)
+  max(deadline.wait + 1, gap)
+}
+
 // What `extend_open` needs of its curves.
-pub spec fn can_extend(base: Shape, rest: Shape, gap: Int, start: Int, end: Int) -> Bool {
+pub spec fn can_extend(
+  base: Shape,
+  rest: Shape,
+  gap: Int,
+  deadlines: [Deadline],
+  start: Int,
+  end: Int,
+) -> Bool {
   shapes.is_sound(base, gap)
     and (if base is :piece(was) { end <= was.start <= max(start, end) })
+    and can_follow(rest, gap, deadlines, start, end)
+    and if start < end and rest is :piece(after) and base is :piece(was) {
+      was.left == after.left + 1
+    }
+}
+
+// The curve covers each time that a prompt from `start` up to `end` can lead to.
+pub spec fn can_follow(rest: Shape, gap: Int, deadlines: [Deadline], start: Int, end: Int) -> Bool {
+  are_shortest_first(deadlines)
     and if start < end and rest is :piece(after) {
       shapes.is_sound(rest, gap)
         and after.start <= start + gap
-        and (after.left > 0 or after.end >= end + gap)
-        and if base is :piece(was) { was.left == after.left + 1 }
+        and (after.left > 0
+          or (after.end >= end + gap
+            and every deadline in deadlines { after.end > deadline.end + deadline.wait }))
     }
+}
+
+pub spec fn are_shortest_first(deadlines: [Deadline]) -> Bool {
+  every j in 0..deadlines.size {
+    every i in 0..j { deadlines[i].wait <= deadlines[j].wait }
+  }
 }

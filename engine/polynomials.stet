@@ -67,13 +67,19 @@ fn value_at(polynomial: Polynomial, x: i128) -> Integer {
   sum.constant.add(sum_up_to(sum.slope, x))
 }
 
-fn slope_of(polynomial: Polynomial) -> Polynomial { (try polynomial).slope }
+pub fn slope_of(polynomial: Polynomial) -> Polynomial { (try polynomial).slope }
 
 // Returns the polynomial whose value at x is a(a_from + x) - b(b_from + x).
 pub fn difference(a: Polynomial, a_from: i128, b: Polynomial, b_from: i128) -> Polynomial {
+  claim is_difference(result, a, a_from, b, b_from)
+
   // A coefficient is the value at 0 of a slope, or of a slope's slope, and so on.
   var constants = List<Integer>(), plus = copy a, minus = copy b
   while plus is not none or minus is not none {
+    decreases term_count(plus) + term_count(minus)
+    invariant values_of(constants) + differences(plus, a_from, minus, b_from)
+      == differences(a, a_from, b, b_from)
+
     constants.push(value_at(plus, a_from).sub(value_at(minus, b_from)))
     plus = slope_of(plus)
     minus = slope_of(minus)
@@ -84,8 +90,12 @@ pub fn difference(a: Polynomial, a_from: i128, b: Polynomial, b_from: i128) -> P
 
 // Zeros at the end are left out, so that a polynomial that's always 0 is none.
 fn with_coefficients(constants: [Integer]) -> Polynomial {
+  claim has_coefficients(result, values_of(constants))
+
   var built: Polynomial = none
-  for constant in reverse constants {
+  for _at, constant in reverse constants {
+    invariant has_coefficients(built, values_of(constants)[_at..])
+
     if built is not none or not constant.is_zero() {
       built = Frozen.of(Sum { constant, slope: built })
     }

@@ -1,11 +1,11 @@
 // Says what a curve means. Nothing here runs.
 //
 // A *shape* is a curve as a proof sees it. It holds the pieces that it links to, so it stays the
-// same as other pieces are added, and its numbers are plain Ints.
+// same as other pieces are added, and its times are plain Ints.
 
 part proofs/shapes
 
-import ./polynomials { Polynomial, terms }
+import ./polynomials { Polynomial, slope_of, terms }
 import ./rules { Schedule }
 
 pub spec type Shape = zero | piece(Part)
@@ -16,9 +16,9 @@ pub spec data Part {
   start: Int,
   end: Int,
   origin: Int,
-  constant: Int,
-  slope: Polynomial,
+  ways: Polynomial,
   rest: Shape,
+  reach: Int?,
   next: Shape,
 }
 
@@ -30,16 +30,14 @@ pub spec fn ways(shape: Shape, time: Int) -> Int {
   }
 }
 
-pub spec fn polynomial(part: Part, time: Int) -> Int {
-  part.constant + terms(part.slope, 1, part.origin - time)
-}
+pub spec fn polynomial(part: Part, time: Int) -> Int { terms(part.ways, 0, part.origin - time) }
 
 // The curve's value at its start.
 pub spec fn total(shape: Shape) -> Int {
   if shape is :piece(part) { polynomial(part, part.start) } else { 0 }
 }
 
-// The pieces fit together. Each one meets the next, and sums a piece that covers it a gap later.
+// The pieces fit together. Each one meets the next, and leads to one that covers it a gap later.
 pub spec fn is_sound(shape: Shape, gap: Int) -> Bool {
   match shape {
     :zero => true
@@ -53,48 +51,98 @@ pub spec fn fits_links(part: Part, gap: Int) -> Bool {
     and (if part.next is :piece(next) { next.start == part.end and next.left == part.left })
     and (if part.rest is :piece(rest) {
       rest.left == part.left - 1
-        and rest.origin == part.origin + gap
         and rest.start <= part.start + gap
         and rest.end >= part.end + gap
-        and part.slope is some(sum)
-        and sum.constant.value() == rest.constant
-        and identical(sum.slope, rest.slope)
+        and (if part.reach is some(reach) {
+          reach >= gap and (rest.left > 0 or rest.end >= part.end + reach)
+        })
+        and is_slope(
+          slope_of(part.ways),
+          part.origin,
+          part.rest,
+          gap,
+          part.reach,
+          part.start,
+          part.end,
+        )
     } else {
-      part.slope is none
+      slope_of(part.ways) is none
     })
     and if part.left == 0 {
-      part.constant == 1 and part.rest is :zero and part.next is :zero
+      terms(part.ways, 0, 0) == 1 and part.rest is :zero and part.next is :zero
     } else {
       part.left > 0 and polynomial(part, part.end) == total(part.next)
     }
 }
 
+// The ways in `rest` that come too late to follow a prompt at this time.
+pub spec fn missed(rest: Shape, reach: Int?, time: Int) -> Int {
+  if reach is some(ticks) { ways(rest, time + ticks) } else { 0 }
+}
+
+// From `start` up to `end`, the polynomial gives the ways to go on from a prompt.
+pub spec fn is_slope(
+  slope: Polynomial,
+  origin: Int,
+  rest: Shape,
+  gap: Int,
+  reach: Int?,
+  start: Int,
+  end: Int,
+) -> Bool {
+  opaque
+  every time in start..end {
+    terms(slope, 0, origin - time) == ways(rest, time + gap) - missed(rest, reach, time)
+  }
+}
+
 // The ways from an open tick are those that pass it by, and those that put a prompt there.
 pub proof fn ways_add_up(part: Part, gap: Int, time: Int) {
   require is_sound(:piece(part), gap), part.left > 0, part.start <= time < part.end
-  claim ways(:piece(part), time) == ways(:piece(part), time + 1) + ways(part.rest, time + gap)
+  claim ways(:piece(part), time)
+    == ways(:piece(part), time + 1)
+      + ways(part.rest, time + gap)
+      - missed(part.rest, part.reach, time)
 
-  polynomials.terms_add_up(part.slope, 1, part.origin - time)
+  if part.rest is :piece(_) {
+    slope_at(
+      slope_of(part.ways),
+      part.origin,
+      part.rest,
+      gap,
+      part.reach,
+      part.start,
+      part.end,
+      time,
+    )
+  }
+
+  polynomials.rises_by_slope(part.ways, part.origin - time)
 }
 
 pub proof fn ways_never_rise(shape: Shape, gap: Int, time: Int, later: Int) {
   require is_sound(shape, gap), time <= later, if shape is :piece(part) { part.start <= time }
-  decreases (piece_count(shape), later - time)
+  decreases (piece_count(shape), if shape is :piece(part) { max(part.end - time, 0) } else { 0 })
   claim ways(shape, time) >= ways(shape, later) >= 0
 
-  if shape is :piece(part) and time < later and part.left > 0 {
+  if shape is :piece(part) and part.left > 0 {
     if time >= part.end {
       ways_never_rise(part.next, gap, time, later)
     } else {
       ways_add_up(part, gap, time)
-      ways_are_natural(part.rest, gap, time + gap)
-      ways_never_rise(shape, gap, time + 1, later)
+      ways_never_rise(part.rest, gap, time + gap, time + max(part.reach else gap, gap))
+      ways_never_rise(shape, gap, time + 1, max(later, time + 1))
     }
   }
 }
 
 pub spec fn starts_from(times: [Int], earliest: Int) -> Bool {
   times.size == 0 or times[0] >= earliest
+}
+
+// If the first time has a deadline, there's a second one that meets it.
+pub spec fn is_in_reach(reach: Int?, times: [Int]) -> Bool {
+  if reach is some(ticks) { times.size > 1 and times[1] < times[0] + ticks }
 }
 
 // This is one of the schedules that the curve counts.
@@ -108,6 +156,7 @@ pub spec fn holds(shape: Shape, gap: Int, times: [Int]) -> Bool {
     } else {
       times[0] >= part.start
         and starts_from(times[1..], times[0] + gap)
+        and is_in_reach(part.reach, times)
         and holds(part.rest, gap, times[1..])
     }
   }
@@ -122,7 +171,9 @@ pub spec fn later_than(shape: Shape, times: [Int]) -> Int {
     } else if times[0] >= part.end {
       later_than(part.next, times)
     } else {
-      ways(shape, times[0] + 1) + later_than(part.rest, times[1..])
+      ways(shape, times[0] + 1)
+        + later_than(part.rest, times[1..])
+        - missed(part.rest, part.reach, times[0])
     }
   }
 }
@@ -141,9 +192,24 @@ pub proof fn numbers_are_in_range(shape: Shape, gap: Int, time: Int, times: [Int
       numbers_are_in_range(part.next, gap, first, times)
     } else {
       ways_add_up(part, gap, first)
-      ways_are_natural(shape, gap, first + 1)
+      ways_never_rise(shape, gap, first + 1, first + 1)
       numbers_are_in_range(part.rest, gap, first + gap, times[1..])
+      if part.reach is some(reach) { ways_never_rise(part.rest, gap, times[1] + 1, first + reach) }
     }
+  }
+}
+
+// Those that start earlier are numbered from that value up.
+pub proof fn number_tells_start(shape: Shape, gap: Int, time: Int, times: [Int]) {
+  require is_sound(shape, gap), holds(shape, gap, times)
+  require shape is :piece(part) and part.start <= time and (part.left > 0 or time < part.end)
+  claim starts_from(times, time) == (later_than(shape, times) < ways(shape, time))
+
+  if starts_from(times, time) {
+    numbers_are_in_range(shape, gap, time, times)
+  } else {
+    numbers_are_in_range(shape, gap, times[0], times)
+    ways_never_rise(shape, gap, times[0] + 1, time)
   }
 }
 
@@ -168,21 +234,23 @@ pub proof fn numbers_are_in_order(shape: Shape, gap: Int, a: [Int], b: [Int]) {
   }
 }
 
-// `times` lead from the whole curve to `shape`, where the next prompt can't be before `from`, and
-// `passed` schedules come after all that begin this way.
+// `times` lead from the whole curve to `shape`, where the next prompt can't be before `from`. With
+// the schedule that's numbered `skip` there, they make the one that's numbered `wanted`.
 pub spec fn leads_to(
   whole: Shape,
   gap: Int,
+  wanted: Int,
   times: [Int],
-  passed: Int,
+  skip: Int,
   shape: Shape,
   from: Int,
 ) -> Bool {
   opaque
   every rest: Schedule {
-    if holds(shape, gap, rest.times) and starts_from(rest.times, from) {
-      holds(whole, gap, times + rest.times)
-        and later_than(whole, times + rest.times) == passed + later_than(shape, rest.times)
+    if holds(shape, gap, rest.times)
+        and starts_from(rest.times, from)
+        and later_than(shape, rest.times) == skip {
+      holds(whole, gap, times + rest.times) and later_than(whole, times + rest.times) == wanted
     }
   }
 }
@@ -190,58 +258,65 @@ pub spec fn leads_to(
 pub proof fn leads_on(
   whole: Shape,
   gap: Int,
+  wanted: Int,
   times: [Int],
-  passed: Int,
+  skip: Int,
   shape: Shape,
   from: Int,
   rest: Schedule,
 ) {
-  require leads_to(whole, gap, times, passed, shape, from)
+  require leads_to(whole, gap, wanted, times, skip, shape, from)
   require holds(shape, gap, rest.times), starts_from(rest.times, from)
+  require later_than(shape, rest.times) == skip
   claim holds(whole, gap, times + rest.times)
-  claim later_than(whole, times + rest.times) == passed + later_than(shape, rest.times)
+  claim later_than(whole, times + rest.times) == wanted
 }
 
 pub proof fn leads_to_next(
   whole: Shape,
   gap: Int,
+  wanted: Int,
   times: [Int],
-  passed: Int,
+  skip: Int,
   part: Part,
   from: Int,
 ) {
   require fits_links(part, gap), from <= part.end
-  require leads_to(whole, gap, times, passed, :piece(part), from)
-  claim leads_to(whole, gap, times, passed, part.next, part.end)
+  require leads_to(whole, gap, wanted, times, skip, :piece(part), from)
+  claim leads_to(whole, gap, wanted, times, skip, part.next, part.end)
 }
 
 pub proof fn leads_to_rest(
   whole: Shape,
   gap: Int,
+  wanted: Int,
   times: [Int],
-  passed: Int,
+  skip: Int,
   part: Part,
   from: Int,
   time: Int,
 ) {
-  require part.start <= from <= time < part.end
-  require leads_to(whole, gap, times, passed, :piece(part), from)
+  require is_sound(:piece(part), gap), part.start <= from <= time < part.end
+  require leads_to(whole, gap, wanted, times, skip, :piece(part), from)
+  require skip >= ways(:piece(part), time + 1)
 
-  spec all_passed = passed + ways(:piece(part), time + 1)
-  claim leads_to(whole, gap, times + [time], all_passed, part.rest, time + gap)
+  spec left = skip - ways(:piece(part), time + 1) + missed(part.rest, part.reach, time)
+  claim leads_to(whole, gap, wanted, times + [time], left, part.rest, time + gap)
 
   prove every rest: Schedule {
-    if holds(part.rest, gap, rest.times) and starts_from(rest.times, time + gap) {
+    if holds(part.rest, gap, rest.times)
+        and starts_from(rest.times, time + gap)
+        and later_than(part.rest, rest.times) == left {
       holds(whole, gap, (times + [time]) + rest.times)
-        and later_than(whole, (times + [time]) + rest.times)
-          == all_passed + later_than(part.rest, rest.times)
+        and later_than(whole, (times + [time]) + rest.times) == wanted
     }
   } by {
     longer = Schedule { times: [time] + rest.times }
     prove longer.times[1..] == rest.times
     prove times + longer.times == (times + [time]) + rest.times
-    leads_on(whole, gap, times, passed, :piece(part), from, longer)
+    if part.reach is some(reach) { number_tells_start(part.rest, gap, time + reach, rest.times) }
+    leads_on(whole, gap, wanted, times, skip, :piece(part), from, longer)
   }
 
-  unfold leads_to(whole, gap, times + [time], all_passed, part.rest, time + gap)
+  unfold leads_to(whole, gap, wanted, times + [time], left, part.rest, time + gap)
 }

@@ -164,6 +164,7 @@ proof fn choices_can_extend(
     choices.base,
     choices.rest,
     layout.gap,
+    [],
     max(earliest, stretch.start),
     stretch.end,
   )
@@ -184,7 +185,7 @@ proof fn choices_make_curve(
   spec stretch = layout.stretches[at]
   spec start = max(earliest, stretch.start)
 
-  require is_extension(open, choices.base, choices.rest, layout.gap, start, stretch.end)
+  require is_extension(open, choices.base, choices.rest, layout.gap, [], start, stretch.end)
   require is_padded(closed, open, layout.gap, earliest)
 
   claim is_curve_for(closed, layout, at, state, earliest)

@@ -4,7 +4,7 @@ part of curves
 
 spec fn part_of(curve: Curve, known: [Shape]) -> Part {
   if shape_of(curve, known) is :piece(part) { return part }
-  Part { left: 0, start: 0, end: 0, origin: 0, constant: 0, slope: none, rest: :zero, next: :zero }
+  Part { left: 0, start: 0, end: 0, origin: 0, ways: none, rest: :zero, reach: none, next: :zero }
 }
 
 // The schedule that has `wanted` after it begins with `times`. It goes on with the one in `shape`
@@ -24,7 +24,7 @@ spec fn is_search(
     and part.left == count - times.size
     and part.start <= from < part.end
     and 0 <= skip < shapes.ways(shape, from)
-    and shapes.leads_to(whole, gap, times, wanted - skip, shape, from)
+    and shapes.leads_to(whole, gap, wanted, times, skip, shape, from)
 }
 
 proof fn search_finds_prompt(
@@ -45,11 +45,14 @@ proof fn search_finds_prompt(
 
   require after <= skip < shapes.ways(:piece(part), time)
 
-  claim is_search(whole, gap, count, wanted, times + [time], skip - after, part.rest, time + gap)
+  spec left = skip - after + shapes.missed(part.rest, part.reach, time)
+  claim left == skip - shapes.ways(:piece(part), time) + shapes.ways(part.rest, time + gap)
+  claim is_search(whole, gap, count, wanted, times + [time], left, part.rest, time + gap)
 
   if time < from { shapes.ways_never_rise(:piece(part), gap, time + 1, from) }
   shapes.ways_add_up(part, gap, time)
-  shapes.leads_to_rest(whole, gap, times, wanted - skip, part, from, time)
+  shapes.ways_never_rise(part.rest, gap, time + gap, time + max(part.reach else gap, gap))
+  shapes.leads_to_rest(whole, gap, wanted, times, skip, part, from, time)
 }
 
 // What's left of a curve from the piece that has this time.
@@ -63,7 +66,13 @@ spec fn tail_at(shape: Shape, time: Int) -> Shape {
 proof fn tail_is_sound(shape: Shape, gap: Int, time: Int) {
   require shapes.is_sound(shape, gap)
   claim shapes.is_sound(tail_at(shape, time), gap)
-  claim if tail_at(shape, time) is :piece(tail) { shape is :piece(part) and part.left == tail.left }
+  claim if tail_at(shape, time) is :piece(tail) {
+    shape is :piece(part)
+      and part.left == tail.left
+      and tail.start <= max(part.start, time)
+      and time < tail.end
+      and (part.left > 0 or tail.end == part.end)
+  }
 
   if shape is :piece(part) { tail_is_sound(part.next, gap, time) }
 }
@@ -76,33 +85,229 @@ proof fn tail_holds(shape: Shape, gap: Int, time: Int, times: [Int]) {
   if shape is :piece(part) and time >= part.end { tail_holds(part.next, gap, time, times) }
 }
 
-// The time that the first `count` pieces reach.
-spec fn end_of(found: [Curve], count: Int, known: [Shape], start: Int) -> Int {
-  if 0 < count <= found.size { part_of(found[count - 1], known).end } else { start }
+proof fn tail_of_tail(shape: Shape, time: Int, later: Int) {
+  claim if time <= later {
+    tail_at(tail_at(shape, time), later) == tail_at(shape, later)
+  }
+
+  if shape is :piece(part) { tail_of_tail(part.next, time, later) }
 }
 
-// These are the pieces of the curve from `start` on, with none left out.
-spec fn are_parts(found: [Curve], known: [Shape], whole: Shape, start: Int, end: Int) -> Bool {
-  every i, id in found {
-    part = part_of(id, known)
-    from = end_of(found, i, known, start)
-    max(part.start, start) == from
-      and from < min(part.end, end)
-      and tail_at(whole, from) == :piece(part)
+proof fn tail_has_ways(shape: Shape, time: Int, later: Int) {
+  require time <= later
+  claim shapes.ways(tail_at(shape, time), later) == shapes.ways(shape, later)
+
+  if shape is :piece(part) { tail_has_ways(part.next, time, later) }
+}
+
+// The time that the first `count` segments reach.
+spec fn end_of(found: [Segment], count: Int, start: Int) -> Int {
+  if 0 < count <= found.size { found[count - 1].end } else { start }
+}
+
+// The segments go on from `start`, with no time left out.
+spec fn are_joined(found: [Segment], known: [Shape], start: Int, end: Int) -> Bool {
+  every i, segment in found {
+    segment.start == end_of(found, i, start)
+      and start <= segment.start < segment.end <= end
+      and is_known(segment.rest, known)
+      and is_known(segment.late, known)
   }
 }
 
-// The shape is one piece that sums `rest`, and goes on to `next`.
-spec fn is_sum(shape: Shape, next: Shape, rest: Shape, gap: Int, start: Int, end: Int) -> Bool {
+proof fn deadline_stays(deadlines: [Deadline], time: Int, later: Int) {
+  spec found = deadlines.first_where(each => time < each.end)
+
+  require time <= later, if found is some(deadline) { later < deadline.end }
+
+  claim deadlines.first_where(each => later < each.end) == found
+}
+
+spec fn reach_of(segment: Segment) -> Int? {
+  if segment.reach is some(reach) { some(reach) } else { none }
+}
+
+// One piece covers the segment a gap later, and one or none covers it once it's too late.
+spec fn is_covered_by(segment: Segment, rest: Shape, late: Shape, gap: Int) -> Bool {
+  shapes.is_sound(rest, gap)
+    and rest is :piece(after)
+    and after.start <= segment.start + gap
+    and after.end >= segment.end + gap
+    and if segment.reach is some(reach) {
+      reach >= gap
+        and (after.left > 0 or after.end >= segment.end + reach)
+        and late == tail_at(rest, segment.start + reach)
+        and if late is :piece(part) { part.end >= segment.end + reach }
+    }
+}
+
+spec fn is_segment_of(
+  whole: Shape,
+  gap: Int,
+  deadlines: [Deadline],
+  segment: Segment,
+  known: [Shape],
+) -> Bool {
+  rest = shape_of(segment.rest, known)
+  shapes.is_sound(whole, gap)
+    and rest == tail_at(whole, segment.start + gap)
+    and is_covered_by(segment, rest, shape_of(segment.late, known), gap)
+    and every time in segment.start..segment.end {
+      reach_at(deadlines, gap, time) == reach_of(segment)
+    }
+}
+
+proof fn makes_slope(
+  segment: Segment,
+  rest: Shape,
+  late: Shape,
+  gap: Int,
+  slope: Polynomial,
+  origin: Int,
+) {
+  require is_covered_by(segment, rest, late, gap)
+  require rest is :piece(after)
+    and if segment.reach is some(reach) and late is :piece(part) {
+      origin == segment.end
+        and polynomials.is_difference(
+          slope,
+          after.ways,
+          after.origin - gap - origin,
+          part.ways,
+          part.origin - reach - origin,
+        )
+    } else {
+      origin == after.origin - gap and identical(slope, after.ways)
+    }
+
+  claim segment.end <= origin
+  claim shapes.is_slope(slope, origin, rest, gap, reach_of(segment), segment.start, segment.end)
+
+  tail_is_sound(rest, gap, segment.start + (segment.reach else gap))
+  prove every time in segment.start..segment.end {
+    polynomials.terms(slope, 0, origin - time)
+      == shapes.ways(rest, time + gap) - shapes.missed(rest, reach_of(segment), time)
+  } by {
+    if segment.reach is some(reach) {
+      tail_has_ways(rest, segment.start + reach, time + reach)
+      if rest is :piece(after) and late is :piece(part) {
+        polynomials.difference_has_value(
+          slope,
+          after.ways,
+          after.origin - gap - origin,
+          part.ways,
+          part.origin - reach - origin,
+          origin - time,
+        )
+      }
+    }
+  }
+
+  unfold shapes.is_slope(slope, origin, rest, gap, reach_of(segment), segment.start, segment.end)
+}
+
+// The shape is one piece that sums a slope over a segment, and goes on to `next`.
+spec fn is_sum(
+  shape: Shape,
+  next: Shape,
+  rest: Shape,
+  segment: Segment,
+  slope: Polynomial,
+  origin: Int,
+) -> Bool {
   shape is :piece(part)
     and rest is :piece(after)
     and part.next == next
     and part.rest == rest
-    and part.start == start
-    and part.end == end
+    and part.start == segment.start
+    and part.end == segment.end
+    and part.reach == reach_of(segment)
     and part.left == after.left + 1
-    and part.origin == after.origin - gap
-    and shapes.polynomial(part, end) == shapes.total(next)
+    and part.origin == origin
+    and identical(polynomials.slope_of(part.ways), slope)
+    and shapes.polynomial(part, part.end) == shapes.total(next)
+}
+
+// No prompt from `start` up to `end` leads anywhere.
+spec fn none_start_in(rest: Shape, gap: Int, deadlines: [Deadline], start: Int, end: Int) -> Bool {
+  opaque
+  every schedule: Schedule {
+    not starts_in(rest, gap, deadlines, start, end, schedule.times)
+  }
+}
+
+proof fn none_start_in_either(
+  rest: Shape,
+  gap: Int,
+  deadlines: [Deadline],
+  start: Int,
+  middle: Int,
+  end: Int,
+) {
+  require none_start_in(rest, gap, deadlines, start, middle),
+    none_start_in(rest, gap, deadlines, middle, end)
+  claim none_start_in(rest, gap, deadlines, start, end)
+}
+
+proof fn none_start_past_curve(
+  rest: Shape,
+  gap: Int,
+  deadlines: [Deadline],
+  start: Int,
+  reached: Int,
+  end: Int,
+) {
+  require can_follow(rest, gap, deadlines, start, end), start <= reached
+  require reached >= end or tail_at(rest, reached + gap) is :zero
+  claim none_start_in(rest, gap, deadlines, reached, max(start, end))
+
+  prove every schedule: Schedule {
+    not starts_in(rest, gap, deadlines, reached, max(start, end), schedule.times)
+  } by {
+    if starts_in(rest, gap, deadlines, reached, max(start, end), schedule.times) {
+      tail_holds(rest, gap, reached + gap, schedule.times[1..])
+    }
+  }
+}
+
+proof fn none_start_without_slope(
+  rest: Shape,
+  gap: Int,
+  deadlines: [Deadline],
+  segment: Segment,
+  known: [Shape],
+  origin: Int,
+) {
+  spec tail = shape_of(segment.rest, known)
+
+  require is_segment_of(rest, gap, deadlines, segment, known)
+  require shapes.is_slope(none, origin, tail, gap, reach_of(segment), segment.start, segment.end)
+
+  claim none_start_in(rest, gap, deadlines, segment.start, segment.end)
+
+  tail_is_sound(rest, gap, segment.start + gap)
+  prove every schedule: Schedule {
+    not starts_in(rest, gap, deadlines, segment.start, segment.end, schedule.times)
+  } by {
+    times = schedule.times
+    if starts_in(rest, gap, deadlines, segment.start, segment.end, times) {
+      tail_holds(rest, gap, segment.start + gap, times[1..])
+      shapes.slope_at(
+        none,
+        origin,
+        tail,
+        gap,
+        reach_of(segment),
+        segment.start,
+        segment.end,
+        times[0],
+      )
+      shapes.numbers_are_in_range(tail, gap, times[0] + gap, times[1..])
+      if segment.reach is some(reach) {
+        shapes.number_tells_start(tail, gap, times[0] + reach, times[1..])
+      }
+    }
+  }
 }
 
 // A curve can be padded back through time in which no prompt leads anywhere.
@@ -112,17 +317,15 @@ proof fn padding_extends(
   base: Shape,
   rest: Shape,
   gap: Int,
+  deadlines: [Deadline],
   start: Int,
   done: Int,
   end: Int,
 ) {
-  require is_extension(shape, base, rest, gap, done, end), is_padded(padded, shape, gap, start)
-  require start == done or (start < done <= end and tail_at(rest, start + gap) is :zero)
-  require if start < done and rest is :piece(after) {
-    shapes.is_sound(rest, gap) and (after.left > 0 or after.end >= end + gap)
-  }
-
-  claim is_extension(padded, base, rest, gap, start, end)
+  require is_extension(shape, base, rest, gap, deadlines, done, end),
+    is_padded(padded, shape, gap, start)
+  require start == done or start < done <= end, none_start_in(rest, gap, deadlines, start, done)
+  claim is_extension(padded, base, rest, gap, deadlines, start, end)
 }
 
 proof fn sum_extends(
@@ -131,23 +334,31 @@ proof fn sum_extends(
   base: Shape,
   rest: Shape,
   gap: Int,
-  start: Int,
-  done: Int,
+  deadlines: [Deadline],
+  segment: Segment,
+  known: [Shape],
+  slope: Polynomial,
+  origin: Int,
   end: Int,
 ) {
-  require start < done <= end, can_extend(base, rest, gap, start, end)
-  require is_extension(next, base, rest, gap, done, end)
-  require is_sum(shape, next, tail_at(rest, start + gap), gap, start, done)
-  require tail_at(rest, start + gap) is :piece(tail)
-    and tail.start <= start + gap
-    and tail.end >= done + gap
-  claim is_extension(shape, base, rest, gap, start, end)
+  spec start = segment.start
+  spec done = segment.end
+  spec tail = shape_of(segment.rest, known)
+
+  require start < done <= end, can_extend(base, rest, gap, deadlines, start, end)
+  require is_extension(next, base, rest, gap, deadlines, done, end)
+  require is_segment_of(rest, gap, deadlines, segment, known)
+  require is_sum(shape, next, tail, segment, slope, origin)
+  require done <= origin, shapes.is_slope(slope, origin, tail, gap, reach_of(segment), start, done)
+
+  claim is_extension(shape, base, rest, gap, deadlines, start, end)
 
   tail_is_sound(rest, gap, start + gap)
+  prove shapes.is_sound(shape, gap)
   prove every schedule: Schedule {
     shapes.holds(shape, gap, schedule.times)
       == (shapes.holds(next, gap, schedule.times)
-        or starts_in(rest, gap, start, done, schedule.times))
+        or starts_in(rest, gap, deadlines, start, done, schedule.times))
   } by {
     times = schedule.times
     if times.size > 0 and shapes.starts_from(times[1..], start + gap) {

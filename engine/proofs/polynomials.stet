@@ -1,4 +1,4 @@
-// Lemmas which show that each term is the running sum of the one before.
+// Lemmas about the sums and differences of polynomials.
 
 part of polynomials
 
@@ -30,7 +30,7 @@ proof fn basis_is_pascal(degree: Int, x: Int) {
   }
 }
 
-pub proof fn terms_add_up(polynomial: Polynomial, degree: Int, x: Int) {
+proof fn terms_add_up(polynomial: Polynomial, degree: Int, x: Int) {
   require degree >= 1, x >= 1
   claim terms(polynomial, degree, x)
     == terms(polynomial, degree, x - 1) + terms(polynomial, degree - 1, x)
@@ -45,4 +45,61 @@ spec fn term_count(polynomial: Polynomial) -> Int {
   claim result >= 0
 
   if polynomial is some(sum) { 1 + term_count(sum.slope) } else { 0 }
+}
+
+spec fn values_of(numbers: [Integer]) -> List<Int> { numbers.map(number => number.value()) }
+
+spec fn has_coefficients(polynomial: Polynomial, coefficients: [Int]) -> Bool {
+  decreases coefficients.size
+
+  if coefficients.size == 0 { return polynomial is none }
+  terms(polynomial, 0, 0) == coefficients[0]
+    and has_coefficients(slope_of(polynomial), coefficients[1..])
+}
+
+spec fn differences(a: Polynomial, a_from: Int, b: Polynomial, b_from: Int) -> List<Int> {
+  decreases term_count(a) + term_count(b)
+
+  if a is none and b is none { return [] }
+  [terms(a, 0, a_from) - terms(b, 0, b_from)]
+    + differences(slope_of(a), a_from, slope_of(b), b_from)
+}
+
+pub spec fn is_difference(
+  found: Polynomial,
+  a: Polynomial,
+  a_from: Int,
+  b: Polynomial,
+  b_from: Int,
+) -> Bool {
+  has_coefficients(found, differences(a, a_from, b, b_from))
+}
+
+// Two polynomials agree from 0 on, if they and all their slopes agree there.
+pub proof fn difference_has_value(
+  found: Polynomial,
+  a: Polynomial,
+  a_from: Int,
+  b: Polynomial,
+  b_from: Int,
+  x: Int,
+) {
+  require is_difference(found, a, a_from, b, b_from), a_from >= 0, b_from >= 0, x >= 0
+  decreases term_count(a) + term_count(b) + x
+  claim terms(found, 0, x) == terms(a, 0, a_from + x) - terms(b, 0, b_from + x)
+
+  if x > 0 and (a is not none or b is not none) {
+    difference_has_value(found, a, a_from, b, b_from, x - 1)
+    difference_has_value(slope_of(found), slope_of(a), a_from, slope_of(b), b_from, x)
+    rises_by_slope(found, x)
+    rises_by_slope(a, a_from + x)
+    rises_by_slope(b, b_from + x)
+  }
+}
+
+pub proof fn rises_by_slope(polynomial: Polynomial, x: Int) {
+  require x >= 1
+  claim terms(polynomial, 0, x) == terms(polynomial, 0, x - 1) + terms(slope_of(polynomial), 0, x)
+
+  terms_add_up(slope_of(polynomial), 1, x)
 }

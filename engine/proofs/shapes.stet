@@ -11,18 +11,16 @@ spec fn piece_count(shape: Shape) -> Int {
   }
 }
 
-proof fn ways_are_natural(shape: Shape, gap: Int, time: Int) {
-  require is_sound(shape, gap), if shape is :piece(part) { part.start <= time }
-  decreases (piece_count(shape), if shape is :piece(part) { max(part.end - time, 0) } else { 0 })
-  claim ways(shape, time) >= 0
-
-  if shape is :piece(part) and part.left > 0 {
-    if time >= part.end {
-      ways_are_natural(part.next, gap, time)
-    } else {
-      ways_add_up(part, gap, time)
-      ways_are_natural(part.rest, gap, time + gap)
-      ways_are_natural(shape, gap, time + 1)
-    }
-  }
+pub proof fn slope_at(
+  slope: Polynomial,
+  origin: Int,
+  rest: Shape,
+  gap: Int,
+  reach: Int?,
+  start: Int,
+  end: Int,
+  time: Int,
+) {
+  require is_slope(slope, origin, rest, gap, reach, start, end), start <= time < end
+  claim terms(slope, 0, origin - time) == ways(rest, time + gap) - missed(rest, reach, time)
 }

@@ -1,6 +1,6 @@
 // Turns a plan into a sorted list of the time that's open, and limits on runs of that list.
 
-part proofs/layout
+part proofs/layout, proofs/ticks
 
 import ../moments { Count, Gap, Plan, Quota, Silence, Span }
 import ./rules { Schedule }
@@ -25,6 +25,8 @@ pub type Layout {
   claim every limit in @limits { limit.first <= limit.end <= @stretches.size }
   claim @sent_by_quota.size == @limits.size
   claim every i, limit in @limits { @sent_by_quota[i] + limit.at_least <= Int.max_value() }
+  claim are_ticks_from_each(@ticks_left, @stretches)
+  claim 0 <= ticks_from(@stretches, start_of(@stretches, 0)) <= @all_ticks < 1 << 64
 
 // Bounds on the number of prompts in the stretches from `first` up to, but not including, `end`.
 pub data Limit { first: Size, end: Size, at_least: Count, at_most: Count }
@@ -52,9 +54,47 @@ pub spec fn keeps_limit(stretches: [Span], limit: Limit, times: [Int]) -> Bool {
   limit.at_least <= count_inside(stretches, limit, times) <= limit.at_most
 }
 
+// The number of ticks that the spans cover from a time on.
+pub spec fn ticks_from(spans: [Span], time: Int) -> Int {
+  opaque
+
+  decreases Int.max_value() - time
+  claim 0 <= result <= max(Int.max_value() - time, 0)
+
+  if time >= Int.max_value() { return 0 }
+  Int(is_covered(spans, time)) + ticks_from(spans, time + 1)
+}
+
+// The open ticks from the new time at this index on. After the last one there are none.
+pub spec fn ticks_at(stretches: [Span], times: [Int], index: Int) -> Int {
+  if 0 <= index < times.size { ticks_from(stretches, times[index]) } else { 0 }
+}
+
+pub spec fn silence_after(stretches: [Span], times: [Int], index: Int) -> Int {
+  ticks_at(stretches, times, index) - ticks_at(stretches, times, index + 1)
+}
+
+// The silence before the new times keeps the limit.
+pub spec fn Layout.begins_in_time(self, times: [Int]) -> Bool {
+  if @longest_silence is some(longest) { @all_ticks - ticks_at(@stretches, times, 0) <= longest }
+}
+
+// So does the silence after each of them.
+pub spec fn Layout.goes_on_in_time(self, times: [Int]) -> Bool {
+  opaque
+  if @longest_silence is some(longest) {
+    every i in 0..times.size { silence_after(@stretches, times, i) <= longest }
+  }
+}
+
+pub spec fn Layout.has_short_silences(self, times: [Int]) -> Bool {
+  @begins_in_time(times) and @goes_on_in_time(times)
+}
+
 // The new times obey everything in the layout.
 pub spec fn Layout.allows(self, times: [Int]) -> Bool {
   are_placed(@stretches, @gap, times)
+    and @has_short_silences(times)
     and every limit in @limits { keeps_limit(@stretches, limit, times) }
 }
 
@@ -65,8 +105,13 @@ pub spec fn Layout.fits(self, count: Int) -> Bool {
   }
 }
 
-// The new times would obey the layout, if the minimum at `index` were `at_least` and the later
-// limits had none.
+// It would have one if this were its limit on silence.
+pub spec fn Layout.fits_with(self, count: Int, longest: Silence?) -> Bool {
+  Layout { ..self, longest_silence: longest }.fits(count)
+}
+
+// The new times would obey the layout, if the minimum at `index` were `at_least`, the later limits
+// had none, and silences could be of any length.
 pub spec fn Layout.allows_up_to(self, index: Int, at_least: Int, times: [Int]) -> Bool {
   are_placed(@stretches, @gap, times) and every i, limit in @limits {
     minimum = rules.minimum_up_to(i, limit.at_least, index, at_least)
@@ -107,6 +152,15 @@ pub fn Layout.new(plan: Plan, sent: [Int], from: Int) -> Layout {
 
   claim every count: Count { result.fits(count) == rules.fits(plan, sent, from, count) }
 
+  // They still do with any other limit on silence.
+  claim every longest: Silence {
+    every count: Count {
+      result.fits_with(count, longest) == rules.fits_with(plan, sent, from, count, longest)
+    }
+  } by {
+    fits_the_same_with(result, plan, sent, from, count, longest)
+  }
+
   // They still do if their minimums are lowered.
   claim every i, had in result.sent_by_quota {
     every at_least: Count {
@@ -128,6 +182,10 @@ pub fn Layout.new(plan: Plan, sent: [Int], from: Int) -> Layout {
     is_limit_for(limits[i], quota, sent, sent_by_quota[i], stretches)
   }
 
+  since = sent.max() else Int.min_value()
+  prove since == rules.silent_since(sent)
+  silent = from_on(open, since)
+  proof silence_covers_stretches(silent, stretches, plan, since)
   Layout {
     stretches,
     gap: plan.gap,
@@ -136,21 +194,26 @@ pub fn Layout.new(plan: Plan, sent: [Int], from: Int) -> Layout {
     sent_by_quota,
     longest_silence: plan.longest_silence,
     ticks_left: ticks_from_each(stretches),
-    all_ticks: ticks_from_each(from_on(open, sent.max() else Int.min_value()))[0],
+    all_ticks: ticks_from_each(silent)[0],
   }
 }
 
 pub fn Layout.with_longest_silence(self, longest_silence: Silence?) -> Layout {
+  claim identical(result, Layout { ..self, longest_silence })
+
   Layout { ..self, longest_silence }
 }
 
 // Returns the closed time between a tick in one stretch and a tick in the same or a later one.
 pub fn Layout.closed_between(self, first: Size, last: Size) -> i128 {
+  claim result == closed_from(@stretches, first) - closed_from(@stretches, last)
+
   on_the_clock = i128(@stretches[last].start) - @stretches[first].start
   on_the_clock - (@ticks_left[first] - @ticks_left[last])
 }
 
-// Lowers the minimum of the limit at `index`, and takes away the minimums after it.
+// Lowers the minimum of the limit at `index`, and takes away the minimums after it and the limit on
+// silence.
 pub fn Layout.with_minimums_up_to(self, index: Size, at_least: Count) -> Layout {
   require index < @limits.size, at_least <= @limits[index].at_least
   claim result.sent == @sent
@@ -158,7 +221,7 @@ pub fn Layout.with_minimums_up_to(self, index: Size, at_least: Count) -> Layout 
     result.allows(schedule.times) == @allows_up_to(index, at_least, schedule.times)
   }
 
-  var lowered = copy self
+  var lowered = @with_longest_silence(none)
   for edit limit in lowered.limits[index + 1..] { limit.at_least = 0 }
   lowered.limits[index].at_least = at_least
   lowered
@@ -178,14 +241,34 @@ fn earliest_time(sent: [Int], from: Int, gap: Gap) -> Int {
 
 // Leaves out the time that's before `start`.
 fn from_on(spans: [Span], start: Int) -> List<Span> {
+  proved require are_in_order(spans)
+  claim are_in_order(result)
+  claim every time: Int {
+    is_covered(result, time) == (is_covered(spans, time) and time >= start)
+  }
+
+  claim every cut: Int {
+    if is_cut_at(spans, cut) { is_cut_at(result, cut) }
+  }
+
   var rest = copy spans[spans.partition_point(span => span.end <= start)..]
   if rest.first() is some(first) and first.start < start { rest[0] = Span { ..first, start } }
   rest
 }
 
 fn ticks_from_each(spans: [Span]) -> List<i128> {
+  proved require are_in_order(spans)
+  claim are_ticks_from_each(result, spans)
+
   var ticks = List.filled(spans.size + 1, i128(0))
-  for at, span in reverse spans { ticks[at] = ticks[at + 1] + span.end - span.start }
+  for at, span in reverse spans {
+    invariant ticks.size == spans.size + 1
+    invariant every i in at..ticks.size { ticks[i] == ticks_from(spans, start_of(spans, i)) }
+
+    proof ticks_in_stretch(spans, at, span.start)
+    ticks[at] = ticks[at + 1] + span.end - span.start
+  }
+
   ticks
 }
 

@@ -1,6 +1,8 @@
 // Says what a valid schedule is, and checks one against the plan as the caller gave it. Nothing
 // here depends on how schedules are counted or drawn.
 
+part proofs/rules
+
 import ../moments { Count, Plan, Quota, Refusal, Silence, Span }
 
 pub spec fn is_open(plan: Plan, time: Int) -> Bool {
@@ -28,20 +30,32 @@ pub spec fn meets(quota: Quota, at_least: Int, sent: [Int], times: [Int]) -> Boo
 }
 
 pub spec fn open_ticks(plan: Plan, start: Int, end: Int) -> Int {
+  opaque
   range_list(start, end).count(time => is_open(plan, time))
 }
 
 // Where the current silence starts. Those that ended with a sent prompt are over.
-pub spec fn silent_since(sent: [Int]) -> Int { sent.max() else Int.min_value() }
+pub spec fn silent_since(sent: [Int]) -> Int {
+  opaque
 
-// No silence is over the limit, whether it's before the new times, between two or after them.
+  claim every time in sent { time <= result }
+  claim if sent.size == 0 { result == Int.min_value() } else { sent.has(result) }
+
+  if sent.size == 0 { return Int.min_value() }
+  if sent.size == 1 { sent[0] } else { max(sent[0], silent_since(sent[1..])) }
+}
+
+// The silence that ends at the new time with this index, or else the one after the last.
+pub spec fn silence_before(plan: Plan, sent: [Int], times: [Int], index: Int) -> Int {
+  start = if 0 < index <= times.size { times[index - 1] } else { silent_since(sent) }
+  end = if 0 <= index < times.size { times[index] } else { Int.max_value() }
+  open_ticks(plan, start, end)
+}
+
 pub spec fn has_short_silences(plan: Plan, sent: [Int], times: [Int]) -> Bool {
+  opaque
   if plan.longest_silence is some(longest) {
-    every i in 0..=times.size {
-      start = if i == 0 { silent_since(sent) } else { times[i - 1] }
-      end = if i == times.size { Int.max_value() } else { times[i] }
-      open_ticks(plan, start, end) <= longest
-    }
+    every i in 0..=times.size { silence_before(plan, sent, times, i) <= longest }
   }
 }
 
@@ -150,20 +164,33 @@ pub fn passes(plan: Plan, sent: [Int], from: Int, times: [Int]) -> Bool {
 }
 
 fn keeps_silences_short(plan: Plan, sent: [Int], times: [Int]) -> Bool {
+  claim result == has_short_silences(plan, sent, times)
+
   longest = plan.longest_silence else return true
   var start = sent.max() else Int.min_value()
-  for time in times {
+  for _done, time in times {
+    invariant start == if _done == 0 { silent_since(sent) } else { times[_done - 1] }
+    invariant every i in 0.._done { silence_before(plan, sent, times, i) <= longest }
+
+    prove silence_before(plan, sent, times, _done) == open_ticks(plan, start, time)
     if count_open_ticks(plan, start, time) > longest { return false }
     start = time
   }
 
+  prove silence_before(plan, sent, times, times.size) == open_ticks(plan, start, Int.max_value())
   count_open_ticks(plan, start, Int.max_value()) <= longest
 }
 
 fn count_open_ticks(plan: Plan, start: Int, end: Int) -> i128 {
+  claim result == open_ticks(plan, start, end)
+
   var ticks: i128 = 0, time = start
   while time < end {
+    decreases end - time
+    invariant ticks + open_ticks(plan, time, end) == open_ticks(plan, start, end)
+
     next = min(next_edge(plan.windows, time, end), next_edge(plan.blackouts, time, end))
+    proof open_ticks_in_run(plan, time, next, end)
     if is_open_at(plan, time) { ticks += i128(next) - time }
     time = next
   }
@@ -173,6 +200,11 @@ fn count_open_ticks(plan: Plan, start: Int, end: Int) -> i128 {
 
 // Returns the first place after `time` where a span starts or ends, or `end` if that comes first.
 fn next_edge(spans: [Span], time: Int, end: Int) -> Int {
+  claim if time < end { time < result <= end }
+  claim every span in spans {
+    not time < span.start < result and not time < span.end < result
+  }
+
   var next = end
   for span in spans {
     if time < span.start { next = min(next, span.start) }
@@ -183,6 +215,8 @@ fn next_edge(spans: [Span], time: Int, end: Int) -> Int {
 }
 
 fn is_open_at(plan: Plan, time: Int) -> Bool {
+  claim result == is_open(plan, time)
+
   plan.windows.any(window => window.has(time))
     and not plan.blackouts.any(blackout => blackout.has(time))
 }

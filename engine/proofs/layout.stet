@@ -50,6 +50,8 @@ spec fn is_limit_for(limit: Limit, quota: Quota, sent: [Int], had: Int, stretche
 pub spec fn Layout.is_for(self, plan: Plan, sent: [Int], from: Int) -> Bool {
   @sent == sent.size
     and @gap == plan.gap
+    and @longest_silence == plan.longest_silence
+    and @all_ticks == rules.open_ticks(plan, rules.silent_since(sent), Int.max_value())
     and @limits.size == plan.quotas.size
     and @sent_by_quota.size == plan.quotas.size
     and (every time: Int {
@@ -81,11 +83,60 @@ proof fn limit_counts_part(
   count_before_cut(stretches, limit.first, quota.part.start, times)
 }
 
+proof fn silence_is_the_same(
+  layout: Layout,
+  plan: Plan,
+  sent: [Int],
+  from: Int,
+  times: [Int],
+  index: Int,
+) {
+  require layout.is_for(plan, sent, from), are_placed(layout.stretches, layout.gap, times)
+  require 0 <= index <= times.size
+  claim rules.silence_before(plan, sent, times, index)
+    == if index == 0 {
+      layout.all_ticks - ticks_at(layout.stretches, times, 0)
+    } else {
+      silence_after(layout.stretches, times, index - 1)
+    }
+
+  end = if index < times.size { times[index] } else { Int.max_value() }
+  prove index == times.size or is_covered(layout.stretches, end)
+  if index == 0 {
+    ticks_are_open(layout.stretches, plan, end, Int.max_value())
+    if times.size > 0 {
+      rules.open_ticks_split(plan, rules.silent_since(sent), end, Int.max_value())
+    }
+  } else {
+    prove is_covered(layout.stretches, times[index - 1])
+    ticks_are_open(layout.stretches, plan, times[index - 1], end)
+  }
+}
+
+proof fn silences_are_the_same(layout: Layout, plan: Plan, sent: [Int], from: Int, times: [Int]) {
+  require layout.is_for(plan, sent, from), are_placed(layout.stretches, layout.gap, times)
+  claim layout.has_short_silences(times) == rules.has_short_silences(plan, sent, times)
+
+  silence_is_the_same(layout, plan, sent, from, times, 0)
+  if plan.longest_silence is some(longest) {
+    if layout.has_short_silences(times) {
+      prove every i in 0..=times.size { rules.silence_before(plan, sent, times, i) <= longest } by {
+        silence_is_the_same(layout, plan, sent, from, times, i)
+      }
+    } else if rules.has_short_silences(plan, sent, times) {
+      prove every i in 0..times.size { silence_after(layout.stretches, times, i) <= longest } by {
+        silence_is_the_same(layout, plan, sent, from, times, i + 1)
+      }
+    }
+  }
+}
+
 proof fn allows_the_same(layout: Layout, plan: Plan, sent: [Int], from: Int, times: [Int]) {
   require layout.is_for(plan, sent, from), times.size <= Int.max_value()
   claim layout.allows(times) == rules.is_allowed(plan, sent, from, times)
 
   if are_placed(layout.stretches, layout.gap, times) {
+    silences_are_the_same(layout, plan, sent, from, times)
     prove every i, quota in plan.quotas {
       keeps_limit(layout.stretches, layout.limits[i], times)
         == rules.meets(quota, quota.at_least, sent, times)
@@ -94,6 +145,35 @@ proof fn allows_the_same(layout: Layout, plan: Plan, sent: [Int], from: Int, tim
       limit_counts_part(layout.stretches, quota, layout.limits[i], sent, had, times)
     }
   }
+}
+
+proof fn fits_the_same(layout: Layout, plan: Plan, sent: [Int], from: Int, count: Count) {
+  require layout.is_for(plan, sent, from)
+  claim layout.fits(count) == rules.fits(plan, sent, from, count)
+
+  prove every schedule: Schedule {
+    if schedule.times.size <= Int.max_value() {
+      layout.allows(schedule.times) == rules.is_allowed(plan, sent, from, schedule.times)
+    }
+  } by {
+    allows_the_same(layout, plan, sent, from, schedule.times)
+  }
+}
+
+proof fn fits_the_same_with(
+  layout: Layout,
+  plan: Plan,
+  sent: [Int],
+  from: Int,
+  count: Count,
+  longest: Silence,
+) {
+  require layout.is_for(plan, sent, from)
+  claim layout.fits_with(count, longest) == rules.fits_with(plan, sent, from, count, longest)
+
+  other = Plan { ..plan, longest_silence: longest }
+  rules.open_ticks_are_same(plan, other, rules.silent_since(sent), Int.max_value())
+  fits_the_same(Layout { ..layout, longest_silence: longest }, other, sent, from, count)
 }
 
 proof fn can_meet_the_same(

@@ -1,0 +1,109 @@
+// Lemmas about the open ticks that are left from a time on.
+
+part of layout
+
+pub spec fn start_of(spans: [Span], at: Int) -> Int {
+  if 0 <= at < spans.size { spans[at].start } else { Int.max_value() }
+}
+
+pub spec fn are_ticks_from_each(ticks: [i128], spans: [Span]) -> Bool {
+  ticks.size == spans.size + 1
+    and every i, left in ticks { left == ticks_from(spans, start_of(spans, i)) }
+}
+
+// The closed ticks from the start of a span on.
+pub spec fn closed_from(spans: [Span], at: Int) -> Int {
+  Int.max_value() - start_of(spans, at) - ticks_from(spans, start_of(spans, at))
+}
+
+pub proof fn ticks_run_down(spans: [Span], time: Int, later: Int) {
+  require time <= later
+  decreases later - time
+  claim 0 <= ticks_from(spans, time) - ticks_from(spans, later) <= later - time
+  claim if time < later and is_covered(spans, time) {
+    ticks_from(spans, time) > ticks_from(spans, later)
+  }
+
+  unfold ticks_from(spans, time)
+  if time < later { ticks_run_down(spans, time + 1, later) }
+}
+
+proof fn ticks_in_run(spans: [Span], start: Int, end: Int, is_open: Bool) {
+  require start <= end <= Int.max_value(),
+    every time in start..end { is_covered(spans, time) == is_open }
+  decreases end - start
+  claim ticks_from(spans, start) == ticks_from(spans, end) + if is_open { end - start } else { 0 }
+
+  unfold ticks_from(spans, start)
+  if start < end { ticks_in_run(spans, start + 1, end, is_open) }
+}
+
+pub proof fn ticks_in_stretch(spans: [Span], at: Int, time: Int) {
+  require are_in_order(spans), 0 <= at < spans.size, spans[at].start <= time <= spans[at].end
+  claim ticks_from(spans, time) == spans[at].end - time + ticks_from(spans, start_of(spans, at + 1))
+
+  ticks_in_run(spans, time, spans[at].end, true)
+  ticks_in_run(spans, spans[at].end, start_of(spans, at + 1), false)
+}
+
+// A later stretch has less time left, both open and closed.
+pub proof fn later_has_less(layout: Layout, at: Int, later: Int) {
+  require 0 <= at <= later <= layout.stretches.size
+  claim layout.ticks_left[later] <= layout.ticks_left[at]
+  claim closed_from(layout.stretches, later) <= closed_from(layout.stretches, at)
+
+  ticks_run_down(
+    layout.stretches,
+    start_of(layout.stretches, at),
+    start_of(layout.stretches, later),
+  )
+}
+
+proof fn ticks_are_open(spans: [Span], plan: Plan, start: Int, end: Int) {
+  require start <= end <= Int.max_value()
+  require every time in start..end { is_covered(spans, time) == rules.is_open(plan, time) }
+  decreases end - start
+  claim ticks_from(spans, start) - ticks_from(spans, end) == rules.open_ticks(plan, start, end)
+
+  unfold ticks_from(spans, start)
+  rules.open_ticks_add_up(plan, start, end)
+  if start < end { ticks_are_open(spans, plan, start + 1, end) }
+}
+
+proof fn more_spans_have_more(fewer: [Span], more: [Span], start: Int) {
+  require start >= Int.min_value()
+  require every time: Int {
+    if is_covered(fewer, time) { is_covered(more, time) }
+  }
+
+  decreases Int.max_value() - start
+  claim ticks_from(fewer, start) <= ticks_from(more, start)
+
+  unfold ticks_from(fewer, start)
+  unfold ticks_from(more, start)
+  if start < Int.max_value() { more_spans_have_more(fewer, more, start + 1) }
+}
+
+// `silent` is the open time since the current silence began, and the stretches are part of it.
+proof fn silence_covers_stretches(silent: [Span], stretches: [Span], plan: Plan, since: Int) {
+  require are_in_order(silent), Int.min_value() <= since <= Int.max_value()
+  require every time: Int {
+    is_covered(silent, time) == (rules.is_open(plan, time) and time >= since)
+  }
+
+  require every time: Int {
+    if is_covered(stretches, time) { is_covered(silent, time) }
+  }
+
+  spec all = ticks_from(silent, start_of(silent, 0))
+  claim all == rules.open_ticks(plan, since, Int.max_value())
+  claim all >= ticks_from(stretches, start_of(stretches, 0))
+
+  prove silent.size == 0 or is_covered(silent, silent[0].start)
+  prove stretches.size == 0 or start_of(stretches, 0) >= Int.min_value()
+  ticks_in_run(silent, since, start_of(silent, 0), false)
+  ticks_in_run(silent, Int.min_value(), start_of(silent, 0), false)
+  ticks_are_open(silent, plan, since, Int.max_value())
+  more_spans_have_more(stretches, silent, start_of(stretches, 0))
+  ticks_run_down(silent, Int.min_value(), start_of(stretches, 0))
+}

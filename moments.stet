@@ -10,10 +10,10 @@ part proofs/moments
 import big { Nat }
 import random
 import ./engine/counting
-import ./engine/curves { Curve, Curves, shape_of }
+import ./engine/curves { Curve, Curves, Time, shape_of }
 import ./engine/deadlines
 import ./engine/fit
-import ./engine/layout { Layout }
+import ./engine/layout { Layout, is_not_overdue }
 import ./engine/rules { Schedule }
 import ./engine/shapes { Shape }
 import ./engine/uniform
@@ -139,14 +139,14 @@ pub type Schedules {
   valid: Nat,
 }
   claim @curves.gap == @plan.gap
-  claim counts_valid(shape_of(@curve, @curves.shapes), @plan, @sent, @from)
+  claim counts_valid(shape_of(@curve, @curves.shapes), @valid.value(), @plan, @sent, @from)
 
 // How many positions there are. The claims of `get` say that each has a valid schedule, and that
 // each valid schedule has just one.
-pub spec fn Schedules.size(self) -> Int { shapes.total(shape_of(@curve, @curves.shapes)) }
+pub spec fn Schedules.size(self) -> Int { @valid.value() }
 
 pub spec fn Schedules.position_of(self, times: [Int]) -> Int {
-  @size() - 1 - shapes.later_than(shape_of(@curve, @curves.shapes), times)
+  position_in(shape_of(@curve, @curves.shapes), times)
 }
 
 // Positions follow dictionary order.
@@ -181,7 +181,10 @@ pub fn Plan.schedules(self, sent: [Int] = [], from: Int = Int.min_value()) -> Sc
   var curves = Curves(@gap)
   curve = counting.build(edit curves, layout, @count - sent.size)
     else panic("a count that fits has a schedule")
-  valid = curves.total_by(curve, deadlines.for_first_prompt(layout)).magnitude
+  proof is_not_overdue(layout, @count)
+  deadline = deadlines.for_first_prompt(layout)
+  valid = curves.total_by(curve, deadline).magnitude
+  proof valid_come_first(shape_of(curve, curves.shapes), layout, @count - sent.size, deadline)
   Schedules { plan: self, sent, from, curves, curve, valid }
 }
 

@@ -7,7 +7,8 @@ part proofs/states, proofs/reach, proofs/choices, proofs/build
 
 import ../moments { Count, Span }
 import ./curves {
-  Curve, Curves, Time, can_extend, is_extension, is_finished, is_known, is_padded, shape_of,
+  Curve, Curves, Deadline, Time, can_extend, is_extension, is_finished, is_known, is_padded,
+  reach_at, shape_of,
 }
 import ./deadlines
 import ./layout { Layout, Limit, are_in_order, are_placed, count_before, is_covered, keeps_limit }
@@ -142,6 +143,7 @@ pub fn build(edit curves: Curves, layout: Layout, count: Count) -> Curve? {
         base: shape_of(moved_on, known),
         prompted,
         rest: shape_of(rest, known),
+        due,
       }
 
       // Both choices lead to a curve that's already built.

@@ -2,16 +2,51 @@
 
 part of moments
 
-// The shape counts just the plan's valid schedules, and there's at least one.
-spec fn counts_valid(shape: Shape, plan: Plan, sent: [Int], from: Int) -> Bool {
+spec fn position_in(shape: Shape, times: [Int]) -> Int {
+  shapes.total(shape) - 1 - shapes.later_than(shape, times)
+}
+
+// The shape's first `valid` schedules are just the plan's valid ones, and there's at least one.
+spec fn counts_valid(shape: Shape, valid: Int, plan: Plan, sent: [Int], from: Int) -> Bool {
   shapes.is_sound(shape, plan.gap)
     and shape is :piece(part)
     and part.left == plan.count - sent.size
+    and valid <= shapes.total(shape)
     and rules.fits(plan, sent, from, plan.count)
     and every schedule: Schedule {
-      shapes.holds(shape, plan.gap, schedule.times)
+      (shapes.holds(shape, plan.gap, schedule.times) and position_in(shape, schedule.times) < valid)
         == rules.is_valid(plan, sent, from, schedule.times)
     }
+}
+
+proof fn valid_come_first(shape: Shape, layout: Layout, count: Int, deadline: Time?) {
+  require shape is :piece(_), counting.counts_schedules(shape, layout, count)
+  require deadlines.is_for_first_prompt(deadline, layout)
+
+  spec valid = shapes.total(shape)
+    - if deadline is some(due) { shapes.ways(shape, due + 1) } else { 0 }
+  claim 0 <= valid <= shapes.total(shape)
+  claim every schedule: Schedule {
+    if shapes.holds(shape, layout.gap, schedule.times) {
+      layout.begins_in_time(schedule.times) == (position_in(shape, schedule.times) < valid)
+    }
+  } by {
+    deadlines.first_is_in_time(deadline, layout, schedule.times)
+    if deadline is some(due) {
+      shapes.number_tells_start(shape, layout.gap, due + 1, schedule.times)
+    } else if shape is :piece(part) {
+      shapes.numbers_are_in_range(shape, layout.gap, part.start, schedule.times)
+    }
+  }
+
+  if shape is :piece(part) {
+    shapes.ways_never_rise(
+      shape,
+      layout.gap,
+      part.start,
+      if deadline is some(due) { due + 1 } else { part.start },
+    )
+  }
 }
 
 proof fn valid_has_position(schedules: Schedules, schedule: Schedule) {

@@ -115,8 +115,8 @@ proof fn right_stays(
   claim are_right(built, more, layout, at, reached)
 }
 
-// A state's two choices, and the curves that they lead to.
-spec data Choices { moved: State?, base: Shape, prompted: State?, rest: Shape }
+// A state's two choices, the curves that they lead to, and the deadlines after a prompt.
+spec data Choices { moved: State?, base: Shape, prompted: State?, rest: Shape, due: List<Deadline> }
 
 spec fn are_choices(
   choices: Choices,
@@ -131,6 +131,7 @@ spec fn are_choices(
     and can_be_in(layout, at, state, earliest)
     and follows_move(state, at + 1, starting[at + 1], choices.moved)
     and follows_prompt(state, choices.prompted)
+    and deadlines.are_after_prompt_in(choices.due, layout, at)
     and is_curve_for(
       choices.base,
       layout,
@@ -164,7 +165,7 @@ proof fn choices_can_extend(
     choices.base,
     choices.rest,
     layout.gap,
-    [],
+    choices.due,
     max(earliest, stretch.start),
     stretch.end,
   )
@@ -185,7 +186,9 @@ proof fn choices_make_curve(
   spec stretch = layout.stretches[at]
   spec start = max(earliest, stretch.start)
 
-  require is_extension(open, choices.base, choices.rest, layout.gap, [], start, stretch.end)
+  require is_extension(
+    open, choices.base, choices.rest, layout.gap, choices.due, start, stretch.end,
+  )
   require is_padded(closed, open, layout.gap, earliest)
 
   claim is_curve_for(closed, layout, at, state, earliest)
@@ -200,18 +203,23 @@ proof fn choices_make_curve(
       passing_finishes(layout, starting, at, state, choices.moved, schedule)
     } else {
       if times[0] >= stretch.start {
-        prompting_finishes(layout, at, state, choices.prompted, times)
+        prompting_finishes(layout, at, state, choices.prompted, choices.due, times)
       }
     }
   }
 }
 
-// The shape counts just the layout's schedules of `count` new prompts.
+// The shape counts just the layout's schedules of `count` new prompts, and some that begin too
+// late.
 pub spec fn counts_schedules(shape: Shape, layout: Layout, count: Int) -> Bool {
   shapes.is_sound(shape, layout.gap)
-    and (if shape is :piece(part) { part.left == count })
+    and (if shape is :piece(part) {
+      part.left == count and every stretch in layout.stretches {
+        part.start <= stretch.start and (count > 0 or stretch.end < part.end)
+      }
+    })
     and every schedule: Schedule {
-      shapes.holds(shape, layout.gap, schedule.times)
+      (shapes.holds(shape, layout.gap, schedule.times) and layout.begins_in_time(schedule.times))
         == (schedule.times.size == count and layout.allows(schedule.times))
     }
 }

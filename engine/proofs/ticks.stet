@@ -107,3 +107,22 @@ proof fn silence_covers_stretches(silent: [Span], stretches: [Span], plan: Plan,
   more_spans_have_more(stretches, silent, start_of(stretches, 0))
   ticks_run_down(silent, Int.min_value(), start_of(stretches, 0))
 }
+
+// If there's a schedule, the current silence isn't over the limit before a prompt can end it.
+pub proof fn is_not_overdue(layout: Layout, count: Int) {
+  require layout.fits(count)
+  claim if layout.longest_silence is some(longest) {
+    layout.all_ticks - layout.ticks_left[0] <= longest
+  }
+
+  prove every schedule: Schedule {
+    if layout.allows(schedule.times) {
+      ticks_at(layout.stretches, schedule.times, 0) <= layout.ticks_left[0]
+    }
+  } by {
+    if schedule.times.size > 0 {
+      prove is_covered(layout.stretches, schedule.times[0])
+      ticks_run_down(layout.stretches, start_of(layout.stretches, 0), schedule.times[0])
+    }
+  }
+}

@@ -116,6 +116,21 @@ pub fn Plan.redraw(self, sent: [Int], from: Int) -> List<Int> fails Refusal uses
 // Fails if it has no schedule even without one. `sent` and `from` are as in `redraw`.
 pub fn Plan.smallest_limit(self, sent: [Int] = [], from: Int = Int.min_value()) -> Silence
     fails Refusal {
+  // The plan has a valid schedule with this limit or a longer one, and with no other.
+  claim if succeeds {
+    every longest: Silence {
+      rules.fits_with(self, sent, from, @count, longest) == (longest >= result)
+    }
+  }
+
+  claim succeeds == rules.fits_with(self, sent, from, @count, none)
+  claim if fails refusal {
+    rules.is_right(refusal, Plan { ..self, longest_silence: none }, sent, from)
+  }
+
+  claim terminates
+  claim never panics
+
   layout = Layout(Plan { ..self, longest_silence: none }, sent, from)
   if fit.refusal(layout, @count) is some(reason) { fail reason }
   fit.smallest_limit(layout, @count)

@@ -4,11 +4,13 @@
 // Every rule bounds the difference between the numbers of prompts before two times. That makes the
 // largest count a shortest-path problem, and it means that the counts which fit form one range.
 
-part silence, proofs/fit, proofs/rounds
+part silence, proofs/fit, proofs/rounds, proofs/silence, proofs/spreading
 
 import ../moments { Count, Refusal, Silence, Span }
 import ./layout {
   Layout, Limit, are_in_order, are_placed, count_before, count_inside, is_covered, keeps_limit,
+  closed_from, is_not_overdue, later_has_less, longer_limits_fit, silence_after, start_of, ticks_at,
+  ticks_from, ticks_in_stretch, ticks_run_down,
 }
 import ./rules { Schedule }
 
@@ -34,6 +36,7 @@ pub fn refusal(layout: Layout, count: Count) -> Refusal? {
       and every other: Count { not layout.fits(other) }
   }
 
+  claim if result is some(:limit_too_short(smallest)) { is_least_to_keep(layout, smallest) }
   claim never panics
 
   largest = most_prompts(layout, Int.max_value()) else return why_nothing_fits(layout)
@@ -42,15 +45,50 @@ pub fn refusal(layout: Layout, count: Count) -> Refusal? {
   :too_few(first_passing(count, largest, tried => most_prompts(layout, tried) is not none))
 }
 
+// Some count can keep this limit on silence, and none can keep a smaller one, such as the layout's.
+pub spec fn is_least_to_keep(layout: Layout, smallest: Silence) -> Bool {
+  layout.longest_silence is some(longest)
+    and longest < smallest
+    and (any count: Count { layout.fits_with(count, smallest) })
+    and every other: Silence {
+      every count: Count {
+        if layout.fits_with(count, other) { other >= smallest }
+      }
+    }
+}
+
 // The quotas are judged first, as if there were no limit on silence.
 fn why_nothing_fits(layout: Layout) -> Refusal {
+  proved require every count: Count { not layout.fits(count) }
+  claim match result {
+    :quota_unmet(index, largest) => index < layout.limits.size
+      and layout.falls_short(index, largest - layout.sent_by_quota[index])
+    :limit_too_short(smallest) => is_least_to_keep(layout, smallest)
+    else => false
+  }
+
+  proof longer_limits_fit(layout)
   longest = layout.longest_silence else return unmet_quota(layout)
   if not can_keep(layout, none) { return unmet_quota(layout.with_longest_silence(none)) }
-  :limit_too_short(first_passing_i128(longest, layout.all_ticks, tried => can_keep(layout, tried)))
+
+  // No silence is longer than all the open time.
+  prove can_be_kept(layout, max(layout.all_ticks, longest)) and not can_be_kept(layout, longest)
+  smallest = first_passing_i128(longest, layout.all_ticks, tried => can_keep(layout, tried))
+  prove longest < smallest
+    and can_be_kept(layout, smallest)
+    and not can_be_kept(layout, smallest - 1)
+  :limit_too_short(smallest)
+}
+
+spec fn can_be_kept(layout: Layout, longest: Silence?) -> Bool {
+  opaque
+  any count: Count { layout.fits_with(count, longest) }
 }
 
 // Returns true if some count fits with this limit on silence.
 fn can_keep(layout: Layout, longest: Silence?) -> Bool {
+  claim result == can_be_kept(layout, longest)
+
   most_prompts(layout.with_longest_silence(longest), Int.max_value()) is not none
 }
 
@@ -70,7 +108,7 @@ fn can_meet(layout: Layout, index: Size, at_least: Count) -> Bool {
 
 // Finds the first minimum that's out of reach, in a layout whose limits can't all be met.
 fn unmet_quota(layout: Layout) -> Refusal {
-  proved require every count: Count { not layout.fits(count) }
+  proved require layout.longest_silence is none, every count: Count { not layout.fits(count) }
   claim result is :quota_unmet(index, largest)
     and index < layout.limits.size
     and layout.falls_short(index, largest - layout.sent_by_quota[index])
@@ -171,7 +209,10 @@ fn pack(layout: Layout, edit most: [Count]) {
   require most.size == layout.stretches.size + 1
   proved require every bound in most { bound >= layout.sent }
   claim every i, bound in most { layout.sent <= bound <= (old most)[i] }
-  claim any packed: Schedule { are_counts_of(layout, most, packed.times) }
+  claim any packed: Schedule {
+    are_counts_of(layout, most, packed.times) and is_tight(layout, packed.times)
+  }
+
   claim every schedule: Schedule {
     if layout.allows(schedule.times) and are_bounds(layout, old most, schedule.times) {
       are_bounds(layout, most, schedule.times)
@@ -192,6 +233,7 @@ fn pack(layout: Layout, edit most: [Count]) {
 
     // The bounds so far are the counts of a real schedule, and no other is ahead of it.
     invariant is_packed_up_to(layout, most, at, packed, earliest)
+    invariant is_tight_up_to(layout, at, packed, earliest)
     invariant every schedule: Schedule {
       if layout.allows(schedule.times) and are_bounds(layout, old most, schedule.times) {
         are_bounds(layout, most, schedule.times)
@@ -227,6 +269,7 @@ fn pack(layout: Layout, edit most: [Count]) {
     spec before = most
     most[at + 1] = most[at] + taken
     proof pack_one_more(layout, before, most, at, packed, earliest, first, taken)
+    proof packing_stays_tight(layout, at, packed, earliest, first, taken)
     spec packed = packed + evenly_spaced(first, layout.gap, taken)
     earliest = first + i128(taken) * layout.gap
   }

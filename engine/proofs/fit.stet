@@ -64,8 +64,10 @@ spec fn are_counts_of(layout: Layout, most: [Count], times: [Int]) -> Bool {
 }
 
 proof fn shows_counts(layout: Layout, most: [Count], schedule: Schedule) {
-  require are_counts_of(layout, most, schedule.times)
-  claim any packed: Schedule { are_counts_of(layout, most, packed.times) }
+  require are_counts_of(layout, most, schedule.times), is_tight(layout, schedule.times)
+  claim any packed: Schedule {
+    are_counts_of(layout, most, packed.times) and is_tight(layout, packed.times)
+  }
 }
 
 spec fn evenly_spaced(first: Int, gap: Int, count: Int) -> List<Int> {
@@ -123,9 +125,50 @@ proof fn pack_one_more(
   )
 }
 
+// Each time is at the start of a stretch, or just the gap after the one before.
+spec fn is_tight(layout: Layout, times: [Int]) -> Bool {
+  opaque
+  every i, time in times {
+    (i > 0 and time == times[i - 1] + layout.gap)
+      or any stretch in layout.stretches { stretch.start == time }
+  }
+}
+
+spec fn is_tight_up_to(layout: Layout, at: Int, times: [Int], earliest: Int) -> Bool {
+  is_tight(layout, times)
+    and (earliest <= start_of(layout.stretches, at)
+      or (times.size > 0 and earliest == times[times.size - 1] + layout.gap))
+}
+
+proof fn packing_stays_tight(
+  layout: Layout,
+  at: Int,
+  times: [Int],
+  earliest: Int,
+  first: Int,
+  taken: Int,
+) {
+  require 0 <= at < layout.stretches.size, is_tight_up_to(layout, at, times, earliest)
+  require first == max(earliest, layout.stretches[at].start), taken >= 0
+  decreases taken
+  claim is_tight_up_to(
+    layout,
+    at + 1,
+    times + evenly_spaced(first, layout.gap, taken),
+    first + taken * layout.gap,
+  )
+  claim if taken > 0 {
+    evenly_spaced(first, layout.gap, taken)[taken - 1] == first + (taken - 1) * layout.gap
+  }
+
+  if taken > 0 {
+    packing_stays_tight(layout, at, times, earliest, first, taken - 1)
+  }
+}
+
 // With no minimums the empty schedule is allowed, and with all of them the layout is as it was.
 proof fn minimums_run_out(layout: Layout) {
-  require every count: Count { not layout.fits(count) }
+  require layout.longest_silence is none, every count: Count { not layout.fits(count) }
 
   spec last = layout.limits.size - 1
   claim layout.can_meet(0, 0)

@@ -47,11 +47,45 @@ spec fn is_stopped_by(stretches: [Span], limit: Limit, low: [Int], high: [Int]) 
       and count_before(stretches, limit.end, low) >= count_before(stretches, limit.end, high))
 }
 
+proof fn raised_has_ticks(stretches: [Span], low: [Int], high: [Int], index: Int) {
+  require index >= 1
+  claim ticks_at(stretches, raised(low, high), index)
+    == min(ticks_at(stretches, low, index - 1), ticks_at(stretches, high, index))
+
+  if index < raised(low, high).size {
+    ticks_run_down(stretches, min(low[index - 1], high[index]), max(low[index - 1], high[index]))
+  }
+}
+
+proof fn raised_has_short_silences(layout: Layout, low: [Int], high: [Int]) {
+  require layout.has_short_silences(low), layout.has_short_silences(high)
+  require are_placed(layout.stretches, layout.gap, high)
+  claim layout.has_short_silences(raised(low, high))
+
+  stretches = layout.stretches
+  if layout.longest_silence is some(longest) {
+    prove every i in 0..raised(low, high).size {
+      silence_after(stretches, raised(low, high), i) <= longest
+    } by {
+      raised_has_ticks(stretches, low, high, i + 1)
+      prove silence_after(stretches, high, i) <= longest
+      if i > 0 {
+        raised_has_ticks(stretches, low, high, i)
+        prove silence_after(stretches, low, i - 1) <= longest
+      } else {
+        ticks_run_down(stretches, start_of(stretches, 0), high[0])
+      }
+    }
+  }
+}
+
 proof fn raised_is_allowed(layout: Layout, low: [Int], high: [Int]) {
   require layout.allows(low), are_placed(layout.stretches, layout.gap, high)
+  require layout.has_short_silences(high)
   require every limit in layout.limits { not is_stopped_by(layout.stretches, limit, low, high) }
   claim layout.allows(raised(low, high))
 
+  raised_has_short_silences(layout, low, high)
   prove every limit in layout.limits {
     keeps_limit(layout.stretches, limit, raised(low, high))
   } by {
@@ -119,6 +153,7 @@ proof fn raising_settles_one(
 ) {
   require before.size == layout.stretches.size + 1, are_lower(after, before)
   require are_counts_of(layout, before, packed), layout.sent + packed.size <= ceiling
+  require layout.has_short_silences(packed)
   require every limit in layout.limits { was_applied(limit, before, after) }
   require layout.limits.has(broken), not keeps_limit(layout.stretches, broken, packed)
   require is_within(layout, ceiling, low), are_bounds(layout, before, low)
@@ -166,7 +201,7 @@ proof fn round_settles_one(
 ) {
   require before.size == layout.stretches.size + 1, before[layout.stretches.size] <= ceiling
   require are_lower(before, start), are_lower(after, before)
-  require any packed: Schedule { are_counts_of(layout, before, packed.times) }
+  require can_be_spread(layout, before)
   require every limit in layout.limits { was_applied(limit, before, after) }
   require any limit in layout.limits {
     not limit.at_least <= before[limit.end] - before[limit.first] <= limit.at_most
@@ -185,6 +220,7 @@ proof fn round_settles_one(
       every low: Schedule {
         if not broken.at_least <= before[broken.end] - before[broken.first] <= broken.at_most
             and are_counts_of(layout, before, packed.times)
+            and layout.has_short_silences(packed.times)
             and is_within(layout, ceiling, low.times)
             and settled_count(layout, start, low.times) >= count {
           has_settled(layout, ceiling, after, count + 1)

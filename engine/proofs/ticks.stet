@@ -41,7 +41,9 @@ proof fn ticks_in_run(spans: [Span], start: Int, end: Int, is_open: Bool) {
 pub proof fn ticks_in_stretch(spans: [Span], at: Int, time: Int) {
   require are_in_order(spans), 0 <= at < spans.size, spans[at].start <= time <= spans[at].end
   claim ticks_from(spans, time) == spans[at].end - time + ticks_from(spans, start_of(spans, at + 1))
+  claim ticks_from(spans, time) == ticks_from(spans, spans[at].start) - (time - spans[at].start)
 
+  ticks_in_run(spans, spans[at].start, time, true)
   ticks_in_run(spans, time, spans[at].end, true)
   ticks_in_run(spans, spans[at].end, start_of(spans, at + 1), false)
 }
@@ -123,6 +125,46 @@ pub proof fn is_not_overdue(layout: Layout, count: Int) {
     if schedule.times.size > 0 {
       prove is_covered(layout.stretches, schedule.times[0])
       ticks_run_down(layout.stretches, start_of(layout.stretches, 0), schedule.times[0])
+    }
+  }
+}
+
+// A count that fits still does with a longer limit, and no silence is longer than all the open
+// time.
+pub proof fn longer_limits_fit(layout: Layout) {
+  claim every count: Count {
+    every short: Silence? {
+      every long: Silence {
+        if layout.fits_with(count, short)
+            and (long >= layout.all_ticks or (short is some(ticks) and ticks <= long)) {
+          layout.fits_with(count, long)
+        }
+      }
+    }
+  } by {
+    longer_limit_fits(layout, count, short, long)
+  }
+
+  claim every count: Count {
+    layout.fits(count) == layout.fits_with(count, layout.longest_silence)
+  }
+}
+
+proof fn longer_limit_fits(layout: Layout, count: Int, short: Silence?, long: Silence) {
+  require layout.fits_with(count, short),
+    long >= layout.all_ticks or (short is some(ticks) and ticks <= long)
+  claim layout.fits_with(count, long)
+
+  strict = Layout { ..layout, longest_silence: short }
+  loose = Layout { ..layout, longest_silence: long }
+  prove every schedule: Schedule {
+    if strict.allows(schedule.times) { loose.allows(schedule.times) }
+  } by {
+    prove every i in 0..schedule.times.size {
+      silence_after(layout.stretches, schedule.times, i) <= long
+    } by {
+      prove is_covered(layout.stretches, schedule.times[i])
+      ticks_run_down(layout.stretches, start_of(layout.stretches, 0), schedule.times[i])
     }
   }
 }

@@ -106,6 +106,17 @@ pub fn Plan.redraw(self, sent: [Int], from: Int) -> List<Int> fails Refusal uses
     }
   }
 
+  // From the latest prompt on, nobody has more open time than the limit with no prompt in it.
+  claim if succeeds and @longest_silence is some(longest) {
+    every quiet: Span {
+      if rules.is_quiet(quiet, sent, result) {
+        rules.open_ticks(self, quiet.start, quiet.end) <= longest
+      }
+    }
+  } by {
+    rules.quiet_spans_are_short(self, sent, result)
+  }
+
   // It's one draw among all the ways to finish.
   claim if succeeds { is_one_draw(self, sent, from, result) }
 

@@ -151,3 +151,9 @@ test "a quota's minimum can't be above its maximum" {
   at_least = each(2, 3)
   expect panics(() => { _ = Quota { part: span(0, 9), at_least, at_most: 2 } }) == (at_least > 2)
 }
+
+test "a limit on silence can't be below 1" {
+  longest_silence = each(-1, 0, 1)
+  expect panics(() => { _ = Plan { windows: [], count: 0, gap: 1, longest_silence } })
+    == (longest_silence < 1)
+}

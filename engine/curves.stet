@@ -131,7 +131,8 @@ pub fn Curves.extend_closed(edit self, curve: Curve?, start: Time) -> Curve? {
 }
 
 // Extends a curve that starts at `end` back to `start`, through open time. A prompt in that time
-// leads on to `rest`, which has to start by `start` plus the gap.
+// leads on to `rest`, which has to start by `start` plus the gap. Only the ways that meet its
+// deadline are counted.
 pub fn Curves.extend_open(
   edit self,
   curve: Curve?,

@@ -59,6 +59,12 @@ pub spec fn has_short_silences(plan: Plan, sent: [Int], times: [Int]) -> Bool {
   }
 }
 
+// No prompt comes after the span's first tick and before its end, and none since has been sent.
+pub spec fn is_quiet(span: Span, sent: [Int], times: [Int]) -> Bool {
+  (every past in sent { past <= span.start })
+    and every time in times { not span.start < time < span.end }
+}
+
 // The new times finish a schedule that began with `sent`.
 pub spec fn is_valid(plan: Plan, sent: [Int], from: Int, times: [Int]) -> Bool {
   sent.size + times.size == plan.count and is_allowed(plan, sent, from, times)

@@ -112,7 +112,7 @@ fn save_enough_prompts(layout: Layout, longest: Silence, edit most: [Count]) -> 
 
   left = layout.ticks_left
 
-  // Of the runs that start at one place, the one that ends here is the shortest of prompts.
+  // Of the runs that start at one place, the one that ends here has the fewest prompts to spare.
   var end = layout.stretches.size
   for at in reverse 1..layout.stretches.size {
     invariant min(at, layout.stretches.size) <= end <= layout.stretches.size
@@ -123,10 +123,10 @@ fn save_enough_prompts(layout: Layout, longest: Silence, edit most: [Count]) -> 
     spare = most[end] - (left[at] - left[end]) / longest
     proof spare_is_a_bound(layout, longest, most, at, end, spare)
     spec before = most
-    spec shortest = end
+    spec tightest = end
     if spare < layout.sent { return false }
     if most[at] < spare { end = at } else { most[at] = Int(spare) }
-    proof saving_leaves_enough(layout, longest, before, most, at, shortest, end, spare)
+    proof saving_leaves_enough(layout, longest, before, most, at, tightest, end, spare)
   }
 
   proof first_run_decides(layout, longest, most, end)

@@ -41,3 +41,19 @@ pub proof fn open_ticks_split(plan: Plan, start: Int, middle: Int, end: Int) {
 
   prove range_list(start, end) == range_list(start, middle) + range_list(middle, end)
 }
+
+pub proof fn quiet_spans_are_short(plan: Plan, sent: [Int], times: [Int]) {
+  require has_short_silences(plan, sent, times)
+  claim every span: Span {
+    if plan.longest_silence is some(longest) and is_quiet(span, sent, times) {
+      open_ticks(plan, span.start, span.end) <= longest
+    }
+  } by {
+    index = times.find_where(time => time > span.start) else times.size
+    start = if index > 0 { times[index - 1] } else { silent_since(sent) }
+    end = if index < times.size { times[index] } else { Int.max_value() }
+    prove silence_before(plan, sent, times, index) == open_ticks(plan, start, end)
+    open_ticks_split(plan, start, span.start, end)
+    open_ticks_split(plan, span.start, span.end, end)
+  }
+}

@@ -192,10 +192,10 @@ spec fn has_enough_from(
   longest: Int,
   most: [Count],
   from: Int,
-  shortest: Int,
+  tightest: Int,
 ) -> Bool {
   runs_have_enough(layout, longest, most, from) and every end in from..most.size {
-    coverage(layout, longest, most, end) >= coverage(layout, longest, most, shortest)
+    coverage(layout, longest, most, end) >= coverage(layout, longest, most, tightest)
   }
 }
 

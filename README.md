@@ -13,6 +13,8 @@ fn main() {
     count: 5,
     gap: 60,
     quotas: [Quota { part: Span { start: 0, end: 720 }, at_least: 1, at_most: 2 }],
+    // This is optional. They never go more than four open hours without a prompt.
+    longest_silence: 240,
   }
 
   Console.print("{plan.schedules().total()} schedules")
@@ -21,6 +23,9 @@ fn main() {
 
   // One prompt has been sent. Then they snooze until 14:00, and block out 19:00 to 21:00.
   plan.blackouts.push(Span { start: 1140, end: 1260 })
+
+  // The snooze would count as silence, unless it's a blackout too.
+  plan.blackouts.push(Span { start: times[0], end: 840 })
   rest = plan.redraw(sent: times[..1], from: 840) catch refusal {
     Console.print("can't redraw: {refusal}")
     return
@@ -30,7 +35,7 @@ fn main() {
 }
 ```
 
-demo/main.stet goes through a whole day, and shows how to carry on with fewer prompts after a refusal.
+demo/main.stet goes through two days, and shows how to carry on after each refusal.
 
 ## Calls
 | Call | What it returns |
@@ -38,24 +43,34 @@ demo/main.stet goes through a whole day, and shows how to carry on with fewer pr
 | `plan.draw()` | The times of a schedule, in order. |
 | `plan.redraw(sent, from)` | Just the new times that finish a schedule. None is before `from`, which is the current time or the end of a snooze. |
 | `plan.schedules()`, `plan.schedules(sent, from)` | All that those two choose among. Keep it to draw many times from one plan. |
+| `plan.smallest_limit()`, `plan.smallest_limit(sent, from)` | The smallest `longest_silence` that the plan's count can keep, whatever limit it has now. It's refused if there's no schedule even without one. |
 | `schedules.total()` | Their exact number, as a `big.Nat`. |
 | `schedules.get(position)` | The one at that position in dictionary order, or none. |
 | `schedules.draw()` | One of them, by the system's randomness. |
 | `schedules.draw_seeded(edit rng)` | One of them, by a `random.Rng`, so that a seed repeats it. This needs no grant, but whoever knows the seed can predict it, and it can't reach more schedules than there are seeds. |
 
-A plan with no valid schedule is refused, and the package never changes it for you.
+A plan with no valid schedule is refused, and the package never changes it for you. It gets the first of these that applies.
 
 | Refusal | Meaning |
 |-|-|
-| `:too_many(largest)` | The count can't fit, and `largest` is the largest that can. |
-| `:too_few(smallest)` | The quotas or the prompts already sent come to more than the count. |
-| `:quota_unmet(quota, largest)` | No count meets the quotas. `quota` is the index of the first whose minimum is out of reach, given those before it, and `largest` is the minimum that it could have. |
+| `:quota_unmet(quota, largest)` | No count meets the quotas, even with no limit on silence. `quota` is the index of the first whose minimum is out of reach, given those before it, and `largest` is the minimum that it could have. |
+| `:limit_too_short(smallest)` | No count keeps the limit on silence, and `smallest` is the smallest limit that some count could keep. That may not be the plan's own count. |
+| `:too_many(largest)` | The count can't fit, and `largest` is the largest that can, with the limit in force. |
+| `:too_few(smallest)` | The quotas, the limit or the prompts already sent call for more than the count, and `smallest` is the smallest that fits. |
 
 - A tick is any Int, in any unit, so Unix milliseconds work. Write a window that crosses midnight with an end past 24:00.
 - Two prompts may be exactly `gap` apart. Windows, blackouts and quotas can be in any order, and can overlap.
 - Prompts in `sent` count toward the count, the quotas and the numbers in a refusal. They don't have to obey the plan, since it may have changed. A part that has already had its maximum, or more, gets no new prompts.
-- To keep the gap from yesterday's last prompt without counting it, call `redraw([], max(now, last + gap))`.
-- A span that ends before it starts, a negative count, a gap below 1, or a quota whose minimum is above its maximum is a caller's mistake, and panics where it's made.
+- To keep the gap from yesterday's last prompt without counting it, call `redraw([], max(now, last + gap))`. With a limit on silence, give that plan only today's windows. Its first silence runs from their first open tick, and not from `last`, and the wait counts toward it. If it shouldn't, also black out the time from `last` until then.
+- A span that ends before it starts, a negative count, a gap or a limit on silence below 1, or a quota whose minimum is above its maximum is a caller's mistake, and panics where it's made.
+
+## The longest silence
+A *silence* is the number of open ticks from one prompt up to, but not including, the next. The open time before the first prompt is one too, and so is the open time from the last prompt on. If a plan has a `longest_silence`, none is longer than that limit.
+
+- Closed time, such as a night or a blackout, neither adds to a silence nor ends it. A part whose quota is full is still open.
+- The gap is measured on the clock, so the limit may be smaller than it.
+- In a redraw, silences that ended with a sent prompt aren't judged. The current one runs from the latest sent prompt, or from the first open tick if there's none.
+- Open time before `from` counts, so redrawing never restarts a silence. If a snooze shouldn't count, add it as a blackout too, as the example does, and keep it there for later redraws.
 
 ## Speed
 The cost doesn't depend on how many ticks the windows hold, apart from the size of the numbers. It grows with the number of windows, steeply with the count, and exponentially with how many quotas overlap at one time, unless they start together or end together. There's no built-in limit, so bound those if they come from strangers. These plans are all in milliseconds:
@@ -72,18 +87,32 @@ The cost doesn't depend on how many ticks the windows hold, apart from the size 
 | The same with a quota from every fifth minute | More than 7 GB |
 | 90 days with 450 prompts that can fall on any day | 5 s, and 1.6 GB |
 
+A limit on silence costs more, and the cost grows more steeply with the count, since a silence that runs through the night ties each day to the next. What's most costly is many breaks of different lengths that are shorter than the gap, with many prompts and a limit that isn't far above the gap. Then the cost can grow exponentially with those breaks. Rounding windows and blackouts to whole minutes holds it down. Refusals and `smallest_limit` count no schedules, and stay quick. These are in milliseconds too, with the slowest limit that was tried:
+
+| Plan with a limit | To count and draw |
+|-|-|
+| A day with 3 windows, 3 quotas and 10 prompts | 6 ms |
+| A week with 1 window and exactly 5 prompts each day | 14 ms |
+| That week with 3 windows a day, which repeat or are on whole minutes | 0.9 s |
+| The same with 14 breaks that all differ by odd milliseconds, and a gap of 1 hour | 0.15 s |
+| The same with a gap of 2.5 hours and a limit of 3 | 19 s, and 1.9 GB |
+| 30 days with 1 window and exactly 5 prompts each day | 2.4 s |
+| A day with 20 uneven windows and 20 prompts | 5.7 s |
+
 ## What's proved, checked and tested
-A schedule is *valid* if its times are open, aren't before `from`, keep the gap from each other and from what was sent, and meet the count and the quotas. engine/rules.stet says that exactly.
+A schedule is *valid* if its times are open, aren't before `from`, keep the gap from each other and from what was sent, meet the count and the quotas, and leave no silence over the limit. engine/rules.stet says that exactly.
 
 **Proved,** for every plan, whatever was sent, and for each call that doesn't panic or run forever:
 - Each schedule that's returned is valid.
 - A plan is refused exactly when it has no valid schedule.
-- A refusal's numbers are exact. The count in `:too_many` fits and no larger one does, and the count in `:too_few` fits and no smaller one does. With `:quota_unmet` no count fits, and the quota could have the minimum that's reported, but no more, given the minimums before it and every maximum.
+- A refusal's numbers are exact. The count in `:too_many` fits and no larger one does, and the count in `:too_few` fits and no smaller one does. With `:quota_unmet` no count fits, and the quota could have the minimum that's reported, but no more, given the minimums before it and every maximum. Some count can keep the limit in `:limit_too_short`, and none can keep a smaller one.
+- After a redraw, no span from the latest sent prompt on has more open time than the limit without a prompt in it.
+- A plan has a schedule with the limit from `smallest_limit` or any longer one, and with no shorter one. That call is refused exactly when there's no schedule without a limit, and with exact numbers.
 - `total()` is exactly the number of valid schedules. Each of them is at exactly one position below it, in dictionary order, and `get` returns it there.
 - Each draw and redraw picks one number below that total, and returns the schedule at that position.
 - That number is the first try that's below the total, and each try is the low bits of enough words to reach every position. So the schedules are equally likely if those words are random. Where the words come from is only tested.
 
-It's also proved that `schedules` and `get` come to an end, and that working out whether to refuse a plan, and why, never panics. Neither rules out running out of time or memory.
+It's also proved that `schedules`, `get` and `smallest_limit` come to an end, that `smallest_limit` never panics, and that working out whether to refuse a plan, and why, never does. None of that rules out running out of time or memory.
 
 The proofs rely on the claims of Stet's `big`, `random` and standard libraries.
 
@@ -93,7 +122,7 @@ The proofs rely on the claims of Stet's `big`, `random` and standard libraries.
 - That each try gets new words from the system or the generator, with none of their bits lost. For the day in the example above, in minutes and in milliseconds, each way of drawing is given known words and has to return the schedule that they pick, and its draws have to fall evenly. The system's randomness and `random.Rng` are trusted to be random.
 - That counting and drawing don't panic. That's tried on small plans, on plans of real size with up to a year's prompts, and on numbers as large as an Int. A large enough plan runs out of time or memory.
 - That the definition of a valid schedule is the one that's meant. Small plans are compared with a separate model that lists every schedule, and larger ones with a tick-by-tick count.
-- That quotas which end together are cheap to count.
+- That quotas which end together are cheap to count, and that so are a day and a week with a limit on silence and a gap of an hour.
 - The wording of a refusal, and the demo.
 
 The times under Speed were measured by hand.

@@ -350,8 +350,12 @@ fn Curves.ways_to_go_on(self, segment: Segment) -> (Polynomial, Time) {
   (some(reach), some(id)) = (segment.reach, segment.late) else return (rest.ways, origin)
 
   late = @pieces[id]
-  end = segment.end
-  (polynomials.difference(rest.ways, origin - end, late.ways, late.origin - reach - end), end)
+
+  // Moving a polynomial's origin is most of the work, so one of the two stays where it is.
+  common = min(origin, late.origin - reach)
+  slope =
+    polynomials.difference(rest.ways, origin - common, late.ways, late.origin - reach - common)
+  (slope, common)
 }
 
 fn Curves.extend_by_sum(

@@ -48,23 +48,70 @@ pub fn sum_up_to(polynomial: Polynomial, x: i128) -> Integer {
     invariant degree >= 0 and factor.value() == basis(degree, x)
     invariant sum.value() + terms(at, degree + 1, x) == terms(polynomial, 1, x)
 
-    product = factor.mul(Integer.from_i128(x + degree))
+    factor = next_factor(factor, degree, x)
     degree += 1
-    division = product.div_rem_floor(Integer.from_int(degree)) else panic("the degree isn't 0")
-    factor = division.quotient
     sum = sum.add(factor.mul(term.constant))
-    prove factor.value() == basis(degree, x)
     at = term.slope
   }
 
   sum
 }
 
-fn value_at(polynomial: Polynomial, x: i128) -> Integer {
-  claim result.value() == terms(polynomial, 0, x)
+// Returns the basis at x, for as many terms as a polynomial has.
+fn factors_for(polynomial: Polynomial, x: i128) -> List<Integer> {
+  claim are_factors(result, polynomial, x)
 
-  sum = polynomial else return Integer.from_int(0)
-  sum.constant.add(sum_up_to(sum.slope, x))
+  var factors: List<Integer> = [Integer.from_int(1)]
+
+  // The others would all be 0.
+  if x == 0 { return factors }
+
+  var at: read Polynomial = polynomial
+  while at is some(term) {
+    decreases term_count(at)
+    invariant factors.size >= 1 and factors.size + term_count(at) > term_count(polynomial)
+    invariant every i, factor in factors { factor.value() == basis(i, x) }
+
+    factors.push(next_factor(factors[factors.size - 1], factors.size - 1, x))
+    at = term.slope
+  }
+
+  factors
+}
+
+// Given the basis at x for one degree, returns it for the next.
+inline fn next_factor(factor: Integer, degree: Int, x: i128) -> Integer {
+  claim if degree >= 0 and factor.value() == basis(degree, x) {
+    result.value() == basis(degree + 1, x)
+  }
+
+  product = factor.mul(Integer.from_i128(x + degree))
+  division = product.div_rem_floor(Integer.from_int(degree + 1)) else panic("no degree is below 0")
+  division.quotient
+}
+
+// Evaluates a polynomial, given its basis at some x.
+fn value_by(polynomial: Polynomial, factors: [Integer]) -> Integer {
+  claim every x: i128 {
+    if are_factors(factors, polynomial, x) { result.value() == terms(polynomial, 0, x) }
+  }
+
+  var sum = Integer.from_int(0)
+  var at: read Polynomial = polynomial
+  for _degree, factor in factors {
+    invariant term_count(at) + _degree == term_count(polynomial)
+    invariant every x: i128 {
+      if are_factors(factors, polynomial, x) {
+        sum.value() + terms(at, _degree, x) == terms(polynomial, 0, x)
+      }
+    }
+
+    term = at else break
+    sum = sum.add(factor.mul(term.constant))
+    at = term.slope
+  }
+
+  sum
 }
 
 pub fn slope_of(polynomial: Polynomial) -> Polynomial { (try polynomial).slope }
@@ -73,14 +120,18 @@ pub fn slope_of(polynomial: Polynomial) -> Polynomial { (try polynomial).slope }
 pub fn difference(a: Polynomial, a_from: i128, b: Polynomial, b_from: i128) -> Polynomial {
   claim is_difference(result, a, a_from, b, b_from)
 
+  a_factors = factors_for(a, a_from)
+  b_factors = factors_for(b, b_from)
+
   // A coefficient is the value at 0 of a slope, or of a slope's slope, and so on.
   var constants = List<Integer>(), plus = copy a, minus = copy b
   while plus is not none or minus is not none {
     decreases term_count(plus) + term_count(minus)
+    invariant are_factors(a_factors, plus, a_from) and are_factors(b_factors, minus, b_from)
     invariant values_of(constants) + differences(plus, a_from, minus, b_from)
       == differences(a, a_from, b, b_from)
 
-    constants.push(value_at(plus, a_from).sub(value_at(minus, b_from)))
+    constants.push(value_by(plus, a_factors).sub(value_by(minus, b_factors)))
     plus = slope_of(plus)
     minus = slope_of(minus)
   }

@@ -2,6 +2,11 @@ fn of(coefficients: [i8]) -> Polynomial {
   with_coefficients(coefficients.map(number => Integer.from_int(number)))
 }
 
+fn value_at(polynomial: Polynomial, x: i128) -> Integer {
+  sum = polynomial else return Integer.from_int(0)
+  sum.constant.add(sum_up_to(sum.slope, x))
+}
+
 // This is 1 + 2 * 4 + 3 * (4 * 5 / 2).
 expect value_at(of([1, 2, 3]), 4) == Integer.from_int(39)
 

@@ -168,7 +168,7 @@ proof fn makes_slope(
   require is_covered_by(segment, rest, late, gap)
   require rest is :piece(after)
     and if segment.reach is some(reach) and late is :piece(part) {
-      origin == segment.end
+      origin == min(after.origin - gap, part.origin - reach)
         and polynomials.is_difference(
           slope,
           after.ways,

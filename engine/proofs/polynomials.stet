@@ -47,6 +47,12 @@ spec fn term_count(polynomial: Polynomial) -> Int {
   if polynomial is some(sum) { 1 + term_count(sum.slope) } else { 0 }
 }
 
+// These are the basis at x, for each of the polynomial's terms that isn't 0 there.
+spec fn are_factors(factors: [Integer], polynomial: Polynomial, x: Int) -> Bool {
+  factors.size >= (if x == 0 { 1 } else { term_count(polynomial) })
+    and every i, factor in factors { factor.value() == basis(i, x) }
+}
+
 spec fn values_of(numbers: [Integer]) -> List<Int> { numbers.map(number => number.value()) }
 
 spec fn has_coefficients(polynomial: Polynomial, coefficients: [Int]) -> Bool {

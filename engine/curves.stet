@@ -174,8 +174,6 @@ pub fn Curves.extend_open(
         and none_start_in(after, @gap, deadlines, end_of(segments, _at, start), built)
     }
 
-    prove shape_of(segment.rest, @shapes) == shape_of(segment.rest, old @shapes)
-    prove shape_of(segment.late, @shapes) == shape_of(segment.late, old @shapes)
     (slope, origin) = @ways_to_go_on(segment)
 
     // Time in which no prompt can meet its deadline is as good as closed, and needs no piece of its
@@ -185,21 +183,12 @@ pub fn Curves.extend_open(
         none_start_without_slope(after, @gap, deadlines, segment, old @shapes, origin)
       }
 
-      proof if is_possible {
-        none_start_in_either(after, @gap, deadlines, segment.start, segment.end, built)
-      }
-
       continue
     }
 
-    spec so_far = shape_of(result, @shapes)
     result = @extend_closed(result, segment.end)
     spec padded = shape_of(result, @shapes)
-    proof if is_possible {
-      padding_extends(padded, so_far, base, after, @gap, deadlines, segment.end, built, end)
-    }
 
-    prove shape_of(segment.rest, @shapes) == shape_of(segment.rest, old @shapes)
     spec summed = slope
     result = @extend_by_sum(result, segment, slope, origin)
     proof if is_possible {
@@ -221,21 +210,7 @@ pub fn Curves.extend_open(
     spec built = segment.start
   }
 
-  spec so_far = shape_of(result, @shapes)
   result = @extend_closed(result, start)
-  proof if is_possible {
-    padding_extends(
-      shape_of(result, @shapes),
-      so_far,
-      base,
-      after,
-      @gap,
-      deadlines,
-      start,
-      built,
-      end,
-    )
-  }
 
   result
 }
@@ -434,10 +409,6 @@ fn Curves.segments(
         })
     }
 
-    invariant if is_possible {
-      every each in found { is_segment_of(whole, @gap, deadlines, each, @shapes) }
-    }
-
     proof tail_of_tail(whole, rest_time, time + @gap)
     spec rest_time = time + @gap
     piece = @piece_at(rest, time + @gap) else break
@@ -456,12 +427,6 @@ fn Curves.segments(
       late = @piece_at(late, time + reach)
       segment = Segment { ..segment, end: min(segment.end, deadline.end), reach, late }
       if late is some(id) { segment.end = min(segment.end, @pieces[id].end - reach) }
-    }
-
-    prove every tick in time..segment.end {
-      reach_at(deadlines, @gap, tick) == reach_of(segment)
-    } by {
-      deadline_stays(deadlines, time, tick)
     }
 
     prove if is_possible { is_segment_of(whole, @gap, deadlines, segment, @shapes) } by {

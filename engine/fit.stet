@@ -172,6 +172,7 @@ fn most_prompts(layout: Layout, ceiling: Count) -> Count? {
       if is_within(layout, ceiling, schedule.times) { are_bounds(layout, most, schedule.times) }
     }
 
+    // If any schedule fits, each round settles more of the bounds, so few rounds are needed.
     invariant every schedule: Schedule {
       if is_within(layout, ceiling, schedule.times) { has_settled(layout, ceiling, most, _round) }
     }
@@ -183,11 +184,7 @@ fn most_prompts(layout: Layout, ceiling: Count) -> Count? {
     }
 
     spec packed = most
-    for _done, limit in layout.limits {
-      invariant every bound in most { layout.sent <= bound <= ceiling }
-      invariant are_lower(most, packed)
-      invariant every i in 0.._done { was_applied(layout.limits[i], packed, most) }
-
+    for limit in layout.limits {
       if most[limit.end] - layout.sent < limit.at_least { return none }
       inside = most[limit.end] - most[limit.first]
       if inside > limit.at_most {
@@ -219,11 +216,7 @@ fn pack(layout: Layout, edit most: [Count]) {
     }
   }
 
-  for at in reverse 0..layout.stretches.size {
-    invariant every i in at..layout.stretches.size { most[i] <= most[i + 1] }
-
-    most[at] = min(most[at], most[at + 1])
-  }
+  for at in reverse 0..layout.stretches.size { most[at] = min(most[at], most[at + 1]) }
 
   most[0] = layout.sent
   var earliest = i128(Int.min_value())
@@ -233,7 +226,6 @@ fn pack(layout: Layout, edit most: [Count]) {
 
     // The bounds so far are the counts of a real schedule, and no other is ahead of it.
     invariant is_packed_up_to(layout, most, at, packed, earliest)
-    invariant is_tight_up_to(layout, at, packed, earliest)
     invariant every schedule: Schedule {
       if layout.allows(schedule.times) and are_bounds(layout, old most, schedule.times) {
         are_bounds(layout, most, schedule.times)
@@ -273,6 +265,4 @@ fn pack(layout: Layout, edit most: [Count]) {
     spec packed = packed + evenly_spaced(first, layout.gap, taken)
     earliest = first + i128(taken) * layout.gap
   }
-
-  proof shows_counts(layout, most, Schedule { times: packed })
 }

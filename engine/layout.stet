@@ -262,9 +262,6 @@ fn ticks_from_each(spans: [Span]) -> List<i128> {
 
   var ticks = List.filled(spans.size + 1, i128(0))
   for at, span in reverse spans {
-    invariant ticks.size == spans.size + 1
-    invariant every i in at..ticks.size { ticks[i] == ticks_from(spans, start_of(spans, i)) }
-
     proof ticks_in_stretch(spans, at, span.start)
     ticks[at] = ticks[at + 1] + span.end - span.start
   }

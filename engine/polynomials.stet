@@ -70,7 +70,6 @@ fn factors_for(polynomial: Polynomial, x: i128) -> List<Integer> {
   while at is some(term) {
     decreases term_count(at)
     invariant factors.size >= 1 and factors.size + term_count(at) > term_count(polynomial)
-    invariant every i, factor in factors { factor.value() == basis(i, x) }
 
     factors.push(next_factor(factors[factors.size - 1], factors.size - 1, x))
     at = term.slope
@@ -87,6 +86,12 @@ inline fn next_factor(factor: Integer, degree: Int, x: i128) -> Integer {
 
   product = factor.mul(Integer.from_i128(x + degree))
   division = product.div_rem_floor(Integer.from_int(degree + 1)) else panic("no degree is below 0")
+
+  // The prover finds this by itself, but only by a long search.
+  proof if degree >= 0 and factor.value() == basis(degree, x) {
+    quotient_is_basis(degree, x, division.quotient.value(), division.remainder.value())
+  }
+
   division.quotient
 }
 
@@ -144,9 +149,7 @@ fn with_coefficients(constants: [Integer]) -> Polynomial {
   claim has_coefficients(result, values_of(constants))
 
   var built: Polynomial = none
-  for _at, constant in reverse constants {
-    invariant has_coefficients(built, values_of(constants)[_at..])
-
+  for constant in reverse constants {
     if built is not none or not constant.is_zero() {
       built = Frozen.of(Sum { constant, slope: built })
     }

@@ -178,7 +178,6 @@ fn keeps_silences_short(plan: Plan, sent: [Int], times: [Int]) -> Bool {
     invariant start == if _done == 0 { silent_since(sent) } else { times[_done - 1] }
     invariant every i in 0.._done { silence_before(plan, sent, times, i) <= longest }
 
-    prove silence_before(plan, sent, times, _done) == open_ticks(plan, start, time)
     if count_open_ticks(plan, start, time) > longest { return false }
     start = time
   }
@@ -196,7 +195,6 @@ fn count_open_ticks(plan: Plan, start: Int, end: Int) -> i128 {
     invariant ticks + open_ticks(plan, time, end) == open_ticks(plan, start, end)
 
     next = min(next_edge(plan.windows, time, end), next_edge(plan.blackouts, time, end))
-    proof open_ticks_in_run(plan, time, next, end)
     if is_open_at(plan, time) { ticks += i128(next) - time }
     time = next
   }

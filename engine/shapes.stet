@@ -104,19 +104,6 @@ pub proof fn ways_add_up(part: Part, gap: Int, time: Int) {
       + ways(part.rest, time + gap)
       - missed(part.rest, part.reach, time)
 
-  if part.rest is :piece(_) {
-    slope_at(
-      slope_of(part.ways),
-      part.origin,
-      part.rest,
-      gap,
-      part.reach,
-      part.start,
-      part.end,
-      time,
-    )
-  }
-
   polynomials.rises_by_slope(part.ways, part.origin - time)
 }
 

@@ -117,6 +117,8 @@ fn save_enough_prompts(layout: Layout, longest: Silence, edit most: [Count]) -> 
   for at in reverse 1..layout.stretches.size {
     invariant min(at, layout.stretches.size) <= end <= layout.stretches.size
       and is_lowered(layout, old most, most)
+
+    // Each run that starts in a later stretch already has enough prompts.
     invariant has_enough_from(layout, longest, most, at, end)
 
     proof later_has_less(layout, at, end)

@@ -31,6 +31,7 @@ proof fn valid_come_first(shape: Shape, layout: Layout, count: Int, deadline: Ti
       layout.begins_in_time(schedule.times) == (position_in(shape, schedule.times) < valid)
     }
   } by {
+    // The first silence is short enough just when the first prompt is by the deadline.
     deadlines.first_is_in_time(deadline, layout, schedule.times)
     if deadline is some(due) {
       shapes.number_tells_start(shape, layout.gap, due + 1, schedule.times)

@@ -115,14 +115,6 @@ spec fn are_joined(found: [Segment], known: [Shape], start: Int, end: Int) -> Bo
   }
 }
 
-proof fn deadline_stays(deadlines: [Deadline], time: Int, later: Int) {
-  spec found = deadlines.first_where(each => time < each.end)
-
-  require time <= later, if found is some(deadline) { later < deadline.end }
-
-  claim deadlines.first_where(each => later < each.end) == found
-}
-
 spec fn reach_of(segment: Segment) -> Int? {
   if segment.reach is some(reach) { some(reach) } else { none }
 }
@@ -202,8 +194,6 @@ proof fn makes_slope(
       }
     }
   }
-
-  unfold shapes.is_slope(slope, origin, rest, gap, reach_of(segment), segment.start, segment.end)
 }
 
 // The shape is one piece that sums a slope over a segment, and goes on to `next`.
@@ -234,19 +224,6 @@ spec fn none_start_in(rest: Shape, gap: Int, deadlines: [Deadline], start: Int, 
   every schedule: Schedule {
     not starts_in(rest, gap, deadlines, start, end, schedule.times)
   }
-}
-
-proof fn none_start_in_either(
-  rest: Shape,
-  gap: Int,
-  deadlines: [Deadline],
-  start: Int,
-  middle: Int,
-  end: Int,
-) {
-  require none_start_in(rest, gap, deadlines, start, middle),
-    none_start_in(rest, gap, deadlines, middle, end)
-  claim none_start_in(rest, gap, deadlines, start, end)
 }
 
 proof fn none_start_past_curve(
@@ -285,47 +262,18 @@ proof fn none_start_without_slope(
 
   claim none_start_in(rest, gap, deadlines, segment.start, segment.end)
 
-  tail_is_sound(rest, gap, segment.start + gap)
   prove every schedule: Schedule {
     not starts_in(rest, gap, deadlines, segment.start, segment.end, schedule.times)
   } by {
     times = schedule.times
     if starts_in(rest, gap, deadlines, segment.start, segment.end, times) {
       tail_holds(rest, gap, segment.start + gap, times[1..])
-      shapes.slope_at(
-        none,
-        origin,
-        tail,
-        gap,
-        reach_of(segment),
-        segment.start,
-        segment.end,
-        times[0],
-      )
       shapes.numbers_are_in_range(tail, gap, times[0] + gap, times[1..])
       if segment.reach is some(reach) {
         shapes.number_tells_start(tail, gap, times[0] + reach, times[1..])
       }
     }
   }
-}
-
-// A curve can be padded back through time in which no prompt leads anywhere.
-proof fn padding_extends(
-  padded: Shape,
-  shape: Shape,
-  base: Shape,
-  rest: Shape,
-  gap: Int,
-  deadlines: [Deadline],
-  start: Int,
-  done: Int,
-  end: Int,
-) {
-  require is_extension(shape, base, rest, gap, deadlines, done, end),
-    is_padded(padded, shape, gap, start)
-  require start == done or start < done <= end, none_start_in(rest, gap, deadlines, start, done)
-  claim is_extension(padded, base, rest, gap, deadlines, start, end)
 }
 
 proof fn sum_extends(
@@ -354,7 +302,6 @@ proof fn sum_extends(
   claim is_extension(shape, base, rest, gap, deadlines, start, end)
 
   tail_is_sound(rest, gap, start + gap)
-  prove shapes.is_sound(shape, gap)
   prove every schedule: Schedule {
     shapes.holds(shape, gap, schedule.times)
       == (shapes.holds(next, gap, schedule.times)

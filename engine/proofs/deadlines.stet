@@ -67,17 +67,9 @@ proof fn lists_each_deadline(
     ticks_in_stretch(stretches, at, time)
     left = ticks_from(stretches, time) - longest
     if found.find_where(each => time < each.end) is some(i) {
-      prove i == 0 or found[i - 1].end <= time
-      prove layout.ticks_left[first + i] >= left > layout.ticks_left[first + i + 1] by {
-        later_has_less(layout, 0, at)
-      }
+      prove layout.ticks_left[first + i] >= left > layout.ticks_left[first + i + 1]
 
-      ticks_in_stretch(stretches, first + i, stretches[first + i].start)
       ticks_in_stretch(stretches, first + i, time + found[i].wait)
-      prove is_tick_with(stretches, left, time + found[i].wait)
-    } else {
-      prove found.size == 0 or found[found.size - 1].end <= time
-      prove left <= 0
     }
   }
 }
@@ -94,10 +86,6 @@ pub proof fn first_is_in_time(deadline: Time?, layout: Layout, times: [Int]) {
   require is_for_first_prompt(deadline, layout)
   claim layout.begins_in_time(times)
     == if deadline is some(due) { not shapes.starts_from(times, due + 1) } else { true }
-
-  if deadline is some(due) and layout.longest_silence is some(longest) {
-    is_by_tick(layout.stretches, layout.all_ticks - longest, due, times, 0)
-  }
 }
 
 pub proof fn next_is_in_time(deadlines: [Deadline], layout: Layout, at: Int, times: [Int]) {
@@ -109,7 +97,6 @@ pub proof fn next_is_in_time(deadlines: [Deadline], layout: Layout, at: Int, tim
       and layout.goes_on_in_time(times[1..]))
 
   time = times[0]
-  prove are_right_at(deadlines, layout, time)
   if layout.longest_silence is some(longest) {
     silences_go_on(layout, longest, times)
     if deadlines.first_where(each => time < each.end) is some(deadline) {
@@ -128,12 +115,4 @@ proof fn silences_go_on(layout: Layout, longest: Int, times: [Int]) {
   require times.size > 0, layout.longest_silence is some(limit) and limit == longest
   claim layout.goes_on_in_time(times)
     == (silence_after(layout.stretches, times, 0) <= longest and layout.goes_on_in_time(times[1..]))
-
-  prove every i in 1..times.size {
-    silence_after(layout.stretches, times, i) == silence_after(layout.stretches, times[1..], i - 1)
-  }
-
-  prove every i in 0..times.size - 1 {
-    silence_after(layout.stretches, times[1..], i) == silence_after(layout.stretches, times, i + 1)
-  }
 }

@@ -63,13 +63,6 @@ spec fn are_counts_of(layout: Layout, most: [Count], times: [Int]) -> Bool {
   }
 }
 
-proof fn shows_counts(layout: Layout, most: [Count], schedule: Schedule) {
-  require are_counts_of(layout, most, schedule.times), is_tight(layout, schedule.times)
-  claim any packed: Schedule {
-    are_counts_of(layout, most, packed.times) and is_tight(layout, packed.times)
-  }
-}
-
 spec fn evenly_spaced(first: Int, gap: Int, count: Int) -> List<Int> {
   require gap >= 1, count >= 0
   claim result.size == count

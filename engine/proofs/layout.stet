@@ -101,14 +101,9 @@ proof fn silence_is_the_same(
     }
 
   end = if index < times.size { times[index] } else { Int.max_value() }
-  prove index == times.size or is_covered(layout.stretches, end)
   if index == 0 {
     ticks_are_open(layout.stretches, plan, end, Int.max_value())
-    if times.size > 0 {
-      rules.open_ticks_split(plan, rules.silent_since(sent), end, Int.max_value())
-    }
   } else {
-    prove is_covered(layout.stretches, times[index - 1])
     ticks_are_open(layout.stretches, plan, times[index - 1], end)
   }
 }
@@ -172,7 +167,6 @@ proof fn fits_the_same_with(
   claim layout.fits_with(count, longest) == rules.fits_with(plan, sent, from, count, longest)
 
   other = Plan { ..plan, longest_silence: longest }
-  rules.open_ticks_are_same(plan, other, rules.silent_since(sent), Int.max_value())
   fits_the_same(Layout { ..layout, longest_silence: longest }, other, sent, from, count)
 }
 

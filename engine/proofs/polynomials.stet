@@ -30,6 +30,12 @@ proof fn basis_is_pascal(degree: Int, x: Int) {
   }
 }
 
+proof fn quotient_is_basis(degree: Int, x: Int, quotient: Int, remainder: Int) {
+  require 0 <= remainder <= degree
+  require quotient * (degree + 1) + remainder == basis(degree, x) * (x + degree)
+  claim quotient == basis(degree + 1, x)
+}
+
 proof fn terms_add_up(polynomial: Polynomial, degree: Int, x: Int) {
   require degree >= 1, x >= 1
   claim terms(polynomial, degree, x)
@@ -98,8 +104,6 @@ pub proof fn difference_has_value(
     difference_has_value(found, a, a_from, b, b_from, x - 1)
     difference_has_value(slope_of(found), slope_of(a), a_from, slope_of(b), b_from, x)
     rises_by_slope(found, x)
-    rises_by_slope(a, a_from + x)
-    rises_by_slope(b, b_from + x)
   }
 }
 

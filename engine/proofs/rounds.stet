@@ -51,10 +51,6 @@ proof fn raised_has_ticks(stretches: [Span], low: [Int], high: [Int], index: Int
   require index >= 1
   claim ticks_at(stretches, raised(low, high), index)
     == min(ticks_at(stretches, low, index - 1), ticks_at(stretches, high, index))
-
-  if index < raised(low, high).size {
-    ticks_run_down(stretches, min(low[index - 1], high[index]), max(low[index - 1], high[index]))
-  }
 }
 
 proof fn raised_has_short_silences(layout: Layout, low: [Int], high: [Int]) {
@@ -68,13 +64,7 @@ proof fn raised_has_short_silences(layout: Layout, low: [Int], high: [Int]) {
       silence_after(stretches, raised(low, high), i) <= longest
     } by {
       raised_has_ticks(stretches, low, high, i + 1)
-      prove silence_after(stretches, high, i) <= longest
-      if i > 0 {
-        raised_has_ticks(stretches, low, high, i)
-        prove silence_after(stretches, low, i - 1) <= longest
-      } else {
-        ticks_run_down(stretches, start_of(stretches, 0), high[0])
-      }
+      if i > 0 { prove silence_after(stretches, low, i - 1) <= longest }
     }
   }
 }

@@ -2,35 +2,11 @@
 
 part of rules
 
-pub proof fn open_ticks_add_up(plan: Plan, start: Int, end: Int) {
-  claim open_ticks(plan, start, end)
-    == if start < end { Int(is_open(plan, start)) + open_ticks(plan, start + 1, end) } else { 0 }
-
-  if start < end {
-    prove range_list(start, end) == [start] + range_list(start + 1, end)
-  }
-}
-
-proof fn open_ticks_in_run(plan: Plan, start: Int, next: Int, end: Int) {
-  require start <= next <= end
-  require every time in start..next { is_open(plan, time) == is_open(plan, start) }
-  decreases next - start
-  claim open_ticks(plan, start, end)
-    == open_ticks(plan, next, end) + if is_open(plan, start) { next - start } else { 0 }
-
-  if start < next {
-    open_ticks_add_up(plan, start, end)
-    open_ticks_in_run(plan, start + 1, next, end)
-  }
-}
-
 pub proof fn open_ticks_are_same(plan: Plan, other: Plan, start: Int, end: Int) {
   require plan.windows == other.windows, plan.blackouts == other.blackouts
   decreases end - start
   claim open_ticks(plan, start, end) == open_ticks(other, start, end)
 
-  open_ticks_add_up(plan, start, end)
-  open_ticks_add_up(other, start, end)
   if start < end { open_ticks_are_same(plan, other, start + 1, end) }
 }
 
@@ -38,8 +14,6 @@ pub proof fn open_ticks_split(plan: Plan, start: Int, middle: Int, end: Int) {
   require start <= middle <= end
   claim open_ticks(plan, start, end)
     == open_ticks(plan, start, middle) + open_ticks(plan, middle, end)
-
-  prove range_list(start, end) == range_list(start, middle) + range_list(middle, end)
 }
 
 pub proof fn quiet_spans_are_short(plan: Plan, sent: [Int], times: [Int]) {
@@ -53,6 +27,8 @@ pub proof fn quiet_spans_are_short(plan: Plan, sent: [Int], times: [Int]) {
     start = if index > 0 { times[index - 1] } else { silent_since(sent) }
     end = if index < times.size { times[index] } else { Int.max_value() }
     prove silence_before(plan, sent, times, index) == open_ticks(plan, start, end)
+
+    // The span lies inside that silence, so it has no more open time.
     open_ticks_split(plan, start, span.start, end)
     open_ticks_split(plan, span.start, span.end, end)
   }

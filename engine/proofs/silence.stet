@@ -57,9 +57,7 @@ proof fn is_counted(layout: Layout, times: [Int], index: Int, at: Int) {
     == (ticks_at(layout.stretches, times, index) > layout.ticks_left[at])
 
   start = start_of(layout.stretches, at)
-  prove is_covered(layout.stretches, times[index])
   counted_come_first(times, layout.gap, start)
-  ticks_run_down(layout.stretches, min(start, times[index]), max(start, times[index]))
 }
 
 // The stretch that has a time.
@@ -86,7 +84,6 @@ proof fn wait_adds_up(layout: Layout, times: [Int], index: Int) {
       + closed_from(stretches, first)
       - closed_from(stretches, last)
 
-  prove is_covered(stretches, times[index]) and is_covered(stretches, times[index + 1])
   ticks_in_stretch(stretches, first, times[index])
   ticks_in_stretch(stretches, last, times[index + 1])
 }
@@ -110,7 +107,6 @@ proof fn cramped_run_has_one(
     wait_adds_up(layout, times, index)
     later_has_less(layout, first, stretch_of(layout.stretches, times[index]))
     later_has_less(layout, stretch_of(layout.stretches, times[index + 1]), last)
-    prove silence_after(layout.stretches, times, index) <= longest
   }
 }
 
@@ -160,11 +156,6 @@ proof fn longest_run_speaks_for_all(
     if is_cramped(layout, longest, other, last) { most[other] >= most[first] }
   } by {
     if other < first { later_has_less(layout, other, first - 1) }
-    prove other >= first
-    prove every packed: Schedule {
-      count_before(layout.stretches, first, packed.times)
-        <= count_before(layout.stretches, other, packed.times)
-    }
   }
 }
 
@@ -211,10 +202,7 @@ proof fn silences_add_up(layout: Layout, longest: Silence, times: [Int], index: 
   claim ticks_at(layout.stretches, times, index) - ticks_at(layout.stretches, times, index + steps)
     <= steps * longest
 
-  if steps > 0 {
-    silences_add_up(layout, longest, times, index, steps - 1)
-    prove silence_after(layout.stretches, times, index + steps - 1) <= longest
-  }
+  if steps > 0 { silences_add_up(layout, longest, times, index, steps - 1) }
 }
 
 proof fn run_needs_prompts(layout: Layout, longest: Silence, times: [Int], at: Int, end: Int) {
@@ -228,7 +216,6 @@ proof fn run_needs_prompts(layout: Layout, longest: Silence, times: [Int], at: I
     (if at == 0 { layout.all_ticks - 1 } else { layout.ticks_left[at] }) - layout.ticks_left[end]
   claim ticks / longest <= after - before
 
-  prove 0 <= before <= after <= times.size
   if after < times.size { is_counted(layout, times, after, end) }
   if before > 0 {
     is_counted(layout, times, before - 1, at)
@@ -243,14 +230,6 @@ proof fn run_needs_prompts(layout: Layout, longest: Silence, times: [Int], at: I
       )
     }
   }
-
-  prove ticks < (after - before + 1) * longest
-  quotient_is_at_most(ticks, longest, after - before)
-}
-
-proof fn quotient_is_at_most(ticks: Int, longest: Int, prompts: Int) {
-  require longest >= 1, prompts >= 0
-  claim (ticks / longest <= prompts) == (ticks < (prompts + 1) * longest)
 }
 
 proof fn spare_is_a_bound(
@@ -288,19 +267,12 @@ proof fn saving_leaves_enough(
   require is_capped(before, after, at, spare), new_end == if before[at] < spare { at } else { end }
   claim has_enough_from(layout, longest, after, at, new_end)
 
-  later_has_less(layout, at, end)
   prove every i in at + 1..after.size {
     coverage(layout, longest, after, i) == coverage(layout, longest, before, i)
   }
 
   least = coverage(layout, longest, before, end)
   prove least <= layout.ticks_left[at] + (spare - layout.sent + 1) * longest < least + longest
-  if before[at] < spare {
-    mul_monotonic(after[at] - layout.sent + 1, spare - layout.sent, longest)
-    prove coverage(layout, longest, after, at) < least
-  } else {
-    prove least <= coverage(layout, longest, after, at) < least + longest
-  }
 }
 
 proof fn first_run_decides(layout: Layout, longest: Silence, most: [Count], end: Int) {
@@ -312,12 +284,9 @@ proof fn first_run_decides(layout: Layout, longest: Silence, most: [Count], end:
     and ticks / longest <= most[end] - layout.sent
   claim if is_enough { has_enough(layout, longest, most) } else { allow_none(layout, most) }
 
-  quotient_is_at_most(ticks, longest, most[end] - layout.sent)
-  prove coverage(layout, longest, most, 0) >= layout.ticks_left[0] + longest
   prove every schedule: Schedule {
     if layout.allows(schedule.times) and are_bounds(layout, most, schedule.times) { is_enough }
   } by {
     run_needs_prompts(layout, longest, schedule.times, 0, end)
-    is_not_overdue(layout, layout.sent + schedule.times.size)
   }
 }

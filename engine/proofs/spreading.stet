@@ -64,7 +64,6 @@ proof fn neighbors_have_room(
   later_has_less(layout, first, last)
   is_counted(layout, times, index, first)
   is_counted(layout, times, index + 1, last + 1)
-  prove most[last + 1] - most[first] > 1
   prove not is_cramped(layout, longest, first, last)
 }
 
@@ -89,7 +88,6 @@ proof fn delay_is_limited(
   stretches = layout.stretches
   if index + 1 == times.size {
     prove most[stretches.size] - layout.sent == index + 1
-    prove coverage(layout, longest, most, stretches.size) == (index + 2) * longest
   } else {
     delay_is_limited(layout, longest, most, times, index + 1, least)
     neighbors_have_room(layout, longest, most, times, index)
@@ -114,11 +112,7 @@ proof fn opens_its_stretch(
   claim coverage(layout, longest, most, at)
     == ticks_at(layout.stretches, times, index) + (index + 1) * longest
 
-  prove is_covered(layout.stretches, times[index])
-  prove layout.stretches[at].start == times[index]
-  is_counted(layout, times, index, at)
   if index > 0 { is_counted(layout, times, index - 1, at) }
-  prove most[at] - layout.sent == index
 }
 
 proof fn stays_in_stretch(
@@ -136,20 +130,16 @@ proof fn stays_in_stretch(
   claim 0 <= at < stretches.size and stretches[at].start <= times[index] <= time < stretches[at].end
   claim ticks_from(stretches, time) == delayed_ticks(stretches, longest, times, index)
 
-  prove is_covered(stretches, times[index])
   is_counted(layout, times, index, at + 1)
   least = coverage(layout, longest, most, at + 1) - longest + 1
   prove every end, bound in most {
     if bound - layout.sent > index { coverage(layout, longest, most, end) >= least }
   } by {
     is_counted(layout, times, index, end)
-    prove end > at
   }
 
   delay_is_limited(layout, longest, most, times, index, least)
-  mul_monotonic(index + 2, most[at + 1] - layout.sent + 1, longest)
   ticks_in_stretch(stretches, at, times[index])
-  prove time < stretches[at].end
   ticks_in_stretch(stretches, at, time)
 }
 
@@ -170,7 +160,6 @@ proof fn delayed_keep_gap(
   claim later[j] - later[i] >= layout.gap
 
   neighbors_have_room(layout, longest, most, times, j - 1)
-  prove later[j] - later[j - 1] >= layout.gap
   if i < j - 1 { delayed_keep_gap(layout, longest, most, times, i, j - 1) }
 }
 
@@ -211,10 +200,7 @@ proof fn delayed_keep_limit(layout: Layout, longest: Silence, most: [Count], tim
 
   if times.size > 0 {
     stays_in_stretch(layout, longest, most, times, 0)
-    opens_its_stretch(layout, longest, most, times, 0)
     delay_is_limited(layout, longest, most, times, 0, layout.all_ticks)
-  } else {
-    prove coverage(layout, longest, most, layout.stretches.size) == longest
   }
 }
 

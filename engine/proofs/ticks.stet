@@ -24,7 +24,6 @@ pub proof fn ticks_run_down(spans: [Span], time: Int, later: Int) {
     ticks_from(spans, time) > ticks_from(spans, later)
   }
 
-  unfold ticks_from(spans, time)
   if time < later { ticks_run_down(spans, time + 1, later) }
 }
 
@@ -34,7 +33,6 @@ proof fn ticks_in_run(spans: [Span], start: Int, end: Int, is_open: Bool) {
   decreases end - start
   claim ticks_from(spans, start) == ticks_from(spans, end) + if is_open { end - start } else { 0 }
 
-  unfold ticks_from(spans, start)
   if start < end { ticks_in_run(spans, start + 1, end, is_open) }
 }
 
@@ -44,8 +42,6 @@ pub proof fn ticks_in_stretch(spans: [Span], at: Int, time: Int) {
   claim ticks_from(spans, time) == ticks_from(spans, spans[at].start) - (time - spans[at].start)
 
   ticks_in_run(spans, spans[at].start, time, true)
-  ticks_in_run(spans, time, spans[at].end, true)
-  ticks_in_run(spans, spans[at].end, start_of(spans, at + 1), false)
 }
 
 // A later stretch has less time left, both open and closed.
@@ -53,12 +49,6 @@ pub proof fn later_has_less(layout: Layout, at: Int, later: Int) {
   require 0 <= at <= later <= layout.stretches.size
   claim layout.ticks_left[later] <= layout.ticks_left[at]
   claim closed_from(layout.stretches, later) <= closed_from(layout.stretches, at)
-
-  ticks_run_down(
-    layout.stretches,
-    start_of(layout.stretches, at),
-    start_of(layout.stretches, later),
-  )
 }
 
 proof fn ticks_are_open(spans: [Span], plan: Plan, start: Int, end: Int) {
@@ -67,23 +57,7 @@ proof fn ticks_are_open(spans: [Span], plan: Plan, start: Int, end: Int) {
   decreases end - start
   claim ticks_from(spans, start) - ticks_from(spans, end) == rules.open_ticks(plan, start, end)
 
-  unfold ticks_from(spans, start)
-  rules.open_ticks_add_up(plan, start, end)
   if start < end { ticks_are_open(spans, plan, start + 1, end) }
-}
-
-proof fn more_spans_have_more(fewer: [Span], more: [Span], start: Int) {
-  require start >= Int.min_value()
-  require every time: Int {
-    if is_covered(fewer, time) { is_covered(more, time) }
-  }
-
-  decreases Int.max_value() - start
-  claim ticks_from(fewer, start) <= ticks_from(more, start)
-
-  unfold ticks_from(fewer, start)
-  unfold ticks_from(more, start)
-  if start < Int.max_value() { more_spans_have_more(fewer, more, start + 1) }
 }
 
 // `silent` is the open time since the current silence began, and the stretches are part of it.
@@ -102,12 +76,8 @@ proof fn silence_covers_stretches(silent: [Span], stretches: [Span], plan: Plan,
   claim all >= ticks_from(stretches, start_of(stretches, 0))
 
   prove silent.size == 0 or is_covered(silent, silent[0].start)
-  prove stretches.size == 0 or start_of(stretches, 0) >= Int.min_value()
   ticks_in_run(silent, since, start_of(silent, 0), false)
-  ticks_in_run(silent, Int.min_value(), start_of(silent, 0), false)
   ticks_are_open(silent, plan, since, Int.max_value())
-  more_spans_have_more(stretches, silent, start_of(stretches, 0))
-  ticks_run_down(silent, Int.min_value(), start_of(stretches, 0))
 }
 
 // If there's a schedule, the current silence isn't over the limit before a prompt can end it.
@@ -115,17 +85,6 @@ pub proof fn is_not_overdue(layout: Layout, count: Int) {
   require layout.fits(count)
   claim if layout.longest_silence is some(longest) {
     layout.all_ticks - layout.ticks_left[0] <= longest
-  }
-
-  prove every schedule: Schedule {
-    if layout.allows(schedule.times) {
-      ticks_at(layout.stretches, schedule.times, 0) <= layout.ticks_left[0]
-    }
-  } by {
-    if schedule.times.size > 0 {
-      prove is_covered(layout.stretches, schedule.times[0])
-      ticks_run_down(layout.stretches, start_of(layout.stretches, 0), schedule.times[0])
-    }
   }
 }
 
@@ -141,30 +100,9 @@ pub proof fn longer_limits_fit(layout: Layout) {
         }
       }
     }
-  } by {
-    longer_limit_fits(layout, count, short, long)
   }
 
   claim every count: Count {
     layout.fits(count) == layout.fits_with(count, layout.longest_silence)
-  }
-}
-
-proof fn longer_limit_fits(layout: Layout, count: Int, short: Silence?, long: Silence) {
-  require layout.fits_with(count, short),
-    long >= layout.all_ticks or (short is some(ticks) and ticks <= long)
-  claim layout.fits_with(count, long)
-
-  strict = Layout { ..layout, longest_silence: short }
-  loose = Layout { ..layout, longest_silence: long }
-  prove every schedule: Schedule {
-    if strict.allows(schedule.times) { loose.allows(schedule.times) }
-  } by {
-    prove every i in 0..schedule.times.size {
-      silence_after(layout.stretches, schedule.times, i) <= long
-    } by {
-      prove is_covered(layout.stretches, schedule.times[i])
-      ticks_run_down(layout.stretches, start_of(layout.stretches, 0), schedule.times[i])
-    }
   }
 }

@@ -1,7 +1,7 @@
 # Notes
 
 ## Open questions about the spec
-- **Does "a week within ten seconds" cover a week with any windows?** I took it to mean ordinary ones, since a limit's cost can grow exponentially with uneven breaks. With three windows a day that repeat or are on whole minutes, each week that was tried took under a second. With 14 breaks that all differ by odd milliseconds, a gap of 2.5 hours and a limit of 3, one took 19 s. Its answer is still exact, and it isn't refused.
+- **Does "a week within ten seconds" cover a week with any windows?** I took it to mean ordinary ones, since a limit's cost can grow exponentially with uneven breaks. With three windows a day that repeat or are on whole minutes, each week that was tried took under 2 s. With 14 breaks that all differ by odd milliseconds, it's up to 7 s with a gap of 2 hours, and 20 s with a gap of 2.5 hours and a limit just under 3. Its answer is still exact, and it isn't refused.
 
 ## What must always hold
 1. I'm only prompted inside an open window, and never during a blackout or a snooze.

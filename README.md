@@ -87,17 +87,18 @@ The cost doesn't depend on how many ticks the windows hold, apart from the size 
 | The same with a quota from every fifth minute | More than 7 GB |
 | 90 days with 450 prompts that can fall on any day | 5 s, and 1.6 GB |
 
-A limit on silence costs more, and the cost grows more steeply with the count, since a silence that runs through the night ties each day to the next. What's most costly is many breaks of different lengths that are shorter than the gap, with many prompts and a limit that isn't far above the gap. Then the cost can grow exponentially with those breaks. Rounding windows and blackouts to whole minutes holds it down. Refusals and `smallest_limit` count no schedules, and stay quick. These are in milliseconds too, with the slowest limit that was tried:
+A limit on silence costs more, and the cost grows more steeply with the count, since a silence that runs through the night ties each day to the next. What's most costly is many breaks of different lengths that are shorter than the gap, with many prompts and a limit that isn't far above the gap. Then the cost can grow exponentially with those breaks. Rounding windows and blackouts to whole minutes holds it down. Refusals and `smallest_limit` count no schedules, so they cost far less: a few milliseconds for a year of days, though refusing a limit below the gap took 5 s with 10,000 windows. These are in milliseconds too, with the slowest limit that was tried:
 
 | Plan with a limit | To count and draw |
 |-|-|
-| A day with 3 windows, 3 quotas and 10 prompts | 6 ms |
-| A week with 1 window and exactly 5 prompts each day | 14 ms |
-| That week with 3 windows a day, which repeat or are on whole minutes | 0.9 s |
-| The same with 14 breaks that all differ by odd milliseconds, and a gap of 1 hour | 0.15 s |
-| The same with a gap of 2.5 hours and a limit of 3 | 19 s, and 1.9 GB |
-| 30 days with 1 window and exactly 5 prompts each day | 2.4 s |
-| A day with 20 uneven windows and 20 prompts | 5.7 s |
+| A day with 3 windows, 3 quotas and 10 prompts | 4 ms |
+| A week with 1 window and exactly 5 prompts each day | 45 ms |
+| That week with 3 windows a day, which repeat or are on whole minutes | 1.6 s |
+| The same with 14 breaks that all differ by odd milliseconds, and a gap of 1 hour | 0.3 s |
+| The same with a gap of 2 hours | 7 s |
+| The same with a gap of 2.5 hours and a limit just under 3 | 20 s, and 1.8 GB |
+| 30 days with 1 window and exactly 5 prompts each day | 4.6 s |
+| A day with 20 uneven windows and 20 prompts | 2.6 s |
 
 ## What's proved, checked and tested
 A schedule is *valid* if its times are open, aren't before `from`, keep the gap from each other and from what was sent, meet the count and the quotas, and leave no silence over the limit. engine/rules.stet says that exactly.

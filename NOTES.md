@@ -1,7 +1,7 @@
 # Notes
 
 ## Open questions about the spec
-- **Does "a week within ten seconds" cover a week with any windows?** I took it to mean ordinary ones, since a limit's cost can grow exponentially with uneven breaks. With three windows a day that repeat or are on whole minutes, each week that was tried took under 2 s. With 14 breaks that all differ by odd milliseconds, it's up to 7 s with a gap of 2 hours, and 20 s with a gap of 2.5 hours and a limit just under 3. Its answer is still exact, and it isn't refused.
+- **Under a limit on silence, which matters more: even odds, or never moving prompts that a blackout misses?** They can't both hold, since a blackout shortens silences, and so can allow schedules that the limit ruled out. The window 0 to 8, with count 2, gap 2 and limit 3, has [2, 5], [3, 5] and [3, 6]. Blocking out 0 to 1 misses all three and allows [4, 6] and [4, 7] too, which would never come up if the times always stayed. I kept rule 4. So `block_out` moves missed times to one of the newly allowed schedules, just as often as a redraw would pick one of those. If the blackout allows nothing new, they always stay.
 
 ## What must always hold
 1. I'm only prompted inside an open window, and never during a blackout or a snooze.
@@ -11,11 +11,13 @@
 5. If the count can't fit, I'm told the largest that can. A plan that has a valid schedule is never refused.
 6. A redraw changes only the future.
 7. I never go longer than the limit, in open time, without a prompt, however often my day is redrawn. If that can't be kept, the plan is refused with an exact number.
+8. Once I've blocked out a span, I'm never prompted during it, by that call or by a later redraw of the plan, even if the call was refused.
 
 ## Other rules
 - A quota that's out of reach is refused, and never waived, even if a snooze or a blackout put it there.
 - A count that's too small has its own refusal, which gives the smallest count that fits.
-- No plan is refused for its cost.
+- `block_out` only keeps times that were a valid way to finish the plan as it stood. Others are drawn again even if the blackout misses them, such as times that are too close to a prompt that went out late, or in a blackout whose call was refused.
+- No plan is refused for its cost. A week with ordinary windows takes under ten seconds, and one with many uneven breaks may take longer.
 - A time that's in `sent` twice counts as two prompts.
 - A new time always comes after every prompt in `sent`, even if `from` is earlier than some of them.
 - The current silence is judged even when the whole count has been sent, or `from` is past the last window.

@@ -123,6 +123,36 @@ pub fn Plan.redraw(self, sent: [Int], from: Int) -> List<Int> fails Refusal uses
   @schedules(sent, from).draw()
 }
 
+// Adds a blackout to the plan, even if the call is refused, and returns the times that are now to
+// come, in order. `to_come` has those that were drawn earlier and haven't been sent, in order.
+// `sent` and `from` are as in `redraw`.
+//
+// Those times stay as they are if they're a valid way to finish the plan, and the blackout misses
+// them. Otherwise this is a redraw.
+//
+// Under a limit on silence, a blackout can allow schedules that the limit ruled out. Then even
+// times that it misses sometimes move to one of those, so that all schedules stay equally likely.
+pub fn Plan.block_out(
+  edit self,
+  blackout: Span,
+  sent: [Int],
+  from: Int,
+  to_come: [Int],
+) -> List<Int> fails Refusal uses Random {
+  earlier_plan = copy self
+  @blackouts.push(blackout)
+
+  can_stay =
+    rules.passes(earlier_plan, sent, from, to_come) and not to_come.any(time => blackout.has(time))
+  if not can_stay { return @redraw(sent, from) }
+  if @longest_silence is none { return to_come }
+
+  // A redraw gives the newly allowed schedules their share. If it picks any other, `to_come` can
+  // stand in for it, since that was drawn evenly from among the same ones.
+  drawn = @redraw(sent, from)
+  if rules.passes(earlier_plan, sent, from, drawn) { to_come } else { drawn }
+}
+
 // Returns the smallest limit on silence that the plan's count can keep, whatever limit it has now.
 // Fails if it has no schedule even without one. `sent` and `from` are as in `redraw`.
 pub fn Plan.smallest_limit(self, sent: [Int] = [], from: Int = Int.min_value()) -> Silence

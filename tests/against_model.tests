@@ -4,7 +4,7 @@
 import big { Nat }
 import random
 import ../moments { Plan }
-import ./model { Outcome, SmallPlan, SmallTick, busy_plan, ragged_plan }
+import ./model { Outcome, SmallPlan, SmallTick, busy_plan, ragged_plan, random_span }
 
 fn outcome(plan: Plan, sent: [Int], from: Int) -> Outcome {
   schedules = plan.schedules(sent, from) catch reason { return :refused(reason) }
@@ -75,5 +75,29 @@ test "the smallest limit is the least that any of the model's schedules needs" (
         expect needed.min() == Int(plan.smallest_limit(sent, from))
       }
     }
+  }
+}
+
+test "blocking out a span gives an answer that the model allows" (seed: u64) {
+  var rng = random.new(seed)
+  for _ in 0..20 {
+    plan = if rng.chance(0.5) { busy_plan(edit rng) } else { limited_plan(edit rng) }
+    blackout = random_span(edit rng, 4)
+    sent = List.filled_by(rng.between(0, 1), _ => rng.between(-2, 4))
+    from = rng.between(-1, 4)
+
+    // Most of these were drawn from the plan, before time went on. The rest can be anything.
+    var to_come = List.filled_by(rng.between(0, 3), _ => rng.between(0, 16))
+    if rng.chance(0.8) and model.outcome(plan, sent, -1) is :schedules(all) {
+      to_come = all[rng.below(all.size)]
+    }
+
+    var blocked = copy plan
+    match model.block_out(plan, blackout, sent, from, to_come) {
+      :refused(reason) => expect blocked.block_out(blackout, sent, from, to_come) fails reason
+      :schedules(answers) => expect answers.has(blocked.block_out(blackout, sent, from, to_come))
+    }
+
+    expect blocked == Plan { ..plan, blackouts: plan.blackouts + [blackout] }
   }
 }

@@ -58,6 +58,23 @@ pub fn outcome(plan: Plan, sent: [Int], from: Int) -> Outcome {
   panic("with all the minimums back, nothing meets the quotas")
 }
 
+// Returns each answer that blocking out a span may give, in dictionary order, or why there are
+// none.
+pub fn block_out(
+  plan: Plan,
+  blackout: Span,
+  sent: [Int],
+  from: Int,
+  to_come: List<Int>,
+) -> Outcome {
+  blocked = outcome(Plan { ..plan, blackouts: plan.blackouts + [blackout] }, sent, from)
+  :schedules(before) = outcome(plan, sent, from) else return blocked
+  if not before.has(to_come) or to_come.any(time => is_inside(blackout, time)) { return blocked }
+
+  :schedules(after) = blocked else panic("a blackout doesn't spoil a schedule that it misses")
+  :schedules(after.filter(times => times == to_come or not before.has(times)))
+}
+
 // Walks through the ticks from the latest prompt that was sent, and counts the open ones.
 pub fn longest_silence(plan: Plan, sent: [Int], times: [Int]) -> Int {
   var longest = 0, current = 0
@@ -153,7 +170,7 @@ fn random_quota(edit rng: random.Rng) -> Quota {
   Quota { part: random_span(edit rng, 12), at_least, at_most }
 }
 
-fn random_span(edit rng: random.Rng, longest: Int) -> Span {
+pub fn random_span(edit rng: random.Rng, longest: Int) -> Span {
   size = rng.between(1, longest)
   start = rng.between(0, last_tick - size)
   span(start, start + size)

@@ -2,7 +2,7 @@
 
 import big { Nat }
 import random
-import ../moments { Plan, Quota, Schedules }
+import ../moments { Plan, Quota, Schedules, Silence }
 import ./model { span }
 
 type Way = plan_draw | plan_redraw | schedules_draw | schedules_draw_seeded
@@ -108,4 +108,30 @@ test "every bit of a generator's words picks a schedule" (seed: u64) {
 
     expect schedules.draw_seeded(edit rng) == at(schedules, position)
   }
+}
+
+// Tries every schedule that could have been drawn with every number that the call could then draw,
+// so the odds are exact. Under the limits, a blackout can both allow schedules and rule some out.
+test "after a span is blocked out, all schedules are equally likely"
+    with Random = ScriptedRandom {} {
+  longest_silence: Silence? = each(none, some(3), some(4), some(5))
+  (sent, from): (List<Int>, Int) = each(([], 0), ([0], 2))
+  plan = Plan { windows: [span(0, 9)], count: sent.size + 2, gap: 2, longest_silence }
+  start = each(0..9)
+  blackout = span(start, start + each(0, 1, 3))
+
+  :schedules(before) = model.outcome(plan, sent, from) else panic("the plan has a schedule")
+  :schedules(after) = model.outcome(Plan { ..plan, blackouts: [blackout] }, sent, from)
+    else panic("the blackout leaves a schedule")
+
+  var hits = Map<List<Int>, Int>()
+  for to_come in before {
+    for position in 0..after.size {
+      Random.unused = copy u64(position).le_bytes()[..]
+      var blocked = copy plan
+      hits.increment(blocked.block_out(blackout, sent, from, to_come))
+    }
+  }
+
+  expect hits == Map.of(after, times => (times, before.size))
 }

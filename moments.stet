@@ -139,12 +139,46 @@ pub fn Plan.block_out(
   from: Int,
   to_come: [Int],
 ) -> List<Int> fails Refusal uses Random {
+  claim identical(self, Plan { ..old self, blackouts: @blackouts })
+  claim @blackouts == old @blackouts + [blackout]
+  claim if succeeds { rules.is_valid(self, sent, from, result) }
+  claim succeeds == rules.fits(self, sent, from, @count)
+  claim if fails refusal { rules.is_right(refusal, self, sent, from) }
+
+  // Nobody is prompted during this blackout, or one that came before it.
+  claim if succeeds {
+    every time in result {
+      every closed in old @blackouts + [blackout] { time < closed.start or time >= closed.end }
+    }
+  }
+
+  spec is_missed = rules.is_valid(old self, sent, from, to_come)
+    and every time in to_come { time < blackout.start or time >= blackout.end }
+
+  // Times that are missed can only move to a schedule that the limit on silence used to rule out.
+  claim if is_missed {
+    succeeds and (result == to_come or not rules.has_short_silences(old self, sent, result))
+  }
+
+  claim if is_missed and @longest_silence is none { succeeds and result == to_come }
+
+  // Otherwise there's one redraw, and missed times take its place just if it was valid before.
+  claim if succeeds and not (is_missed and @longest_silence is none) {
+    Plan.redraw.calls.size == 1
+      and any Plan.redraw(plan, past, start) returned drawn {
+        is_kept = is_missed and rules.is_valid(old self, sent, from, drawn)
+        expected = if is_kept { to_come } else { drawn }
+        identical(plan, self) and past == sent and start == from and result == expected
+      }
+  }
+
   earlier_plan = copy self
   @blackouts.push(blackout)
 
   can_stay =
     rules.passes(earlier_plan, sent, from, to_come) and not to_come.any(time => blackout.has(time))
   if not can_stay { return @redraw(sent, from) }
+  proof rules.missed_times_stay_valid(earlier_plan, self, blackout, sent, from, to_come)
   if @longest_silence is none { return to_come }
 
   // A redraw gives the newly allowed schedules their share. If it picks any other, `to_come` can

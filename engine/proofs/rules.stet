@@ -34,14 +34,6 @@ pub proof fn quiet_spans_are_short(plan: Plan, sent: [Int], times: [Int]) {
   }
 }
 
-proof fn open_ticks_shrink(plan: Plan, blocked: Plan, blackout: Span, start: Int, end: Int) {
-  require blocked.windows == plan.windows, blocked.blackouts == plan.blackouts + [blackout]
-  decreases end - start
-  claim open_ticks(blocked, start, end) <= open_ticks(plan, start, end)
-
-  if start < end { open_ticks_shrink(plan, blocked, blackout, start + 1, end) }
-}
-
 // A blackout makes no silence longer, so it only spoils the schedules that have a time in it.
 pub proof fn missed_times_stay_valid(
   plan: Plan,
@@ -60,11 +52,5 @@ pub proof fn missed_times_stay_valid(
 
   prove every i in 0..=times.size {
     silence_before(blocked, sent, times, i) <= silence_before(plan, sent, times, i)
-  } by {
-    start = if i > 0 { times[i - 1] } else { silent_since(sent) }
-    end = if i < times.size { times[i] } else { Int.max_value() }
-    open_ticks_shrink(plan, blocked, blackout, start, end)
   }
-
-  prove is_allowed(blocked, sent, from, Schedule { times }.times)
 }

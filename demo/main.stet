@@ -1,7 +1,7 @@
-// Two days of a diary study, in minutes since midnight. It draws five prompts, and then redraws
-// after a snooze and after a new blackout. The second day asks for too short a limit on silence.
+// Two days of a diary study, in minutes since midnight. It draws five prompts, redraws after a
+// snooze, and then blocks out the evening. The second day asks for too short a limit on silence.
 
-import moments { Plan, Quota, Span }
+import moments { Plan, Quota, Refusal, Span }
 
 fn at(hour: Int, minute: Int = 0) -> Int { hour * 60 + minute }
 
@@ -15,19 +15,22 @@ fn show(label: Str, times: [Int]) {
 
 // This study would rather bend its plan than have no prompts, so it takes the number in each
 // refusal.
+fn bend(edit plan: Plan, refusal: Refusal) {
+  Console.print("Refused, since {refusal}.")
+  match refusal {
+    :too_many(largest) => plan.count = largest
+    :quota_unmet(index, largest) => {
+      plan.quotas[index] = Quota { ..plan.quotas[index], at_least: largest }
+    }
+    :too_few(smallest) => plan.count = smallest
+    :limit_too_short(smallest) => plan.longest_silence = smallest
+  }
+}
+
 fn redraw_what_fits(edit plan: Plan, sent: [Int], from: Int) -> List<Int> {
   loop {
     return plan.redraw(sent, from) catch refusal {
-      Console.print("Refused, since {refusal}.")
-      match refusal {
-        :too_many(largest) => plan.count = largest
-        :quota_unmet(index, largest) => {
-          plan.quotas[index] = Quota { ..plan.quotas[index], at_least: largest }
-        }
-        :too_few(smallest) => plan.count = smallest
-        :limit_too_short(smallest) => plan.longest_silence = smallest
-      }
-
+      bend(edit plan, refusal)
       continue
     }
   }
@@ -58,11 +61,18 @@ fn main() {
   // The snooze is a blackout too, so that it doesn't count as silence.
   plan.blackouts.push(Span { start: sent[0], end: at(14) })
   show("Sent:", sent)
-  show("To come:", redraw_what_fits(edit plan, sent, at(14)))
+  to_come = redraw_what_fits(edit plan, sent, at(14))
+  show("To come:", to_come)
 
   Console.print("\nThen they black out everything after 16:30.")
-  plan.blackouts.push(Span { start: at(16, 30), end: at(24) })
-  show("To come:", redraw_what_fits(edit plan, sent, at(14)))
+  evening = Span { start: at(16, 30), end: at(24) }
+  rest = plan.block_out(evening, sent, at(14), to_come) catch refusal {
+    // The plan has the blackout all the same, so a redraw respects it.
+    bend(edit plan, refusal)
+    redraw_what_fits(edit plan, sent, at(14))
+  }
+
+  show("To come:", rest)
 
   Console.print("\nThe next day, the study wants no silence of over 45 minutes.")
   plan = Plan { ..usual_day(), longest_silence: 45 }

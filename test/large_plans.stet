@@ -29,6 +29,13 @@ fn main() {
   ]
 
   for plan in plans {
-    if plan.draw().size != plan.count { panic("a schedule has the wrong count") }
+    times = plan.draw()
+    if times.size != plan.count { panic("a schedule has the wrong count") }
+
+    // Under a limit on silence, this would cost as much as the draw again.
+    if plan.longest_silence is not none { continue }
+    var blocked = copy plan
+    kept = blocked.block_out(Span { start: times[0] + 1, end: times[1] }, [], 0, times)
+    if kept != times { panic("a blackout moved times that it missed") }
   }
 }

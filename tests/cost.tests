@@ -66,3 +66,10 @@ test "a week with five prompts a day and a limit on silence is cheap to count" {
   week = Plan { windows: days.flat_map(day => day), count: 35, gap: hour, quotas }
   expect megabytes_to_count(with_each_limit(week)) < 200
 }
+
+test "without a limit on silence, a blackout that misses the times counts no schedules" {
+  var plan = Plan { windows: three_windows(0), count: 60, gap: hour / 10 }
+  times = plan.draw()
+  blackout = span(times[0] + 1, times[1])
+  expect sim.bytes_allocated(() => { _ = plan.block_out(blackout, [], 0, times) }) < 10_000
+}

@@ -1,7 +1,7 @@
 # Notes
 
 ## Open questions about the spec
-- **Under a limit on silence, which matters more: even odds, or never moving prompts that a blackout misses?** They can't both hold, since a blackout shortens silences, and so can allow schedules that the limit ruled out. The window 0 to 8, with count 2, gap 2 and limit 3, has [2, 5], [3, 5] and [3, 6]. Blocking out 0 to 1 misses all three and allows [4, 6] and [4, 7] too, which would never come up if the times always stayed. I kept rule 4. So `block_out` moves missed times to one of the newly allowed schedules, just as often as a redraw would pick one of those. If the blackout allows nothing new, they always stay.
+- **Under a limit on silence, which matters more: even odds, or never moving prompts that a blackout misses?** They can't both hold, since a blackout shortens silences, and so can allow schedules that the limit ruled out. The window 0 to 8, with count 2, gap 2 and limit 3, has [2, 5], [3, 5] and [3, 6]. Blocking out 0 to 1 misses all three and allows [4, 6] and [4, 7] too, which would never come up if the times always stayed. I kept rule 4. So `block_out` moves missed times to one of the newly allowed schedules, just as often as a redraw would pick one of those. If the blackout allows nothing new, they always stay. On the ticket's day with a limit of 240, about 45% of one-hour blackouts that miss the times still move them.
 
 ## What must always hold
 1. I'm only prompted inside an open window, and never during a blackout or a snooze.

@@ -21,17 +21,25 @@ fn main() {
   times = plan.draw()
   Console.print("today: {times}")
 
-  // One prompt has been sent. Then they snooze until 14:00, and block out 19:00 to 21:00.
-  plan.blackouts.push(Span { start: 1140, end: 1260 })
-
-  // The snooze would count as silence, unless it's a blackout too.
+  // One prompt has been sent, and then they snooze until 14:00. The snooze would count as silence,
+  // unless it's a blackout too.
+  sent = times[..1]
   plan.blackouts.push(Span { start: times[0], end: 840 })
-  rest = plan.redraw(sent: times[..1], from: 840) catch refusal {
+  booked = plan.redraw(sent, from: 840) catch refusal {
     Console.print("can't redraw: {refusal}")
     return
   }
 
-  Console.print("still to come: {rest}")
+  Console.print("still to come: {booked}")
+
+  // They block out 19:00 to 20:00 for a meeting. The plan gets that blackout even if this is refused.
+  meeting = Span { start: 1140, end: 1200 }
+  rest = plan.block_out(meeting, sent, from: 840, to_come: booked) catch refusal {
+    Console.print("cancel what's booked, since the day no longer fits: {refusal}")
+    return
+  }
+
+  if rest != booked { Console.print("book these instead: {rest}") }
 }
 ```
 
@@ -42,14 +50,15 @@ demo/main.stet goes through two days, and shows how to carry on after each refus
 |-|-|
 | `plan.draw()` | The times of a schedule, in order. |
 | `plan.redraw(sent, from)` | Just the new times that finish a schedule. None is before `from`, which is the current time or the end of a snooze. |
-| `plan.schedules()`, `plan.schedules(sent, from)` | All that those two choose among. Keep it to draw many times from one plan. |
+| `plan.block_out(blackout, sent, from, to_come)` | The times that are now to come, in order, after adding a blackout to the plan. See [Blocking out a span](#blocking-out-a-span). |
+| `plan.schedules()`, `plan.schedules(sent, from)` | All that `draw` and `redraw` choose among. Keep it to draw many times from one plan. |
 | `plan.smallest_limit()`, `plan.smallest_limit(sent, from)` | The smallest `longest_silence` that the plan's count can keep, whatever limit it has now. It's refused if there's no schedule even without one. |
 | `schedules.total()` | Their exact number, as a `big.Nat`. |
 | `schedules.get(position)` | The one at that position in dictionary order, or none. |
 | `schedules.draw()` | One of them, by the system's randomness. |
 | `schedules.draw_seeded(edit rng)` | One of them, by a `random.Rng`, so that a seed repeats it. This needs no grant, but whoever knows the seed can predict it, and it can't reach more schedules than there are seeds. |
 
-A plan with no valid schedule is refused, and the package never changes it for you. It gets the first of these that applies.
+A plan with no valid schedule is refused, and the package never changes it to fit. It gets the first of these that applies.
 
 | Refusal | Meaning |
 |-|-|
@@ -63,6 +72,16 @@ A plan with no valid schedule is refused, and the package never changes it for y
 - Prompts in `sent` count toward the count, the quotas and the numbers in a refusal. They don't have to obey the plan, since it may have changed. A part that has already had its maximum, or more, gets no new prompts.
 - To keep the gap from yesterday's last prompt without counting it, call `redraw([], max(now, last + gap))`. With a limit on silence, give that plan only today's windows. Its first silence runs from their first open tick, and not from `last`, and the wait counts toward it. If it shouldn't, also black out the time from `last` until then.
 - A span that ends before it starts, a negative count, a gap or a limit on silence below 1, or a quota whose minimum is above its maximum is a caller's mistake, and panics where it's made.
+
+## Blocking out a span
+`block_out` spares an app from booking its notifications again when a new blackout misses them. `sent` and `from` are as in `redraw`, and `to_come` has the times that were drawn earlier and haven't been sent, in order.
+
+- If none of those times is in the blackout or before `from`, they come back as they are, with the two exceptions below. Otherwise the call is a redraw of the plan with that blackout, with the same refusals.
+- The blackout includes its start and not its end. It can be empty, in the past, or outside every window.
+- The plan has the blackout afterwards, even if the call is refused, and nothing else in it changes. After a refusal, cancel the old times, change the plan as the refusal suggests, and redraw.
+- **Times that don't fit the plan are drawn again,** even if the blackout misses them. They might be too close to a prompt that went out late, or in an earlier blackout.
+- **Under a limit on silence, times that are missed can still move,** so compare the answer with what you booked. A blackout shortens silences, and so can allow schedules that the limit ruled out. To keep all schedules equally likely, the times move to one of those just as often as a redraw would pick one. If the blackout allows nothing new, they stay. Take a 14-hour day with a gap of an hour, four prompts to come and a one-hour blackout that misses them. They move about 1 time in 10 with a limit of 6 hours, and 45 times in 100 with one of 4 hours.
+- The odds stay even only if `to_come` was drawn from the plan as it stands. So after any other change, such as a new window or a snooze that ends early, call `redraw`.
 
 ## The longest silence
 A *silence* is the number of open ticks from one prompt up to, but not including, the next. The open time before the first prompt is one too, and so is the open time from the last prompt on. If a plan has a `longest_silence`, none is longer than that limit.
@@ -100,6 +119,8 @@ A limit on silence costs more, and the cost grows more steeply with the count, s
 | 30 days with 1 window and exactly 5 prompts each day | 4.6 s |
 | A day with 20 uneven windows and 20 prompts | 2.6 s |
 
+`block_out` costs about as much as a redraw. But with no limit on silence, keeping the times counts no schedules, and takes under a millisecond for a year's prompts.
+
 ## What's proved, checked and tested
 A schedule is *valid* if its times are open, aren't before `from`, keep the gap from each other and from what was sent, meet the count and the quotas, and leave no silence over the limit. engine/rules.stet says that exactly.
 
@@ -108,6 +129,8 @@ A schedule is *valid* if its times are open, aren't before `from`, keep the gap 
 - A plan is refused exactly when it has no valid schedule.
 - A refusal's numbers are exact. The count in `:too_many` fits and no larger one does, and the count in `:too_few` fits and no smaller one does. With `:quota_unmet` no count fits, and the quota could have the minimum that's reported, but no more, given the minimums before it and every maximum. Some count can keep the limit in `:limit_too_short`, and none can keep a smaller one.
 - After a redraw, no span from the latest sent prompt on has more open time than the limit without a prompt in it.
+- `block_out` adds its blackout to the plan and changes nothing else, even when it's refused. No time that it returns is in that blackout or an earlier one, and nor is any from a later redraw, while the plan keeps them.
+- If `to_come` was a valid way to finish and the blackout misses it, `block_out` isn't refused. With no limit on silence it returns those times. With one, it makes one redraw, and returns that if the limit used to rule it out, and `to_come` if not. For any other `to_come`, it returns one redraw.
 - A plan has a schedule with the limit from `smallest_limit` or any longer one, and with no shorter one. That call is refused exactly when there's no schedule without a limit, and with exact numbers.
 - `total()` is exactly the number of valid schedules. Each of them is at exactly one position below it, in dictionary order, and `get` returns it there.
 - Each draw and redraw picks one number below that total, and returns the schedule at that position.
@@ -121,9 +144,10 @@ The proofs rely on the claims of Stet's `big`, `random` and standard libraries.
 
 **Only tested:**
 - That each try gets new words from the system or the generator, with none of their bits lost. For the day in the example above, in minutes and in milliseconds, each way of drawing is given known words and has to return the schedule that they pick, and its draws have to fall evenly. The system's randomness and `random.Rng` are trusted to be random.
+- That all schedules are still equally likely after `block_out`. On small plans, with and without a limit on silence, every earlier schedule is tried with every number that the call could draw, and each schedule has to come up exactly as often.
 - That counting and drawing don't panic. That's tried on small plans, on plans of real size with up to a year's prompts, and on numbers as large as an Int. A large enough plan runs out of time or memory.
 - That the definition of a valid schedule is the one that's meant. Small plans are compared with a separate model that lists every schedule, and larger ones with a tick-by-tick count.
-- That quotas which end together are cheap to count, and that so are a day and a week with a limit on silence and a gap of an hour.
+- That quotas which end together are cheap to count, and that so are a day and a week with a limit on silence and a gap of an hour. Also that `block_out` keeps times cheaply when there's no limit.
 - The wording of a refusal, and the demo.
 
-The times under Speed were measured by hand.
+The times under Speed, and how often `block_out` moves times, were measured by hand.

@@ -122,32 +122,37 @@ A limit on silence costs more, and the cost grows more steeply with the count, s
 `block_out` costs about as much as a redraw. But with no limit on silence, keeping the times counts no schedules, and takes under a millisecond for a year's prompts.
 
 ## What's proved, checked and tested
-A schedule is *valid* if its times are open, aren't before `from`, keep the gap from each other and from what was sent, meet the count and the quotas, and leave no silence over the limit. engine/rules.stet says that exactly.
+A schedule is *valid* if its times are in order, are open, aren't before `from`, keep the gap from each other and from what was sent, meet the count and the quotas, and leave no silence over the limit. What was already sent doesn't have to obey the plan. engine/rules.stet says that exactly.
 
-**Proved,** for every plan, whatever was sent, and for each call that doesn't panic or run forever:
+**Proved,** for every plan and whatever was sent. These rules are about calls that give an answer or a refusal. They don't rule out a panic, or running out of time or memory.
 - Each schedule that's returned is valid.
 - A plan is refused exactly when it has no valid schedule.
-- A refusal's numbers are exact. The count in `:too_many` fits and no larger one does, and the count in `:too_few` fits and no smaller one does. With `:quota_unmet` no count fits, and the quota could have the minimum that's reported, but no more, given the minimums before it and every maximum. Some count can keep the limit in `:limit_too_short`, and none can keep a smaller one.
-- After a redraw, no span from the latest sent prompt on has more open time than the limit without a prompt in it.
-- `block_out` adds its blackout to the plan and changes nothing else, even when it's refused. No time that it returns is in that blackout or an earlier one, and nor is any from a later redraw, while the plan keeps them.
-- If `to_come` was a valid way to finish and the blackout misses it, `block_out` isn't refused. With no limit on silence it returns those times. With one, it makes one redraw, and returns that if the limit used to rule it out, and `to_come` if not. For any other `to_come`, it returns one redraw.
+- A refusal's numbers are exact:
+  - The count in `:too_many` fits, and no larger one does.
+  - The count in `:too_few` fits, and no smaller one does.
+  - With `:quota_unmet`, no count fits. Given every maximum and the minimums before it, the quota could have the minimum that's reported, but no more.
+  - Some count can keep the limit in `:limit_too_short`, and none can keep a smaller one.
+- After a redraw, nobody goes longer than the limit, in open time, without a prompt. That's counted from the latest prompt that was sent.
+- `block_out` adds its blackout to the plan and changes nothing else, even when it's refused. Neither it nor a later redraw returns a time in any blackout that the plan has.
+- If `to_come` was a valid way to finish the plan, and the new blackout misses it, `block_out` isn't refused. With no limit on silence, it returns `to_come`. With a limit, it makes one redraw, and returns those new times only if the limit ruled them out before the blackout. Otherwise it returns `to_come`.
+- With any other `to_come`, `block_out` is one redraw.
 - A plan has a schedule with the limit from `smallest_limit` or any longer one, and with no shorter one. That call is refused exactly when there's no schedule without a limit, and with exact numbers.
 - `total()` is exactly the number of valid schedules. Each of them is at exactly one position below it, in dictionary order, and `get` returns it there.
-- Each draw and redraw picks one number below that total, and returns the schedule at that position.
-- That number is the first try that's below the total, and each try is the low bits of enough words to reach every position. So the schedules are equally likely if those words are random. Where the words come from is only tested.
+- Each draw and redraw picks one position, and returns the schedule that's there.
+- That pick favors no position, as long as it's given fresh random bits. It takes enough bits to reach every position, and tries again if they make too large a number. That the bits are fresh is only tested.
 
-It's also proved that `schedules`, `get` and `smallest_limit` come to an end, that `smallest_limit` never panics, and that working out whether to refuse a plan, and why, never does. None of that rules out running out of time or memory.
+It's also proved that `schedules`, `get` and `smallest_limit` never loop forever. `smallest_limit` never panics, and nor does working out whether to refuse a plan, and why.
 
 The proofs rely on the claims of Stet's `big`, `random` and standard libraries.
 
 **Also checked on every call:** each schedule is checked against the plan before it's returned, though it's proved to pass.
 
 **Only tested:**
-- That each try gets new words from the system or the generator, with none of their bits lost. For the day in the example above, in minutes and in milliseconds, each way of drawing is given known words and has to return the schedule that they pick, and its draws have to fall evenly. The system's randomness and `random.Rng` are trusted to be random.
+- That each try at a position gets fresh bits from the system or the generator, with none of them lost. For the day in the example above, without its limit on silence, in minutes and in milliseconds, each way of drawing is given known bits and has to return the schedule that they pick, and its draws have to fall evenly. The system's randomness and `random.Rng` are trusted to be random.
 - That all schedules are still equally likely after `block_out`. On small plans, with and without a limit on silence, every earlier schedule is tried with every number that the call could draw, and each schedule has to come up exactly as often.
 - That counting and drawing don't panic. That's tried on small plans, on plans of real size with up to a year's prompts, and on numbers as large as an Int. A large enough plan runs out of time or memory.
 - That the definition of a valid schedule is the one that's meant. Small plans are compared with a separate model that lists every schedule, and larger ones with a tick-by-tick count.
-- That quotas which end together are cheap to count, and that so are a day and a week with a limit on silence and a gap of an hour. Also that `block_out` keeps times cheaply when there's no limit.
+- That quotas which end together are cheap to count, and that `block_out` keeps times cheaply when there's no limit on silence. With a limit, cost is tested on a day with ten prompts and a week with exactly five each day, both with a gap of an hour.
 - The wording of a refusal, and the demo.
 
 The times under Speed, and how often `block_out` moves times, were measured by hand.

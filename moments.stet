@@ -359,3 +359,20 @@ spec fn Schedules.is_at_random_position(self, times: [Int]) -> Bool {
 fn Schedules.draw_from(self, random_word: fn() -> u64) -> List<Int> {
   @get(uniform.below(@total(), random_word)) else panic("the position is below the total")
 }
+
+spec fn position_in(shape: Shape, times: [Int]) -> Int {
+  shapes.total(shape) - 1 - shapes.later_than(shape, times)
+}
+
+// The shape's first `valid` schedules are just the plan's valid ones, and there's at least one.
+spec fn counts_valid(shape: Shape, valid: Int, plan: Plan, sent: [Int], from: Int) -> Bool {
+  shapes.is_sound(shape, plan.gap)
+    and shape is :piece(part)
+    and part.left == plan.count - sent.size
+    and valid <= shapes.total(shape)
+    and rules.fits(plan, sent, from, plan.count)
+    and every schedule: Schedule {
+      (shapes.holds(shape, plan.gap, schedule.times) and position_in(shape, schedule.times) < valid)
+        == rules.is_valid(plan, sent, from, schedule.times)
+    }
+}

@@ -253,3 +253,26 @@ fn reachable_states(
 
   reached
 }
+
+// Each of the limits covers the stretch `at`.
+spec fn are_current(limits: [Limit], at: Int, stretches: [Span]) -> Bool {
+  every limit in limits { at < limit.end <= stretches.size }
+}
+
+// There's at most one limit for each end, in order, and they all start together.
+spec fn are_merged(limits: [Limit]) -> Bool {
+  every j in 0..limits.size {
+    every i in 0..j {
+      limits[i].end < limits[j].end and limits[i].first == limits[j].first
+    }
+  }
+}
+
+// Each of the layout's limits is listed under the stretch where it starts.
+spec fn are_starting(starting: [List<Limit>], layout: Layout) -> Bool {
+  starting.size == layout.stretches.size + 1
+    and (every limit in layout.limits { starting[limit.first].has(limit) })
+    and every at, limits in starting {
+      every limit in limits { limit.first == at and layout.limits.has(limit) }
+    }
+}

@@ -266,3 +266,10 @@ fn pack(layout: Layout, edit most: [Count]) {
     earliest = first + i128(taken) * layout.gap
   }
 }
+
+// The times are open and keep the gap, and the bounds are just their counts.
+spec fn are_counts_of(layout: Layout, most: [Count], times: [Int]) -> Bool {
+  are_placed(layout.stretches, layout.gap, times) and every i, bound in most {
+    layout.sent + count_before(layout.stretches, i, times) == bound
+  }
+}

@@ -431,3 +431,12 @@ pub spec fn are_in_order(spans: [Span]) -> Bool {
 spec fn is_cut_at(spans: [Span], cut: Int) -> Bool {
   every span in spans { span.end <= cut or span.start >= cut }
 }
+
+pub spec fn start_of(spans: [Span], at: Int) -> Int {
+  if 0 <= at < spans.size { spans[at].start } else { Int.max_value() }
+}
+
+pub spec fn are_ticks_from_each(ticks: [i128], spans: [Span]) -> Bool {
+  ticks.size == spans.size + 1
+    and every i, left in ticks { left == ticks_from(spans, start_of(spans, i)) }
+}

@@ -2,23 +2,6 @@
 
 part of moments
 
-spec fn position_in(shape: Shape, times: [Int]) -> Int {
-  shapes.total(shape) - 1 - shapes.later_than(shape, times)
-}
-
-// The shape's first `valid` schedules are just the plan's valid ones, and there's at least one.
-spec fn counts_valid(shape: Shape, valid: Int, plan: Plan, sent: [Int], from: Int) -> Bool {
-  shapes.is_sound(shape, plan.gap)
-    and shape is :piece(part)
-    and part.left == plan.count - sent.size
-    and valid <= shapes.total(shape)
-    and rules.fits(plan, sent, from, plan.count)
-    and every schedule: Schedule {
-      (shapes.holds(shape, plan.gap, schedule.times) and position_in(shape, schedule.times) < valid)
-        == rules.is_valid(plan, sent, from, schedule.times)
-    }
-}
-
 proof fn valid_come_first(shape: Shape, layout: Layout, count: Int, deadline: Time?) {
   require shape is :piece(_), counting.counts_schedules(shape, layout, count)
   require deadlines.is_for_first_prompt(deadline, layout)

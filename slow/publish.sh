@@ -5,6 +5,9 @@
 set -eu
 . test/support/callers.sh
 
+# Publishing also writes package.proved beside the source, so it's done in a copy.
+cp -R "$package" "$scratch/moments"
+cd "$scratch/moments"
 stet publish "$scratch/published" moments 1.0 > "$scratch/printed" 2>&1 || status=$?
 cat "$scratch/printed"
 test "${status:-0}" = 0

@@ -56,13 +56,6 @@ proof fn packing_stays_ahead(
   if placed + taken < times.size { gaps_add_up(times, gap, placed, taken) }
 }
 
-// The times are open and keep the gap, and the bounds are just their counts.
-spec fn are_counts_of(layout: Layout, most: [Count], times: [Int]) -> Bool {
-  are_placed(layout.stretches, layout.gap, times) and every i, bound in most {
-    layout.sent + count_before(layout.stretches, i, times) == bound
-  }
-}
-
 spec fn evenly_spaced(first: Int, gap: Int, count: Int) -> List<Int> {
   require gap >= 1, count >= 0
   claim result.size == count

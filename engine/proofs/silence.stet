@@ -3,10 +3,6 @@
 
 part of fit
 
-spec fn are_ready(layout: Layout, most: [Count]) -> Bool {
-  most.size == layout.stretches.size + 1 and every bound in most { bound >= layout.sent }
-}
-
 // The bounds are no higher than they were, but they still hold for the same schedules.
 spec fn is_lowered(layout: Layout, before: [Count], after: [Count]) -> Bool {
   are_ready(layout, after) and are_lower(after, before) and every schedule: Schedule {

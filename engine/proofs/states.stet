@@ -13,20 +13,6 @@ spec fn is_kept(state: State?, stretches: [Span], times: [Int]) -> Bool {
   state is some(known) and keeps(stretches, known.left, known.limits, 0, times)
 }
 
-// Each of the limits covers the stretch `at`.
-spec fn are_current(limits: [Limit], at: Int, stretches: [Span]) -> Bool {
-  every limit in limits { at < limit.end <= stretches.size }
-}
-
-// There's at most one limit for each end, in order, and they all start together.
-spec fn are_merged(limits: [Limit]) -> Bool {
-  every j in 0..limits.size {
-    every i in 0..j {
-      limits[i].end < limits[j].end and limits[i].first == limits[j].first
-    }
-  }
-}
-
 // Each bound of the others is matched or beaten by a limit with the same end.
 spec fn are_as_strict(limits: [Limit], others: [Limit]) -> Bool {
   every other in others {
@@ -70,15 +56,6 @@ spec fn follows_move(state: State, at: Int, starting: [Limit], next: State?) -> 
             == keeps(stretches, state.left, limits, 0, schedule.times)
         }
       }
-    }
-}
-
-// Each of the layout's limits is listed under the stretch where it starts.
-spec fn are_starting(starting: [List<Limit>], layout: Layout) -> Bool {
-  starting.size == layout.stretches.size + 1
-    and (every limit in layout.limits { starting[limit.first].has(limit) })
-    and every at, limits in starting {
-      every limit in limits { limit.first == at and layout.limits.has(limit) }
     }
 }
 

@@ -2,15 +2,6 @@
 
 part of layout
 
-pub spec fn start_of(spans: [Span], at: Int) -> Int {
-  if 0 <= at < spans.size { spans[at].start } else { Int.max_value() }
-}
-
-pub spec fn are_ticks_from_each(ticks: [i128], spans: [Span]) -> Bool {
-  ticks.size == spans.size + 1
-    and every i, left in ticks { left == ticks_from(spans, start_of(spans, i)) }
-}
-
 // The closed ticks from the start of a span on.
 pub spec fn closed_from(spans: [Span], at: Int) -> Int {
   Int.max_value() - start_of(spans, at) - ticks_from(spans, start_of(spans, at))

@@ -271,6 +271,11 @@ fn ticks_from_each(spans: [Span]) -> List<i128> {
 
 // A part that has already had more than its maximum just gets no more.
 fn limit_for(quota: Quota, sent: Count, stretches: [Span]) -> Limit {
+  proved require are_in_order(stretches)
+
+  // A caller's release has to prove this of a Layout, and can't find it from `Layout.new` alone.
+  claim result.first <= result.end <= stretches.size
+
   Limit {
     first: stretches.partition_point(stretch => stretch.start < quota.part.start),
     end: stretches.partition_point(stretch => stretch.start < quota.part.end),

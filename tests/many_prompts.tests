@@ -119,3 +119,18 @@ test "180 days of five prompts take under 4 GB, and keep the gap and the limit" 
 
   expect 180 * 840 - last_open <= 240
 }
+
+// A count by ticks works out a number for each open tick and each of that day's prompts.
+test "a study in minutes costs no more than a few counts by ticks" (seed: u64) {
+  set_time_limit(120s)
+  var rng = random.new(seed)
+  days = rng.between(4, 10)
+  daily = rng.between(3, 10)
+  gap = rng.between(1, 600 / daily)
+  longest = 840 / daily + rng.between(1, 840)
+  outcome = count_and_draw(study(days, daily, gap, longest))
+
+  // None is larger than the total, and this leaves 100 bytes for whatever holds it.
+  bytes_by_ticks = days * 840 * daily * (outcome.total.bit_length() / 8 + 100)
+  expect outcome.bytes < 15 * bytes_by_ticks
+}

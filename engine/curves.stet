@@ -14,6 +14,10 @@
 // If the prompt after one at t has to come before t + reach, the ways from then on are taken off:
 //
 //     ways(t) = ways(t + 1) + rest(t + gap) - rest(t + reach)
+//
+// That makes a new polynomial for each piece, with a term for each prompt that's left, and it cuts
+// the pieces ever shorter. So a piece that would have far more terms than ticks is counted a tick
+// at a time instead.
 
 part proofs/curves
 
@@ -325,6 +329,10 @@ fn Curves.ways_to_go_on(self, segment: Segment) -> (Polynomial, Time) {
   (some(reach), some(id)) = (segment.reach, segment.late) else return (rest.ways, origin)
 
   late = @pieces[id]
+  if segment.end == segment.start + 1 {
+    ways = rest.ways_at(segment.start + @gap).sub(late.ways_at(segment.start + reach))
+    return (polynomials.constant(ways), segment.end)
+  }
 
   // Moving a polynomial's origin is most of the work, so one of the two stays where it is.
   common = min(origin, late.origin - reach)
@@ -426,7 +434,10 @@ fn Curves.segments(
       spec late_time = time + reach
       late = @piece_at(late, time + reach)
       segment = Segment { ..segment, end: min(segment.end, deadline.end), reach, late }
-      if late is some(id) { segment.end = min(segment.end, @pieces[id].end - reach) }
+      if late is some(id) {
+        segment.end = min(segment.end, @pieces[id].end - reach)
+        if is_cheaper_by_ticks(segment, @pieces[piece], @pieces[id]) { segment.end = time + 1 }
+      }
     }
 
     prove if is_possible { is_segment_of(whole, @gap, deadlines, segment, @shapes) } by {
@@ -440,6 +451,13 @@ fn Curves.segments(
   }
 
   found
+}
+
+// Subtracting two polynomials takes a step for each pair of terms, and a tick takes a few steps for
+// each term. The 4 was measured, and anything from 3 to 6 does about as well.
+fn is_cheaper_by_ticks(segment: Segment, rest: Piece, late: Piece) -> Bool {
+  terms = max(polynomials.size(rest.ways), polynomials.size(late.ways))
+  segment.end - segment.start <= terms / 4
 }
 
 // Follows a curve to its first piece that ends after a time.

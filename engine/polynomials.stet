@@ -34,6 +34,25 @@ pub spec fn terms(polynomial: Polynomial, degree: Int, x: Int) -> Int {
   }
 }
 
+// Returns the polynomial that has this value everywhere.
+pub fn constant(take value: Integer) -> Polynomial {
+  if value.is_zero() { none } else { Frozen.of(Sum { constant: value, slope: none }) }
+}
+
+// Returns how many terms a polynomial has.
+pub fn size(polynomial: Polynomial) -> Int {
+  var count = 0
+  var at: read Polynomial = polynomial
+  while at is some(term) {
+    decreases term_count(at)
+
+    count += 1
+    at = term.slope
+  }
+
+  count
+}
+
 // Adds up a polynomial's values from 1 to x.
 pub fn sum_up_to(polynomial: Polynomial, x: i128) -> Integer {
   claim result.value() == terms(polynomial, 1, x)

@@ -13,6 +13,8 @@ fn waking_hours(days: Size) -> List<Span> {
 fn main() {
   ragged = List.filled_by(1_000, i => Span { start: i * 86_400, end: i * 86_437 + 40_000 })
   daily = waking_hours(365).map(part => Quota { part, at_least: 5, at_most: 5 })
+  in_minutes =
+    waking_hours(180).map(span => Span { start: span.start / 60_000, end: span.end / 60_000 })
   plans = [
     Plan { windows: ragged, count: 20, gap: hour / 2 },
     Plan { windows: waking_hours(1), count: 1_000, gap: 30_000 },
@@ -25,6 +27,13 @@ fn main() {
       gap: hour,
       quotas: daily[..30],
       longest_silence: 4 * hour,
+    },
+    Plan {
+      windows: in_minutes,
+      count: 5 * 180,
+      gap: 60,
+      quotas: in_minutes.map(part => Quota { part, at_least: 5, at_most: 5 }),
+      longest_silence: 240,
     },
   ]
 

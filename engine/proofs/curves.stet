@@ -160,14 +160,21 @@ proof fn makes_slope(
   require is_covered_by(segment, rest, late, gap)
   require rest is :piece(after)
     and if segment.reach is some(reach) and late is :piece(part) {
-      origin == min(after.origin - gap, part.origin - reach)
-        and polynomials.is_difference(
-          slope,
-          after.ways,
-          after.origin - gap - origin,
-          part.ways,
-          part.origin - reach - origin,
-        )
+      if segment.end == segment.start + 1 {
+        origin == segment.end
+          and polynomials.terms(slope, 0, 1)
+            == shapes.polynomial(after, segment.start + gap)
+              - shapes.polynomial(part, segment.start + reach)
+      } else {
+        origin == min(after.origin - gap, part.origin - reach)
+          and polynomials.is_difference(
+            slope,
+            after.ways,
+            after.origin - gap - origin,
+            part.ways,
+            part.origin - reach - origin,
+          )
+      }
     } else {
       origin == after.origin - gap and identical(slope, after.ways)
     }
@@ -182,7 +189,7 @@ proof fn makes_slope(
   } by {
     if segment.reach is some(reach) {
       tail_has_ways(rest, segment.start + reach, time + reach)
-      if rest is :piece(after) and late is :piece(part) {
+      if segment.end > segment.start + 1 and rest is :piece(after) and late is :piece(part) {
         polynomials.difference_has_value(
           slope,
           after.ways,

@@ -92,7 +92,7 @@ A *silence* is the number of open ticks from one prompt up to, but not including
 - Open time before `from` counts, so redrawing never restarts a silence. If a snooze shouldn't count, add it as a blackout too, as the example does, and keep it there for later redraws.
 
 ## Speed
-The cost doesn't depend on how many ticks the windows hold, apart from the size of the numbers. It grows with the number of windows, steeply with the count, and exponentially with how many quotas overlap at one time, unless they start together or end together. There's no built-in limit, so bound those if they come from strangers. These plans are all in milliseconds:
+With no limit on silence, the cost doesn't depend on how many ticks the windows hold, apart from the size of the numbers. It grows with the number of windows, steeply with the count, and exponentially with how many quotas overlap at one time, unless they start together or end together. There's no built-in limit, so bound those if they come from strangers. These plans are all in milliseconds:
 
 | Plan | To count and draw |
 |-|-|
@@ -106,7 +106,7 @@ The cost doesn't depend on how many ticks the windows hold, apart from the size 
 | The same with a quota from every fifth minute | More than 7 GB |
 | 90 days with 450 prompts that can fall on any day | 5 s, and 1.6 GB |
 
-A limit on silence costs more, and the cost grows more steeply with the count, since a silence that runs through the night ties each day to the next. What's most costly is many breaks of different lengths that are shorter than the gap, with many prompts and a limit that isn't far above the gap. Then the cost can grow exponentially with those breaks. Rounding windows and blackouts to whole minutes holds it down. Refusals and `smallest_limit` count no schedules, so they cost far less: a few milliseconds for a year of days, though refusing a limit below the gap took 5 s with 10,000 windows. These are in milliseconds too, with the slowest limit that was tried:
+A limit on silence costs more, and the cost grows more steeply with the count, since a silence that runs through the night ties each day to the next. What's most costly is many breaks of different lengths that are shorter than the gap, with many prompts and a limit that isn't far above the gap. Then the cost can grow exponentially with those breaks. Rounding windows and blackouts to whole minutes holds it down, and making the tick a minute does far more. Refusals and `smallest_limit` count no schedules, so they cost far less: a few milliseconds for a year of days, though refusing a limit below the gap took 5 s with 10,000 windows. These are in milliseconds too, with the slowest limit that was tried:
 
 | Plan with a limit | To count and draw |
 |-|-|
@@ -116,9 +116,40 @@ A limit on silence costs more, and the cost grows more steeply with the count, s
 | The same with 14 breaks that all differ by odd milliseconds, and a gap of 1 hour | 0.3 s |
 | The same with a gap of 2 hours | 7 s |
 | The same with a gap of 2.5 hours and a limit just under 3 | 20 s, and 1.8 GB |
-| 30 days with 1 window and exactly 5 prompts each day | 4.6 s |
+| 30 days with 1 window and exactly 5 prompts each day | 3.4 s |
 | A day with 20 uneven windows and 20 prompts | 2.6 s |
 
+### Which weeks take under ten seconds
+A week in milliseconds takes under ten seconds if all of these hold. Every such week was measured, and the slowest took 4 s.
+- Each day is open from 07:30 to 12:00 and from 13:00 to 22:00.
+- It has 35 or 70 prompts, with no quotas or with exactly 5 or 10 each day.
+- The gap is 10, 15, 30 or 60 minutes.
+- There's no limit on silence, or it's a multiple of 5 minutes, up to 6 hours.
+
+No time is promised for any other week. More prompts cost more, and so do a gap and a limit that aren't round numbers. These have the same windows, and no quotas:
+
+| Week | In milliseconds | In minutes |
+|-|-|-|
+| 70 prompts, a gap of 10 minutes and a limit of 165 | 3 s, and 700 MB | 0.2 s, and 90 MB |
+| 70 prompts, a gap of 11 and a limit of 167 | 12 s, and 1.9 GB | 0.2 s, and 90 MB |
+| 140 prompts, a gap of 10 and a limit of 90 | 9 s, and 2 GB | 0.3 s, and 200 MB |
+
+### Long studies with a limit on silence
+In milliseconds, these can use all the memory there is. **Make the tick a minute instead, and give each day a quota.** Divide every time and length in the plan by 60,000, and multiply the times that are drawn by it. Prompts then fall on whole minutes. It isn't enough to round the times and keep them in milliseconds. These studies are open from 08:00 to 22:00, and have an exact quota for each day, apart from the last:
+
+| Study | In milliseconds | In minutes |
+|-|-|-|
+| 30 days of 10 prompts, a gap of 15 minutes and a limit of 120 | 7 s, and 2.3 GB | 0.2 s, and 90 MB |
+| 60 days of 5 prompts, a gap of 60 and a limit of 240 | 3 s, and 530 MB | 0.1 s, and 90 MB |
+| The same with a limit of 250 | 10 s, and 2.3 GB | 0.1 s, and 90 MB |
+| 90 days with the limit of 240 | 13 s, and 1.8 GB | 0.2 s, and 180 MB |
+| 180 days | More than 7 GB | 0.7 s, and 630 MB |
+| 365 days | Not tried | 2 s, and 2.6 GB |
+| 60 days with 300 prompts that can fall on any day | Not tried | 8 s, and 4.9 GB |
+
+Even in minutes, twice the days take about four times the memory.
+
+### Blocking out
 `block_out` costs about as much as a redraw. But with no limit on silence, keeping the times counts no schedules, and takes under a millisecond for a year's prompts.
 
 ## What's proved, checked and tested
@@ -152,7 +183,8 @@ The proofs rely on the claims of Stet's `big`, `random` and standard libraries.
 - That all schedules are still equally likely after `block_out`. On small plans, with and without a limit on silence, every earlier schedule is tried with every number that the call could draw, and each schedule has to come up exactly as often.
 - That counting and drawing don't panic. That's tried on small plans, on plans of real size with up to a year's prompts, and on numbers as large as an Int. A large enough plan runs out of time or memory.
 - That the definition of a valid schedule is the one that's meant. Small plans are compared with a separate model that lists every schedule, and larger ones with a tick-by-tick count.
-- That quotas which end together are cheap to count, and that `block_out` keeps times cheaply when there's no limit on silence. With a limit, cost is tested on a day with ten prompts and a week with exactly five each day, both with a gap of an hour.
+- That quotas which end together are cheap to count, and that `block_out` keeps times cheaply when there's no limit on silence. With a limit, cost is tested on a day with ten prompts, on weeks with 35 and 70, and on studies of up to 180 days in minutes. Those tests count the bytes that are allocated. slow/weeks.stet times each week that's promised in ten seconds.
+- That a program which adds the package can be released. test/release_example.sh releases the example above, slow/release_each_call.sh a program for each call, and slow/publish.sh checks what publishing prints. The gate doesn't run slow/, so run those two after changing a claim or a proof.
 - The wording of a refusal, and the demo.
 
 The times under Speed, and how often `block_out` moves times, were measured by hand.

@@ -24,8 +24,14 @@ fn main() {
   // One prompt has been sent, and then they snooze until 14:00. The snooze would count as silence,
   // unless it's a blackout too.
   sent = times[..1]
-  plan.blackouts.push(Span { start: times[0], end: 840 })
-  booked = plan.redraw(sent, from: 840) catch refusal {
+  now = times[0]
+  snooze = Span { start: now, end: 840 }
+  plan.blackouts.push(snooze)
+
+  // On every call, pass the later of the current time and the end of any snooze, unless that snooze
+  // is a blackout in the plan. This one is, so `now` would do too.
+  from = max(now, snooze.end)
+  booked = plan.redraw(sent, from) catch refusal {
     Console.print("can't redraw: {refusal}")
     return
   }
@@ -34,7 +40,7 @@ fn main() {
 
   // They block out 19:00 to 20:00 for a meeting. The plan gets that blackout even if this is refused.
   meeting = Span { start: 1140, end: 1200 }
-  rest = plan.block_out(meeting, sent, from: 840, to_come: booked) catch refusal {
+  rest = plan.block_out(meeting, sent, from, to_come: booked) catch refusal {
     Console.print("cancel what's booked, since the day no longer fits: {refusal}")
     return
   }
@@ -49,7 +55,7 @@ demo/main.stet goes through two days, and shows how to carry on after each refus
 | Call | What it returns |
 |-|-|
 | `plan.draw()` | The times of a schedule, in order. |
-| `plan.redraw(sent, from)` | Just the new times that finish a schedule. None is before `from`, which is the current time or the end of a snooze. |
+| `plan.redraw(sent, from)` | Just the new times that finish a schedule. None is before `from`, the starting time. |
 | `plan.block_out(blackout, sent, from, to_come)` | The times that are now to come, in order, after adding a blackout to the plan. See [Blocking out a span](#blocking-out-a-span). |
 | `plan.schedules()`, `plan.schedules(sent, from)` | All that `draw` and `redraw` choose among. Keep it to draw many times from one plan. |
 | `plan.smallest_limit()`, `plan.smallest_limit(sent, from)` | The smallest `longest_silence` that the plan's count can keep, whatever limit it has now. It's refused if there's no schedule even without one. |
@@ -57,6 +63,8 @@ demo/main.stet goes through two days, and shows how to carry on after each refus
 | `schedules.get(position)` | The one at that position in dictionary order, or none. |
 | `schedules.draw()` | One of them, by the system's randomness. |
 | `schedules.draw_seeded(edit rng)` | One of them, by a `random.Rng`, so that a seed repeats it. This needs no grant, but whoever knows the seed can predict it, and it can't reach more schedules than there are seeds. |
+
+**For `from`, on every call, pass the later of the current time and the end of any snooze, unless that snooze is a blackout in the plan.** A plan doesn't remember an earlier call's `from`, so passing the current time during any other snooze can put a prompt inside it.
 
 A plan with no valid schedule is refused, and the package never changes it to fit. It gets the first of these that applies.
 
@@ -70,11 +78,11 @@ A plan with no valid schedule is refused, and the package never changes it to fi
 - A tick is any Int, in any unit, so Unix milliseconds work. Write a window that crosses midnight with an end past 24:00.
 - Two prompts may be exactly `gap` apart. Windows, blackouts and quotas can be in any order, and can overlap.
 - Prompts in `sent` count toward the count, the quotas and the numbers in a refusal. They don't have to obey the plan, since it may have changed. A part that has already had its maximum, or more, gets no new prompts.
-- To keep the gap from yesterday's last prompt without counting it, call `redraw([], max(now, last + gap))`. With a limit on silence, give that plan only today's windows. Its first silence runs from their first open tick, and not from `last`, and the wait counts toward it. If it shouldn't, also black out the time from `last` until then.
+- To keep the gap from yesterday's last prompt without counting it, call `redraw([], max(from, last + gap))`, where `from` follows the rule above. With a limit on silence, give that plan only today's windows. Its first silence runs from their first open tick, and not from `last`, and the wait counts toward it. If it shouldn't, also black out the time from `last` until then.
 - A span that ends before it starts, a negative count, a gap or a limit on silence below 1, or a quota whose minimum is above its maximum is a caller's mistake, and panics where it's made.
 
 ## Blocking out a span
-`block_out` spares an app from booking its notifications again when a new blackout misses them. `sent` and `from` are as in `redraw`, and `to_come` has the times that were drawn earlier and haven't been sent, in order.
+`block_out` spares an app from booking its notifications again when a new blackout misses them. `sent` is as in `redraw`, and `to_come` has the times that were drawn earlier and haven't been sent, in order. For `from`, as on every call, pass the later of the current time and the end of any snooze, unless that snooze is a blackout in the plan.
 
 - If none of those times is in the blackout or before `from`, they come back as they are, with the two exceptions below. Otherwise the call is a redraw of the plan with that blackout, with the same refusals.
 - The blackout includes its start and not its end. It can be empty, in the past, or outside every window.

@@ -85,8 +85,9 @@ pub fn Plan.draw(self) -> List<Int> fails Refusal uses Random {
   @schedules().draw()
 }
 
-// Draws the rest of a schedule, and returns just the new times, in order. None is before `from`, so
-// pass the current time, or the end of a snooze.
+// Draws the rest of a schedule, and returns just the new times, in order. None is before `from`.
+// On every call, pass the later of the current time and the end of any snooze, unless that snooze
+// is a blackout in the plan.
 //
 // The prompts in `sent` count toward the plan's count and quotas, and every new time is at least
 // the gap after all of them. They can be in any order, and don't have to obey the plan themselves.
@@ -125,7 +126,8 @@ pub fn Plan.redraw(self, sent: [Int], from: Int) -> List<Int> fails Refusal uses
 
 // Adds a blackout to the plan, even if the call is refused, and returns the times that are now to
 // come, in order. `to_come` has those that were drawn earlier and haven't been sent, in order.
-// `sent` and `from` are as in `redraw`.
+// `sent` is as in `redraw`. For `from`, as on every call, pass the later of the current time and
+// the end of any snooze, unless that snooze is a blackout in the plan.
 //
 // Those times stay as they are if they're a valid way to finish the plan, and the blackout misses
 // them. Otherwise this is a redraw.

@@ -131,3 +131,17 @@ test "under a limit on silence, times that are missed only move to a newly allow
 
   expect seen.keys().sorted() == [[3, 5], [4, 6], [4, 7]]
 }
+
+// They snoozed from 600 to 840, and it's now 620.
+test "no time falls in a snooze that's given as the starting time, or is a blackout" {
+  (snoozed, from) = each((day(), 840), (with_blackouts([span(600, 840)]), 620))
+
+  // The first meeting misses the times, and the second doesn't.
+  meeting = each(span(940, 960), span(900, 960))
+  for _ in 0..200 {
+    var plan = copy snoozed
+    times = plan.block_out(meeting, [500], from, [850, 930, 1000, 1200])
+    expect_rest_of_day(with_blackouts([meeting]), 840, times)
+    expect_rest_of_day(with_blackouts([meeting]), 840, plan.redraw([500], from))
+  }
+}

@@ -1,13 +1,13 @@
 # Notes
 
 ## Open questions about the spec
-- **Under a limit on silence, which matters more: even odds, or never moving prompts that a blackout misses?** They can't both hold, since a blackout shortens silences, and so can allow schedules that the limit ruled out. The window 0 to 8, with count 2, gap 2 and limit 3, has [2, 5], [3, 5] and [3, 6]. Blocking out 0 to 1 misses all three and allows [4, 6] and [4, 7] too, which would never come up if the times always stayed. I kept rule 4. So `block_out` moves missed times to one of the newly allowed schedules, just as often as a redraw would pick one of those. If the blackout allows nothing new, they always stay. On the ticket's day with a limit of 240, about 45% of one-hour blackouts that miss the times still move them.
+None.
 
 ## What must always hold
 1. I'm only prompted inside an open window, and never during a blackout or a snooze. The app's part is to pass, on every call, the later of the current time and the end of any snooze, unless that snooze is a blackout in the plan.
 2. I'm never prompted twice within the gap, even when the first prompt came before a redraw.
 3. I get exactly the count that was asked for, and each part of the day gets its quota.
-4. Every valid schedule is as likely as any other, and the number of them is exact, with or without a limit on silence.
+4. Every valid schedule is as likely as any other, and the number of them is exact, with or without a limit on silence. Under a limit, that comes before keeping the times that a blackout misses.
 5. If the count can't fit, I'm told the largest that can. A plan that has a valid schedule is never refused.
 6. A redraw changes only the future.
 7. I never go longer than the limit, in open time, without a prompt, however often my day is redrawn. If that can't be kept, the plan is refused with an exact number.

@@ -178,11 +178,14 @@ pub fn Layout.new(plan: Plan, sent: [Int], from: Int) -> Layout {
   limits =
     List.filled_by(plan.quotas.size, i => limit_for(plan.quotas[i], sent_by_quota[i], stretches))
 
+  // Each limit is what's left of its quota.
   prove every i, quota in plan.quotas {
     is_limit_for(limits[i], quota, sent, sent_by_quota[i], stretches)
   }
 
   since = sent.max() else Int.min_value()
+
+  // That's where the plan's rules start the current silence too.
   prove since == rules.silent_since(sent)
   silent = from_on(open, since)
   proof silence_covers_stretches(silent, stretches, plan, since)

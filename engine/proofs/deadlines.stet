@@ -50,6 +50,7 @@ proof fn lists_each_deadline(
   prove every j in 0..found.size {
     every i in 0..j { found[i].wait <= found[j].wait }
   } by {
+    // A later stretch has more closed time before it.
     later_has_less(layout, first + i, first + j)
   }
 
@@ -98,6 +99,7 @@ pub proof fn next_is_in_time(deadlines: [Deadline], layout: Layout, at: Int, tim
 
   time = times[0]
   if layout.longest_silence is some(longest) {
+    // The silences are the one after the first prompt, and then those of the rest.
     silences_go_on(layout, longest, times)
     if deadlines.first_where(each => time < each.end) is some(deadline) {
       is_by_tick(

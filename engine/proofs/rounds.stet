@@ -64,7 +64,6 @@ proof fn raised_has_short_silences(layout: Layout, low: [Int], high: [Int]) {
       silence_after(stretches, raised(low, high), i) <= longest
     } by {
       raised_has_ticks(stretches, low, high, i + 1)
-      if i > 0 { prove silence_after(stretches, low, i - 1) <= longest }
     }
   }
 }

@@ -30,6 +30,8 @@ pub proof fn quiet_spans_are_short(plan: Plan, sent: [Int], times: [Int]) {
 
     // The span lies inside that silence, so it has no more open time.
     open_ticks_split(plan, start, span.start, end)
+
+    // What comes after the span only adds to it.
     open_ticks_split(plan, span.start, span.end, end)
   }
 }

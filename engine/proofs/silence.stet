@@ -51,9 +51,6 @@ proof fn is_counted(layout: Layout, times: [Int], index: Int, at: Int) {
     == (times[index] < start_of(layout.stretches, at))
   claim (index < count_before(layout.stretches, at, times))
     == (ticks_at(layout.stretches, times, index) > layout.ticks_left[at])
-
-  start = start_of(layout.stretches, at)
-  counted_come_first(times, layout.gap, start)
 }
 
 // The stretch that has a time.
@@ -262,10 +259,6 @@ proof fn saving_leaves_enough(
   require spare == before[end] - (layout.ticks_left[at] - layout.ticks_left[end]) / longest
   require is_capped(before, after, at, spare), new_end == if before[at] < spare { at } else { end }
   claim has_enough_from(layout, longest, after, at, new_end)
-
-  prove every i in at + 1..after.size {
-    coverage(layout, longest, after, i) == coverage(layout, longest, before, i)
-  }
 
   least = coverage(layout, longest, before, end)
   prove least <= layout.ticks_left[at] + (spare - layout.sent + 1) * longest < least + longest

@@ -66,7 +66,10 @@ proof fn silence_covers_stretches(silent: [Span], stretches: [Span], plan: Plan,
   claim all == rules.open_ticks(plan, since, Int.max_value())
   claim all >= ticks_from(stretches, start_of(stretches, 0))
 
+  // The first span starts on an open tick, so not before `since`.
   prove silent.size == 0 or is_covered(silent, silent[0].start)
+
+  // The time until then is closed.
   ticks_in_run(silent, since, start_of(silent, 0), false)
   ticks_are_open(silent, plan, since, Int.max_value())
 }

@@ -1,4 +1,4 @@
-// Times each week that NOTES.md promises in under ten seconds, and fails at one that takes longer.
+// Times each week that README.md promises in under ten seconds, and fails at one that takes longer.
 // It takes several minutes: `stet build slow/weeks.stet -o tmp/weeks && tmp/weeks`.
 
 import moments { Plan, Quota, Span }

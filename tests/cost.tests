@@ -4,6 +4,7 @@
 import random
 import sim
 import ../moments { Plan, Quota, Span }
+import ./calendar { exact_quotas }
 import ./model { span }
 
 const hour = 3_600_000
@@ -62,7 +63,7 @@ test "a day with three windows, three quotas and a limit on silence is cheap to 
 
 test "a week with five prompts a day and a limit on silence is cheap to count" {
   days = List.filled_by(7, three_windows)
-  quotas = days.map(day => Quota { part: span(day[0].start, day[2].end), at_least: 5, at_most: 5 })
+  quotas = exact_quotas(days.map(day => span(day[0].start, day[2].end)), 5)
   week = Plan { windows: days.flat_map(day => day), count: 35, gap: hour, quotas }
   expect megabytes_to_count(with_each_limit(week)) < 200
 }

@@ -4,36 +4,8 @@
 import big { Nat }
 import random
 import sim
-import ../moments { Plan, Quota, Span }
-import ./model { span }
-
-const day = 1440
-
-// Repeats a span of minutes for each day, in ticks of which `minute` make a minute.
-fn each_day(days: Size, start: Int, end: Int, minute: Int = 1) -> List<Span> {
-  List.filled_by(days, i => span((i * day + start) * minute, (i * day + end) * minute))
-}
-
-// It has 70 prompts and no quotas, and is open from 07:30 to 12:00 and from 13:00 to 22:00.
-fn week(gap: Int, longest: Int, minute: Int) -> Plan {
-  Plan {
-    windows: each_day(7, 450, 720, minute) + each_day(7, 780, 1320, minute),
-    count: 70,
-    gap: gap * minute,
-    longest_silence: longest * minute,
-  }
-}
-
-// It's in minutes, is open from 08:00 to 22:00, and has an exact quota for each day.
-fn study(days: Size, daily: Int, gap: Int, longest: Int) -> Plan {
-  Plan {
-    windows: each_day(days, 480, 1320),
-    quotas: each_day(days, 0, day).map(part => Quota { part, at_least: daily, at_most: daily }),
-    count: days * daily,
-    gap,
-    longest_silence: longest,
-  }
-}
+import ../moments { Plan }
+import ./calendar { in_milliseconds, in_minutes, minutes_per_day }
 
 data Outcome { total: Nat, times: List<Int>, bytes: Int }
 
@@ -64,7 +36,7 @@ const gigabyte = 1_000_000_000
 // Built for speed, counting allocates about 2 GB a second, and frees most of it at once.
 test "a week of 70 prompts in milliseconds takes a few seconds' work, with a gap of 10" {
   set_time_limit(120s)
-  outcome = count_and_draw(week(10, 165, minute: 60_000))
+  outcome = count_and_draw(in_milliseconds(7).with_lunch_breaks(70, gap: 10, longest: 165))
   expect abridged(outcome.total) == "487 digits: 458650913939..140402888750"
   expect checksum(outcome.times) == 499_184_181
   expect outcome.bytes < 10 * gigabyte
@@ -72,21 +44,21 @@ test "a week of 70 prompts in milliseconds takes a few seconds' work, with a gap
 
 test "so does that week with a gap of 15" {
   set_time_limit(120s)
-  outcome = count_and_draw(week(15, 170, minute: 60_000))
+  outcome = count_and_draw(in_milliseconds(7).with_lunch_breaks(70, gap: 15, longest: 170))
   expect abridged(outcome.total) == "486 digits: 963208314213..342812889500"
   expect checksum(outcome.times) == 69_982_409
   expect outcome.bytes < 10 * gigabyte
 }
 
 test "that week in minutes takes under 1 GB" {
-  outcome = count_and_draw(week(10, 165, minute: 1))
+  outcome = count_and_draw(in_minutes(7).with_lunch_breaks(70, gap: 10, longest: 165))
   expect abridged(outcome.total) == "153 digits: 242625423449..215491979227"
   expect checksum(outcome.times) == 312_931_862
   expect outcome.bytes < gigabyte
 }
 
 test "30 days of ten prompts take under 1 GB" {
-  outcome = count_and_draw(study(30, daily: 10, gap: 15, longest: 120))
+  outcome = count_and_draw(in_minutes(30).study(daily: 10, gap: 15, longest: 120))
   expect abridged(outcome.total) == "576 digits: 102386306813..191336140048"
   expect checksum(outcome.times) == 191_607_727
   expect outcome.bytes < gigabyte
@@ -94,7 +66,7 @@ test "30 days of ten prompts take under 1 GB" {
 
 test "90 days of five prompts take under 1 GB" {
   set_time_limit(120s)
-  outcome = count_and_draw(study(90, daily: 5, gap: 60, longest: 240))
+  outcome = count_and_draw(in_minutes(90).study(daily: 5, gap: 60, longest: 240))
   expect abridged(outcome.total) == "979 digits: 312946411734..304211144704"
   expect outcome.times.size == 450 and checksum(outcome.times) == 584_828_917
   expect outcome.bytes < gigabyte
@@ -102,17 +74,18 @@ test "90 days of five prompts take under 1 GB" {
 
 test "180 days of five prompts take under 4 GB, and keep the gap and the limit" {
   set_time_limit(120s)
-  outcome = count_and_draw(study(180, daily: 5, gap: 60, longest: 240))
+  outcome = count_and_draw(in_minutes(180).study(daily: 5, gap: 60, longest: 240))
   expect abridged(outcome.total) == "1957 digits: 369126566337..875024154624"
   expect outcome.bytes < 4 * gigabyte
 
   expect outcome.times.size == 900
   var last_time = -60, last_open = 0
   for i, time in outcome.times {
-    expect time / day == i / 5 and 480 <= time % day < 1320
+    (day, minute) = (time / minutes_per_day, time % minutes_per_day)
+    expect day == i / 5 and 480 <= minute < 1320
 
     // This is how many open minutes came before it.
-    open = time / day * 840 + time % day - 480
+    open = day * 840 + minute - 480
     expect time - last_time >= 60 and open - last_open <= 240
     (last_time, last_open) = (time, open)
   }
@@ -128,7 +101,7 @@ test "a study in minutes costs no more than a few counts by ticks" (seed: u64) {
   daily = rng.between(3, 10)
   gap = rng.between(1, 600 / daily)
   longest = 840 / daily + rng.between(1, 840)
-  outcome = count_and_draw(study(days, daily, gap, longest))
+  outcome = count_and_draw(in_minutes(days).study(daily, gap, longest))
 
   // None is larger than the total, and this leaves 100 bytes for whatever holds it.
   bytes_by_ticks = days * 840 * daily * (outcome.total.bit_length() / 8 + 100)

@@ -4,6 +4,7 @@
 import big { Nat }
 import random
 import ../moments { Plan, Quota, Silence }
+import ./calendar { Calendar, in_milliseconds, minutes_per_day }
 import ./model { is_open, span }
 
 // Counts schedules the plain way, one tick at a time, for a plan that lies between 0 and `end`.
@@ -85,20 +86,16 @@ test "ragged windows have as many schedules as a tick-by-tick count finds" (seed
 
 test "a month in milliseconds gets five prompts every day" {
   hour = 3_600_000
-  days = List.filled_by(30, day => 1_800_000_000_000 + day * 24 * hour)
-  plan = Plan {
-    windows: days.map(day => span(day + 8 * hour, day + 22 * hour)),
-    quotas: days.map(day => Quota { part: span(day, day + 24 * hour), at_least: 5, at_most: 5 }),
-    count: 150,
-    gap: hour,
-  }
+  month = Calendar { ..in_milliseconds(30), first_midnight: 1_800_000_000_000 }
+  plan = month.study(daily: 5, gap: 60)
 
   // The nights are longer than the gap, so the days don't affect each other.
   one_day = Plan { windows: [span(0, 14 * hour)], count: 5, gap: hour }.schedules().total()
   expect plan.schedules().total() == one_day.pow(30)
 
   times = plan.draw()
-  expect days.all(day => times.count(time => day <= time < day + 24 * hour) == 5)
+  days = month.each_day(0, minutes_per_day)
+  expect days.all(day => times.count(time => day.start <= time < day.end) == 5)
 }
 
 // Counts a plan that has a limit on silence and no quotas, by trying each tick for each prompt.

@@ -1,8 +1,7 @@
 import sim
 import tasks
+import ./tests/helpers { total }
 import ./tests/model { span }
-
-fn total(plan: Plan) -> Text { plan.schedules().total().decimal() }
 
 test "a gap reaches across closed time" {
   plan = Plan { windows: [span(0, 3), span(4, 6)], count: 2, gap: 4 }
@@ -47,7 +46,7 @@ test "each schedule is drawn about as often as any other" {
 
 test "each way to finish a schedule is redrawn about as often as any other" {
   plan = Plan { windows: [span(-9, 5), span(7, 9)], count: 4, gap: 2 }
-  expect plan.schedules([-5], 0).total().decimal() == "13"
+  expect total(plan, [-5], 0) == "13"
   expect chi_squared(13, () => plan.redraw([-5], 0)) < 51.0
 }
 

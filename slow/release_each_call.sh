@@ -18,7 +18,7 @@ check() {
 $imports
 import diary/moments { Plan, Span }
 
-fn day() -> Plan {
+fn small_plan() -> Plan {
   Plan { windows: [Span { start: 0, end: 8 }], count: 2, gap: 2, longest_silence: 3 }
 }
 
@@ -31,18 +31,18 @@ STET
 }
 
 grant="may use Random"
-check Span.has 'Console.print("{day().windows[0].has(7)}")'
-check Plan.draw 'Console.print("{day().draw().size == 2}")' "$grant"
-check Plan.redraw 'Console.print("{day().redraw([2], 3) == [5]}")' "$grant"
-check Plan.block_out 'var plan = day()
+check Span.has 'Console.print("{small_plan().windows[0].has(7)}")'
+check Plan.draw 'Console.print("{small_plan().draw().size == 2}")' "$grant"
+check Plan.redraw 'Console.print("{small_plan().redraw([2], 3) == [5]}")' "$grant"
+check Plan.block_out 'var plan = small_plan()
   Console.print("{plan.block_out(Span { start: 8, end: 9 }, [], 0, [3, 5]) == [3, 5]}")' "$grant"
-check Plan.smallest_limit 'Console.print("{day().smallest_limit() == 3}")'
-check Plan.schedules 'Console.print("{day().schedules([2], 3).from == 3}")'
-check Schedules.total 'Console.print("{day().schedules().total().to_u64() == 3}")'
-check Schedules.get 'Console.print("{day().schedules().get(big.Nat.zero()) is some([2, 5])}")'
-check Schedules.draw 'Console.print("{day().schedules().draw().size == 2}")' "$grant"
+check Plan.smallest_limit 'Console.print("{small_plan().smallest_limit() == 3}")'
+check Plan.schedules 'Console.print("{small_plan().schedules([2], 3).from == 3}")'
+check Schedules.total 'Console.print("{small_plan().schedules().total().to_u64() == 3}")'
+check Schedules.get 'Console.print("{small_plan().schedules().get(big.Nat.zero()) is some([2, 5])}")'
+check Schedules.draw 'Console.print("{small_plan().schedules().draw().size == 2}")' "$grant"
 check Schedules.draw_seeded 'var rng = random.new(1)
-  Console.print("{day().schedules().draw_seeded(edit rng).size == 2}")'
+  Console.print("{small_plan().schedules().draw_seeded(edit rng).size == 2}")'
 
 for call in $(sed -n 's/^pub fn \([A-Za-z_.]*\).*/\1/p' moments.stet); do
   case $tried in

@@ -1,17 +1,14 @@
 // Compares the package with the model. Each valid schedule has to be at exactly one position, and
 // each refusal has to give the model's numbers.
 
-import big { Nat }
 import random
 import ../moments { Plan }
+import ./helpers { listed }
 import ./model { Outcome, SmallPlan, SmallTick, busy_plan, ragged_plan, random_span }
 
 fn outcome(plan: Plan, sent: [Int], from: Int) -> Outcome {
-  schedules = plan.schedules(sent, from) catch reason { return :refused(reason) }
-  var listed = List<List<Int>>()
-  while schedules.get(Nat.from_u64(u64(listed.size))) is some(times) { listed.push(times) }
-  expect schedules.total() == Nat.from_u64(u64(listed.size))
-  :schedules(listed)
+  all = listed(plan, sent, from) catch reason { return :refused(reason) }
+  :schedules(all)
 }
 
 test "any small plan has the model's outcome" (small: SmallPlan) {

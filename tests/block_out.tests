@@ -1,13 +1,10 @@
 // Examples of blocking out a span.
 
 import ../moments { Plan, Quota, Span }
+import ./helpers { plain_day, total }
 import ./model { is_open, span }
 
-fn day() -> Plan { Plan { windows: [span(480, 1320)], count: 5, gap: 60 } }
-
 const booked: List<Int> = [700, 850, 1000, 1200]
-
-fn ways_to_finish(plan: Plan) -> Text { plan.schedules([500], 600).total().decimal() }
 
 // The times are open, and finish a day whose first prompt was at 500.
 fn expect_rest_of_day(plan: Plan, from: Int, times: [Int]) {
@@ -16,40 +13,40 @@ fn expect_rest_of_day(plan: Plan, from: Int, times: [Int]) {
   for i in 1..4 { expect times[i] - times[i - 1] >= 60 }
 }
 
-fn with_blackouts(take blackouts: List<Span>) -> Plan { Plan { ..day(), blackouts } }
+fn with_blackouts(take blackouts: List<Span>) -> Plan { Plan { ..plain_day(), blackouts } }
 
 test "a blackout that misses the times leaves them, and is added to the plan" {
-  var plan = day()
+  var plan = plain_day()
   expect plan.block_out(span(900, 960), [500], 600, booked) == booked
   expect plan == with_blackouts([span(900, 960)])
-  expect ways_to_finish(plan) == "2415667125"
+  expect total(plan, [500], 600) == "2415667125"
 }
 
-test "so does one that's just beside a time, empty, past, or outside the windows" {
+test "a blackout that's beside a time, empty, past, or outside the windows leaves the times" {
   blackout = each(span(780, 850), span(851, 1000), span(850, 850), span(400, 600), span(1400, 1440))
-  var plan = day()
+  var plan = plain_day()
   expect plan.block_out(blackout, [500], 600, booked) == booked
   expect plan == with_blackouts([blackout])
 }
 
 test "a blackout that starts on a time moves it" {
-  var plan = day()
+  var plan = plain_day()
   times = plan.block_out(span(850, 851), [500], 600, booked)
   expect_rest_of_day(with_blackouts([span(850, 851)]), 600, times)
 }
 
 test "a time before the starting time moves, and one that's on it stays" {
-  var plan = day()
+  var plan = plain_day()
   times = plan.block_out(span(900, 960), [500], 701, booked)
   expect_rest_of_day(with_blackouts([span(900, 960)]), 701, times)
 
-  plan = day()
+  plan = plain_day()
   expect plan.block_out(span(900, 960), [500], 700, booked) == booked
 }
 
 test "a second blackout's redraw respects the first" {
   for _ in 0..50 {
-    var plan = day()
+    var plan = plain_day()
     kept = plan.block_out(span(900, 960), [500], 600, booked)
     times = plan.block_out(span(1190, 1210), [500], 600, kept)
     expect_rest_of_day(with_blackouts([span(900, 960), span(1190, 1210)]), 600, times)
@@ -67,23 +64,27 @@ test "times that are hit can move to any schedule" {
 }
 
 test "a refused call still adds its blackout" {
-  var plan = day()
+  var plan = plain_day()
   expect plan.block_out(span(700, 1320), [500], 600, booked) fails :too_many(3)
   expect plan == with_blackouts([span(700, 1320)])
-  expect ways_to_finish(Plan { ..plan, count: 3 }) == "820"
+  expect total(Plan { ..plan, count: 3 }, [500], 600) == "820"
 
-  plan = Plan { ..day(), quotas: [Quota { part: span(1020, 1320), at_least: 1 }] }
+  plan = Plan { ..plain_day(), quotas: [Quota { part: span(1020, 1320), at_least: 1 }] }
   expect plan.block_out(span(1020, 1320), [500], 600, booked) fails :quota_unmet(0, 0)
   expect plan.blackouts == [span(1020, 1320)]
 }
 
 test "a finished day has nothing to move, and isn't refused" {
-  var plan = Plan { ..day(), longest_silence: if each(false, true) { some(240) } else { none } }
+  var plan = Plan {
+    ..plain_day(),
+    longest_silence: if each(false, true) { some(240) } else { none },
+  }
+
   expect plan.block_out(span(1250, 1300), [500] + booked, 1201, []) == []
 }
 
 test "times in a refused blackout aren't given back by a later one that misses them" {
-  var plan = day()
+  var plan = plain_day()
   expect plan.block_out(span(700, 1320), [500], 600, booked) fails :too_many(3)
   expect plan.block_out(span(0, 10), [500], 600, booked) fails :too_many(3)
 
@@ -94,29 +95,33 @@ test "times in a refused blackout aren't given back by a later one that misses t
 }
 
 test "times that are too close to a prompt that went out late are drawn again" {
-  var plan = day()
+  var plan = plain_day()
   expect plan.block_out(span(900, 960), [641], 642, booked)[0] >= 701
 }
 
 test "times that miss the count, a quota or the limit on silence are drawn again" {
-  var plan = day()
-  expect_rest_of_day(day(), 600, plan.block_out(span(0, 10), [500], 600, booked[..each(0, 3)]))
+  var plan = plain_day()
+  expect_rest_of_day(
+    plain_day(),
+    600,
+    plan.block_out(span(0, 10), [500], 600, booked[..each(0, 3)]),
+  )
 
-  plan = Plan { ..day(), quotas: [Quota { part: span(1260, 1320), at_least: 1 }] }
+  plan = Plan { ..plain_day(), quotas: [Quota { part: span(1260, 1320), at_least: 1 }] }
   expect plan.block_out(span(0, 10), [500], 600, booked)[3] >= 1260
 
-  plan = Plan { ..day(), longest_silence: 180 }
+  plan = Plan { ..plain_day(), longest_silence: 180 }
   expect plan.block_out(span(0, 10), [500], 600, booked)[0] <= 680
 }
 
 test "under a limit on silence, times stay if the blackout allows no new schedule" {
   blackout = each(span(850, 850), span(400, 500), span(1400, 1440))
   for _ in 0..20 {
-    var plan = Plan { ..day(), longest_silence: 240 }
+    var plan = Plan { ..plain_day(), longest_silence: 240 }
     expect plan.block_out(blackout, [500], 600, booked) == booked
 
     // No schedule comes near this limit.
-    plan = Plan { ..day(), longest_silence: 840 }
+    plan = Plan { ..plain_day(), longest_silence: 840 }
     expect plan.block_out(span(900, 960), [500], 600, booked) == booked
   }
 }
@@ -134,7 +139,7 @@ test "under a limit on silence, times that are missed only move to a newly allow
 
 // They snoozed from 600 to 840, and it's now 620.
 test "no time falls in a snooze that's given as the starting time, or is a blackout" {
-  (snoozed, from) = each((day(), 840), (with_blackouts([span(600, 840)]), 620))
+  (snoozed, from) = each((plain_day(), 840), (with_blackouts([span(600, 840)]), 620))
 
   // The first meeting misses the times, and the second doesn't.
   meeting = each(span(940, 960), span(900, 960))

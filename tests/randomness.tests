@@ -7,8 +7,8 @@ import ./model { span }
 
 type Way = plan_draw | plan_redraw | schedules_draw | schedules_draw_seeded
 
-// The README's day, with this many ticks to a minute.
-fn day(minute: Int) -> Plan {
+// The README's day without its limit on silence, with this many ticks to a minute.
+fn readme_day(minute: Int) -> Plan {
   Plan {
     windows: [span(450 * minute, 720 * minute), span(780 * minute, 1320 * minute)],
     count: 5,
@@ -19,8 +19,8 @@ fn day(minute: Int) -> Plan {
 
 // All that a way of drawing should choose among. A redraw follows one prompt and a snooze.
 fn choices(way: Way, minute: Int) -> Schedules {
-  if way is not :plan_redraw { return day(minute).schedules() }
-  day(minute).schedules([500 * minute], 600 * minute)
+  if way is not :plan_redraw { return readme_day(minute).schedules() }
+  readme_day(minute).schedules([500 * minute], 600 * minute)
 }
 
 fn draw(way: Way, schedules: Schedules, edit rng: random.Rng) -> List<Int> {
@@ -37,8 +37,8 @@ fn at(schedules: Schedules, position: Nat) -> List<Int> {
 }
 
 test "a day's total takes one random word in minutes, and two in milliseconds" {
-  expect day(1).schedules().total().decimal() == "467649255000"
-  expect day(60_000).schedules().total().limbs.size == 2
+  expect readme_day(1).schedules().total().decimal() == "467649255000"
+  expect readme_day(60_000).schedules().total().limbs.size == 2
   expect choices(:plan_redraw, 60_000).total().limbs.size == 2
 }
 
@@ -96,7 +96,7 @@ test "every bit of the system's randomness picks a schedule" with Random = Scrip
 }
 
 test "every bit of a generator's words picks a schedule" (seed: u64) {
-  schedules = day(each(1, 60_000)).schedules()
+  schedules = readme_day(each(1, 60_000)).schedules()
   total = schedules.total()
   var rng = random.new(seed), same = random.new(seed)
   for _ in 0..10 {

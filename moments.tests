@@ -1,6 +1,7 @@
 import sim
 import tasks
-import ./tests/helpers { total }
+import ./tests/calendar { exact_quotas }
+import ./tests/helpers { plain_day, total }
 import ./tests/model { span }
 
 test "a gap reaches across closed time" {
@@ -12,6 +13,13 @@ test "a gap reaches across closed time" {
 
 test "a count of 0 has one schedule, even with no windows" {
   expect Plan { windows: [], count: 0, gap: 1 }.schedules().get(Nat.zero()) == []
+}
+
+test "a window can cross midnight" {
+  plan = Plan { windows: [span(1320, 1560)], count: 3, gap: 60 }
+  expect total(plan) == "295240"
+  expect plan.schedules().get(Nat.zero()) == [1320, 1380, 1440]
+  expect plan.schedules().get(Nat.from_u64(295_239)) == [1439, 1499, 1559]
 }
 
 test "ticks and gaps can be as large as an Int" {
@@ -58,6 +66,19 @@ test "a seed repeats its draw, and another seed doesn't" {
   expect schedules.draw_seeded(edit other) != times
 }
 
+test "a seed draws the same day in every version of the package" {
+  plan = Plan {
+    windows: [span(450, 720), span(780, 1320)],
+    count: 5,
+    gap: 60,
+    quotas: [Quota { part: span(0, 720), at_least: 1, at_most: 2 }],
+    longest_silence: 240,
+  }
+
+  var rng = random.new(1)
+  expect plan.schedules().draw_seeded(edit rng) == [580, 684, 955, 1087, 1285]
+}
+
 test "a count that can't fit is refused, with the largest that can" {
   plan = Plan { windows: [span(0, 61), span(100, 121)], count: 4, gap: 60 }
   expect plan.draw() fails :too_many(3)
@@ -76,6 +97,12 @@ test "a quota bounds the prompts in its part" {
   expect total(Plan { ..day, quotas: [Quota { part: span(0, 2), at_least: 1 }] }) == "16"
   expect total(Plan { ..day, quotas: [Quota { part: span(0, 2), at_most: 0 }] }) == "4"
   expect Plan { ..day, quotas: [Quota { part: span(0, 5), at_most: 1 }] }.draw() fails :too_many(2)
+}
+
+test "a quota whose part is empty, or outside the windows, can only get no prompts" {
+  part = each(span(700, 700), span(1400, 1440))
+  expect total(Plan { ..plain_day(), quotas: exact_quotas([part], 0) }) == "658863150120"
+  expect Plan { ..plain_day(), quotas: exact_quotas([part], 1) }.draw() fails :quota_unmet(0, 0)
 }
 
 test "quotas that need more than the count are refused, with the smallest count" {
@@ -106,6 +133,14 @@ test "a redraw keeps the gap from the latest prompt, in whatever order they're g
   expect plan.redraw([20, 0], 21) == [40, 60]
   expect plan.redraw([0, 20], 0) == [40, 60]
   expect plan.redraw([0, 21], 21) fails :too_many(3)
+}
+
+test "a time that was sent twice counts as two prompts" {
+  plan = Plan { windows: [span(0, 100)], count: 3, gap: 10 }
+  expect total(plan, [5, 5], 0) == "85"
+  expect plan.schedules([5, 5], 0).get(Nat.zero()) == [15]
+  expect Plan { ..plan, count: 2 }.redraw([5, 5], 0) == []
+  expect Plan { ..plan, count: 1 }.redraw([5, 5], 0) fails :too_few(2)
 }
 
 test "a snooze and a new blackout both move what remains" {
@@ -142,6 +177,21 @@ fn panics(make: concurrent fn()) -> Bool {
   sim.allow_panics(1)
   tasks.isolated(() => make()) catch _ { return true }
   false
+}
+
+test "a span can't end before it starts" {
+  end = each(4, 5)
+  expect panics(() => { _ = Span { start: 5, end } }) == (end < 5)
+}
+
+test "a count can't be negative" {
+  count = each(-1, 0)
+  expect panics(() => { _ = Plan { windows: [], count, gap: 1 } }) == (count < 0)
+}
+
+test "a gap can't be below 1" {
+  gap = each(0, 1)
+  expect panics(() => { _ = Plan { windows: [], count: 0, gap } }) == (gap < 1)
 }
 
 // A maximum gives way to prompts that were already sent, so such a quota could pass for one that's

@@ -1,7 +1,7 @@
 // Examples of blocking out a span.
 
 import ../moments { Plan, Quota, Span }
-import ./helpers { plain_day, total }
+import ./helpers { listed, plain_day, total }
 import ./model { is_open, span }
 
 const booked: List<Int> = [700, 850, 1000, 1200]
@@ -63,6 +63,18 @@ test "times that are hit can move to any schedule" {
   expect seen.keys().sorted() == [[0, 6], [0, 7]]
 }
 
+test "times that are out of order are drawn again, and can become any schedule" {
+  plan = Plan { windows: [span(0, 8)], count: 2, gap: 3 }
+  var seen = Set<List<Int>>()
+  for _ in 0..500 {
+    var in_order = copy plan, out_of_order = copy plan
+    expect in_order.block_out(span(20, 30), [], 0, [1, 5]) == [1, 5]
+    seen.add(out_of_order.block_out(span(20, 30), [], 0, [5, 1]))
+  }
+
+  expect seen.size == 15 and seen.keys().sorted() == listed(plan)
+}
+
 test "a refused call still adds its blackout" {
   var plan = plain_day()
   expect plan.block_out(span(700, 1320), [500], 600, booked) fails :too_many(3)
@@ -101,11 +113,8 @@ test "times that are too close to a prompt that went out late are drawn again" {
 
 test "times that miss the count, a quota or the limit on silence are drawn again" {
   var plan = plain_day()
-  expect_rest_of_day(
-    plain_day(),
-    600,
-    plan.block_out(span(0, 10), [500], 600, booked[..each(0, 3)]),
-  )
+  times = plan.block_out(span(0, 10), [500], 600, booked[..each(0, 3)])
+  expect_rest_of_day(plain_day(), 600, times)
 
   plan = Plan { ..plain_day(), quotas: [Quota { part: span(1260, 1320), at_least: 1 }] }
   expect plan.block_out(span(0, 10), [500], 600, booked)[3] >= 1260

@@ -7,6 +7,7 @@ import random
 import sim
 import ../moments { Plan, Quota, Span }
 import ./calendar { exact_quotas, in_milliseconds, in_minutes, minutes_per_day }
+import ./helpers { abridged }
 import ./model { span }
 
 const hour = 3_600_000
@@ -87,11 +88,6 @@ test "without a limit on silence, a blackout that misses the times counts no sch
   times = plan.draw()
   blackout = span(times[0] + 1, times[1])
   expect sim.bytes_allocated(() => { _ = plan.block_out(blackout, [], 0, times) }) < 10_000
-}
-
-fn abridged(total: Nat) -> Text {
-  digits = total.decimal()
-  "{digits.size} digits: {digits.first_bytes(12)}..{digits.last_bytes(12)}"
 }
 
 fn checksum(times: [Int]) -> Int {

@@ -19,3 +19,9 @@ pub fn listed(plan: Plan, sent: [Int] = [], from: Int = Int.min_value()) -> List
   expect schedules.total() == Nat.from_u64(u64(all.size))
   all
 }
+
+// Shortens a total that has too many digits to write out.
+pub fn abridged(total: Nat) -> Text {
+  digits = total.decimal()
+  "{digits.size} digits: {digits.first_bytes(12)}..{digits.last_bytes(12)}"
+}

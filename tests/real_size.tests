@@ -4,7 +4,8 @@
 import big { Nat }
 import random
 import ../moments { Plan, Quota, Silence }
-import ./calendar { Calendar, in_milliseconds, minutes_per_day }
+import ./calendar { Calendar, in_milliseconds, in_minutes, minutes_per_day }
+import ./helpers { abridged }
 import ./model { is_open, span }
 
 // Counts schedules the plain way, one tick at a time, for a plan that lies between 0 and `end`.
@@ -96,6 +97,25 @@ test "a month in milliseconds gets five prompts every day" {
   times = plan.draw()
   days = month.each_day(0, minutes_per_day)
   expect days.all(day => times.count(time => day.start <= time < day.end) == 5)
+}
+
+test "a week of 140 prompts in minutes has its exact total" {
+  set_time_limit(120s)
+  plan = in_minutes(7).with_lunch_breaks(140, gap: 10, longest: 90)
+  expect abridged(plan.schedules().total()) == "262 digits: 143991188481..073476235521"
+}
+
+test "a long study is redrawn halfway through, until its current silence is over the limit" {
+  set_time_limit(120s)
+  plan = in_minutes(90).study(daily: 5, gap: 60, longest: 240)
+  sent = in_minutes(44).each_day(0, minutes_per_day).flat_map(day => {
+    [560, 720, 880, 1040, 1200].map(minute => day.start + minute)
+  })
+
+  expect plan.redraw(sent, 63_360).size == 230
+  expect abridged(plan.schedules(sent, 63_360).total()) == "500 digits: 873092497279..152551104512"
+  expect plan.redraw(sent, 63_960).size == 230
+  expect plan.redraw(sent, 63_961) fails :limit_too_short(241)
 }
 
 // Counts a plan that has a limit on silence and no quotas, by trying each tick for each prompt.

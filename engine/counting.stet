@@ -11,72 +11,75 @@ import ./curves {
   reach_at, shape_of,
 }
 import ./deadlines
-import ./layout { Layout, Limit, are_in_order, are_placed, count_before, is_covered, keeps_limit }
+import ./layout { Layout, Budget, are_in_order, are_placed, count_before, is_covered, keeps_budget }
 import ./rules { Schedule }
 import ./shapes { Shape }
 
-// What the rest of a schedule still has to do. The limits are those that cover the current stretch,
-// less the prompts that they've had so far.
-type State { left: Count, limits: List<Limit> }
-  // Limits that end together bound the same prompts. If a state kept them apart, or kept where each
-  // began, there would be a state for every way that the past could have gone.
-  claim are_merged(@limits)
+// What the rest of a schedule still has to do. The budgets are those that cover the current
+// stretch, less the prompts that they've had so far.
+type State { left: Count, budgets: List<Budget> }
+  // Budgets that end together bound the same prompts. If a state kept them apart, or kept where
+  // each began, there would be a state for every way that the past could have gone.
+  claim are_merged(@budgets)
 
-// Returns none if the limits are out of reach. A limit that can no longer be broken is dropped, so
-// that states with the same future are equal, and share a curve.
-fn State.of_limits(left: Count, limits: [Limit]) -> State? {
-  proved require are_merged(limits)
-  claim if result is some(state) { state.left == left and has_ends_of(state.limits, limits) }
+// Returns none if the budgets are out of reach. A budget that can no longer be broken is dropped,
+// so that states with the same future are equal, and share a curve.
+fn State.of_budgets(left: Count, budgets: [Budget]) -> State? {
+  proved require are_merged(budgets)
+  claim if result is some(state) { state.left == left and has_ends_of(state.budgets, budgets) }
   claim every stretches: List<Span> {
     every schedule: Schedule {
       is_kept(result, stretches, schedule.times)
-        == keeps(stretches, left, limits, 0, schedule.times)
+        == keeps(stretches, left, budgets, 0, schedule.times)
     }
   }
 
-  if limits.any(limit => limit.at_least > left) { return none }
-  binding = limits.filter(limit => limit.at_least > 0 or limit.at_most < left)
-  State { left, limits: binding.map(limit => Limit { ..limit, at_most: min(limit.at_most, left) }) }
+  if budgets.any(budget => budget.at_least > left) { return none }
+  binding = budgets.filter(budget => budget.at_least > 0 or budget.at_most < left)
+  State {
+    left,
+    budgets: binding.map(budget => Budget { ..budget, at_most: min(budget.at_most, left) }),
+  }
 }
 
 fn State.after_prompt(self) -> State? {
   claim follows_prompt(self, result)
 
-  if @left == 0 or @limits.any(limit => limit.at_most == 0) { return none }
-  State.of_limits(@left - 1, @limits.map(limit => {
-    Limit { ..limit, at_least: max(limit.at_least - 1, 0), at_most: limit.at_most - 1 }
+  if @left == 0 or @budgets.any(budget => budget.at_most == 0) { return none }
+  State.of_budgets(@left - 1, @budgets.map(budget => {
+    Budget { ..budget, at_least: max(budget.at_least - 1, 0), at_most: budget.at_most - 1 }
   }))
 }
 
-// Returns the state on entering a stretch, or none if a limit ends there without its minimum.
-fn State.entering(self, stretch: Size, starting: [Limit]) -> State? {
+// Returns the state on entering a stretch, or none if a budget ends there without its minimum.
+fn State.entering(self, stretch: Size, starting: [Budget]) -> State? {
   claim follows_move(self, stretch, starting, result)
 
-  limits = @limits + starting
-  if limits.any(limit => limit.end == stretch and limit.at_least > 0) { return none }
-  State.of_limits(@left, merged(limits.filter(limit => limit.end > stretch), stretch))
+  budgets = @budgets + starting
+  if budgets.any(budget => budget.end == stretch and budget.at_least > 0) { return none }
+  State.of_budgets(@left, merged(budgets.filter(budget => budget.end > stretch), stretch))
 }
 
-// Makes one limit out of those that end together. Each then covers the stretches from `first` on.
-fn merged(limits: [Limit], first: Size) -> List<Limit> {
-  claim are_merged(result) and has_ends_of(result, limits)
-  claim are_as_strict(result, limits) and are_as_strict(limits, result)
+// Makes one budget out of those that end together. Each then covers the stretches from `first` on.
+fn merged(budgets: [Budget], first: Size) -> List<Budget> {
+  claim are_merged(result) and has_ends_of(result, budgets)
+  claim are_as_strict(result, budgets) and are_as_strict(budgets, result)
 
-  by_end = limits.sorted_by(limit => limit.end)
-  var found = List<Limit>()
-  for _done, limit in by_end {
+  by_end = budgets.sorted_by(budget => budget.end)
+  var found = List<Budget>()
+  for _done, budget in by_end {
     invariant are_merged(found) and every kept in found {
       kept.first == first and every i in _done..by_end.size { kept.end <= by_end[i].end }
     }
 
-    invariant are_as_strict(found, by_end[.._done]) and are_as_strict(limits, found)
+    invariant are_as_strict(found, by_end[.._done]) and are_as_strict(budgets, found)
 
-    if found.last() is some(last) and last.end == limit.end {
-      at_least = max(last.at_least, limit.at_least)
-      at_most = min(last.at_most, limit.at_most)
-      found[found.size - 1] = Limit { ..last, at_least, at_most }
+    if found.last() is some(last) and last.end == budget.end {
+      at_least = max(last.at_least, budget.at_least)
+      at_most = min(last.at_most, budget.at_most)
+      found[found.size - 1] = Budget { ..last, at_least, at_most }
     } else {
-      found.push(Limit { ..limit, first })
+      found.push(Budget { ..budget, first })
     }
   }
 
@@ -89,28 +92,28 @@ pub fn build(edit curves: Curves, layout: Layout, count: Count) -> Curve? {
   claim curves.gap == layout.gap and is_known(result, curves.shapes)
   claim counts_schedules(shape_of(result, curves.shapes), layout, count)
 
-  // The limits that start at each stretch, and then those that start after the last.
-  var starting = List.filled(layout.stretches.size + 1, List<Limit>())
-  for _done, limit in layout.limits {
+  // The budgets that start at each stretch, and then those that start after the last.
+  var starting = List.filled(layout.stretches.size + 1, List<Budget>())
+  for _done, budget in layout.budgets {
     invariant starting.size == layout.stretches.size + 1
-    invariant every i in 0.._done { starting[layout.limits[i].first].has(layout.limits[i]) }
-    invariant every at, limits in starting {
-      every each in limits { each.first == at and layout.limits.has(each) }
+    invariant every i in 0.._done { starting[layout.budgets[i].first].has(layout.budgets[i]) }
+    invariant every at, budgets in starting {
+      every each in budgets { each.first == at and layout.budgets.has(each) }
     }
 
-    starting[limit.first].push(limit)
+    starting[budget.first].push(budget)
   }
 
-  spec empty = State { left: count, limits: [] }
+  spec empty = State { left: count, budgets: [] }
   proof if empty.entering(0, starting[0]) is none {
     first_counts_all(:zero, layout, starting, empty, none)
   }
 
-  first = try State { left: count, limits: [] }.entering(0, starting[0])
+  first = try State { left: count, budgets: [] }.entering(0, starting[0])
   reached = reachable_states(layout, starting, first)
 
   var ahead = Map<State, Curve>()
-  ahead[State { left: 0, limits: [] }] = curves.finished(layout.stretches.last()?.end else 0)
+  ahead[State { left: 0, budgets: [] }] = curves.finished(layout.stretches.last()?.end else 0)
 
   for at, stretch in reverse layout.stretches {
     invariant curves.gap == layout.gap and is_ahead(ahead, curves.shapes, layout, at, reached)
@@ -191,10 +194,10 @@ fn curve_of(state: State?, built: Map<State, Curve>) -> Curve? { try built.get(t
 // which each one's curve is needed.
 fn reachable_states(
   layout: Layout,
-  starting: [List<Limit>],
+  starting: [List<Budget>],
   first: State,
 ) -> List<Map<State, Time>> {
-  proved require are_starting(starting, layout), are_current(first.limits, 0, layout.stretches)
+  proved require are_starting(starting, layout), are_current(first.budgets, 0, layout.stretches)
   claim result.size == layout.stretches.size and are_reachable(layout, starting, first, result)
 
   var reached = List<Map<State, Time>>(), arriving = List<(State, Time)>()
@@ -235,7 +238,7 @@ fn reachable_states(
 
     prove every state, _ in here {
       if state.entering(at + 1, starting[at + 1]) is some(next) {
-        are_current(next.limits, at + 1, layout.stretches)
+        are_current(next.budgets, at + 1, layout.stretches)
       }
     } by {
       if state.entering(at + 1, starting[at + 1]) is some(next) {
@@ -254,25 +257,25 @@ fn reachable_states(
   reached
 }
 
-// Each of the limits covers the stretch `at`.
-spec fn are_current(limits: [Limit], at: Int, stretches: [Span]) -> Bool {
-  every limit in limits { at < limit.end <= stretches.size }
+// Each of the budgets covers the stretch `at`.
+spec fn are_current(budgets: [Budget], at: Int, stretches: [Span]) -> Bool {
+  every budget in budgets { at < budget.end <= stretches.size }
 }
 
-// There's at most one limit for each end, in order, and they all start together.
-spec fn are_merged(limits: [Limit]) -> Bool {
-  every j in 0..limits.size {
+// There's at most one budget for each end, in order, and they all start together.
+spec fn are_merged(budgets: [Budget]) -> Bool {
+  every j in 0..budgets.size {
     every i in 0..j {
-      limits[i].end < limits[j].end and limits[i].first == limits[j].first
+      budgets[i].end < budgets[j].end and budgets[i].first == budgets[j].first
     }
   }
 }
 
-// Each of the layout's limits is listed under the stretch where it starts.
-spec fn are_starting(starting: [List<Limit>], layout: Layout) -> Bool {
+// Each of the layout's budgets is listed under the stretch where it starts.
+spec fn are_starting(starting: [List<Budget>], layout: Layout) -> Bool {
   starting.size == layout.stretches.size + 1
-    and (every limit in layout.limits { starting[limit.first].has(limit) })
-    and every at, limits in starting {
-      every limit in limits { limit.first == at and layout.limits.has(limit) }
+    and (every budget in layout.budgets { starting[budget.first].has(budget) })
+    and every at, budgets in starting {
+      every budget in budgets { budget.first == at and layout.budgets.has(budget) }
     }
 }

@@ -8,7 +8,7 @@ part silence, proofs/fit, proofs/rounds, proofs/silence, proofs/spreading
 
 import ../moments { Count, Refusal, Silence, Span }
 import ./layout {
-  Layout, Limit, are_in_order, are_placed, count_before, count_inside, is_covered, keeps_limit,
+  Layout, Budget, are_in_order, are_placed, count_before, count_inside, is_covered, keeps_budget,
   closed_from, is_not_overdue, later_has_less, longer_limits_fit, silence_after, start_of, ticks_at,
   ticks_from, ticks_in_stretch, ticks_run_down,
 }
@@ -31,7 +31,7 @@ pub fn refusal(layout: Layout, count: Count) -> Refusal? {
   }
 
   claim if result is some(:quota_unmet(index, largest)) {
-    index < layout.limits.size
+    index < layout.budgets.size
       and layout.falls_short(index, largest - layout.sent_by_quota[index])
       and every other: Count { not layout.fits(other) }
   }
@@ -61,7 +61,7 @@ pub spec fn is_least_to_keep(layout: Layout, smallest: Silence) -> Bool {
 fn why_nothing_fits(layout: Layout) -> Refusal {
   proved require every count: Count { not layout.fits(count) }
   claim match result {
-    :quota_unmet(index, largest) => index < layout.limits.size
+    :quota_unmet(index, largest) => index < layout.budgets.size
       and layout.falls_short(index, largest - layout.sent_by_quota[index])
     :limit_too_short(smallest) => is_least_to_keep(layout, smallest)
     else => false
@@ -95,7 +95,7 @@ fn can_keep(layout: Layout, longest: Silence?) -> Bool {
 // Returns true if some count fits, once the minimum at `index` is lowered and the later ones are
 // taken away.
 fn can_meet(layout: Layout, index: Size, at_least: Count) -> Bool {
-  require index < layout.limits.size, at_least <= layout.limits[index].at_least
+  require index < layout.budgets.size, at_least <= layout.budgets[index].at_least
   claim result == layout.can_meet(index, at_least)
 
   lowered = layout.with_minimums_up_to(index, at_least)
@@ -106,33 +106,33 @@ fn can_meet(layout: Layout, index: Size, at_least: Count) -> Bool {
   most_prompts(lowered, Int.max_value()) is not none
 }
 
-// Finds the first minimum that's out of reach, in a layout whose limits can't all be met.
+// Finds the first minimum that's out of reach, in a layout whose budgets can't all be met.
 fn unmet_quota(layout: Layout) -> Refusal {
   proved require layout.longest_silence is none, every count: Count { not layout.fits(count) }
   claim result is :quota_unmet(index, largest)
-    and index < layout.limits.size
+    and index < layout.budgets.size
     and layout.falls_short(index, largest - layout.sent_by_quota[index])
 
   proof minimums_run_out(layout)
-  quota = first_passing(-1, layout.limits.size - 1, index => {
-    not can_meet(layout, index, layout.limits[index].at_least)
+  quota = first_passing(-1, layout.budgets.size - 1, index => {
+    not can_meet(layout, index, layout.budgets[index].at_least)
   })
 
   // A minimum of 0 could be met, so the one that can't is above that.
   proof next_minimum_starts_at_zero(layout, quota)
   prove layout.can_meet(quota, 0)
-  prove not layout.can_meet(quota, layout.limits[quota].at_least)
+  prove not layout.can_meet(quota, layout.budgets[quota].at_least)
   :quota_unmet(quota, layout.sent_by_quota[quota] + largest_minimum(layout, quota))
 }
 
-// Returns the most that a limit can ask for, if what it does ask for is out of reach.
+// Returns the most that a budget can ask for, if what it does ask for is out of reach.
 fn largest_minimum(layout: Layout, index: Size) -> Count {
-  proved require index < layout.limits.size, layout.limits[index].at_least > 0
+  proved require index < layout.budgets.size, layout.budgets[index].at_least > 0
   proved require layout.can_meet(index, 0),
-    not layout.can_meet(index, layout.limits[index].at_least)
+    not layout.can_meet(index, layout.budgets[index].at_least)
   claim layout.falls_short(index, result)
 
-  asked = layout.limits[index].at_least
+  asked = layout.budgets[index].at_least
   first_passing(0, asked, at_least => not can_meet(layout, index, at_least)) - 1
 }
 
@@ -164,9 +164,9 @@ fn most_prompts(layout: Layout, ceiling: Count) -> Count? {
   // rules take turns to lower these. Once no rule can, they're the counts of a valid schedule.
   var most = List.filled(layout.stretches.size + 1, ceiling)
 
-  // As in Bellman-Ford, a shortest path uses each limit at most once. So if the bounds are still
-  // falling after a round for each limit, the limits contradict each other.
-  for _round in 0..layout.limits.size + 1 {
+  // As in Bellman-Ford, a shortest path uses each budget at most once. So if the bounds are still
+  // falling after a round for each budget, the budgets contradict each other.
+  for _round in 0..layout.budgets.size + 1 {
     invariant every bound in most { layout.sent <= bound <= ceiling }
     invariant every schedule: Schedule {
       if is_within(layout, ceiling, schedule.times) { are_bounds(layout, most, schedule.times) }
@@ -179,18 +179,18 @@ fn most_prompts(layout: Layout, ceiling: Count) -> Count? {
 
     spec start = most
     if not spread(layout, edit most) { return none }
-    if layout.limits.all(limit => limit.allows(most[limit.end] - most[limit.first])) {
+    if layout.budgets.all(budget => budget.allows(most[budget.end] - most[budget.first])) {
       return most[layout.stretches.size]
     }
 
     spec packed = most
-    for limit in layout.limits {
-      if most[limit.end] - layout.sent < limit.at_least { return none }
-      inside = most[limit.end] - most[limit.first]
-      if inside > limit.at_most {
-        most[limit.end] = most[limit.first] + limit.at_most
-      } else if inside < limit.at_least {
-        most[limit.first] = most[limit.end] - limit.at_least
+    for budget in layout.budgets {
+      if most[budget.end] - layout.sent < budget.at_least { return none }
+      inside = most[budget.end] - most[budget.first]
+      if inside > budget.at_most {
+        most[budget.end] = most[budget.first] + budget.at_most
+      } else if inside < budget.at_least {
+        most[budget.first] = most[budget.end] - budget.at_least
       }
     }
 

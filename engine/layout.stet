@@ -1,4 +1,6 @@
-// Turns a plan into a sorted list of the time that's open, and limits on runs of that list.
+// Turns a plan into a sorted list of the time that's open, and budgets for runs of that list.
+//
+// A *budget* is what's left of a quota. A *limit* is always the plan's limit on silence.
 
 part proofs/layout, proofs/ticks
 
@@ -10,8 +12,8 @@ pub type Layout {
   // wholly inside or wholly outside each quota's part.
   pub readonly stretches: List<Span>,
   pub readonly gap: Gap,
-  // What's left of each of the plan's quotas.
-  pub readonly limits: List<Limit>,
+  // There's one for each of the plan's quotas.
+  pub readonly budgets: List<Budget>,
   // How many prompts were already sent, in all and in each quota's part.
   pub readonly sent: Size,
   pub readonly sent_by_quota: List<Count>,
@@ -22,16 +24,17 @@ pub type Layout {
   pub readonly all_ticks: i128,
 }
   claim are_in_order(@stretches)
-  claim every limit in @limits { limit.first <= limit.end <= @stretches.size }
-  claim @sent_by_quota.size == @limits.size
-  claim every i, limit in @limits { @sent_by_quota[i] + limit.at_least <= Int.max_value() }
+  claim every budget in @budgets { budget.first <= budget.end <= @stretches.size }
+  claim @sent_by_quota.size == @budgets.size
+  claim every i, budget in @budgets { @sent_by_quota[i] + budget.at_least <= Int.max_value() }
   claim are_ticks_from_each(@ticks_left, @stretches)
   claim 0 <= ticks_from(@stretches, start_of(@stretches, 0)) <= @all_ticks < 1 << 64
 
-// Bounds on the number of prompts in the stretches from `first` up to, but not including, `end`.
-pub data Limit { first: Size, end: Size, at_least: Count, at_most: Count }
+// The fewest and the most new prompts that the stretches from `first` up to, but not including,
+// `end` can have.
+pub data Budget { first: Size, end: Size, at_least: Count, at_most: Count }
 
-pub fn Limit.allows(self, prompts: Int) -> Bool { @at_least <= prompts <= @at_most }
+pub fn Budget.allows(self, prompts: Int) -> Bool { @at_least <= prompts <= @at_most }
 
 // The number of new times that come before a stretch. After the last stretch, that's all of them.
 pub spec fn count_before(stretches: [Span], stretch: Int, times: [Int]) -> Int {
@@ -46,12 +49,12 @@ pub spec fn are_placed(stretches: [Span], gap: Int, times: [Int]) -> Bool {
   rules.is_spaced(times, gap) and every time in times { is_covered(stretches, time) }
 }
 
-pub spec fn count_inside(stretches: [Span], limit: Limit, times: [Int]) -> Int {
-  count_before(stretches, limit.end, times) - count_before(stretches, limit.first, times)
+pub spec fn count_inside(stretches: [Span], budget: Budget, times: [Int]) -> Int {
+  count_before(stretches, budget.end, times) - count_before(stretches, budget.first, times)
 }
 
-pub spec fn keeps_limit(stretches: [Span], limit: Limit, times: [Int]) -> Bool {
-  limit.at_least <= count_inside(stretches, limit, times) <= limit.at_most
+pub spec fn keeps_budget(stretches: [Span], budget: Budget, times: [Int]) -> Bool {
+  budget.at_least <= count_inside(stretches, budget, times) <= budget.at_most
 }
 
 // The number of ticks that the spans cover from a time on.
@@ -95,7 +98,7 @@ pub spec fn Layout.has_short_silences(self, times: [Int]) -> Bool {
 pub spec fn Layout.allows(self, times: [Int]) -> Bool {
   are_placed(@stretches, @gap, times)
     and @has_short_silences(times)
-    and every limit in @limits { keeps_limit(@stretches, limit, times) }
+    and every budget in @budgets { keeps_budget(@stretches, budget, times) }
 }
 
 // The layout has a schedule of this many prompts, counting those that were sent.
@@ -110,12 +113,12 @@ pub spec fn Layout.fits_with(self, count: Int, longest: Silence?) -> Bool {
   Layout { ..self, longest_silence: longest }.fits(count)
 }
 
-// The new times would obey the layout, if the minimum at `index` were `at_least`, the later limits
+// The new times would obey the layout, if the minimum at `index` were `at_least`, the later budgets
 // had none, and silences could be of any length.
 pub spec fn Layout.allows_up_to(self, index: Int, at_least: Int, times: [Int]) -> Bool {
-  are_placed(@stretches, @gap, times) and every i, limit in @limits {
-    minimum = rules.minimum_up_to(i, limit.at_least, index, at_least)
-    minimum <= count_inside(@stretches, limit, times) <= limit.at_most
+  are_placed(@stretches, @gap, times) and every i, budget in @budgets {
+    minimum = rules.minimum_up_to(i, budget.at_least, index, at_least)
+    minimum <= count_inside(@stretches, budget, times) <= budget.at_most
   }
 }
 
@@ -126,10 +129,10 @@ pub spec fn Layout.can_meet(self, index: Int, at_least: Int) -> Bool {
   }
 }
 
-// The limit can have this minimum but no more, which is less than it asks for.
+// The budget can have this minimum but no more, which is less than it asks for.
 pub spec fn Layout.falls_short(self, index: Int, most: Int) -> Bool {
-  0 <= index < @limits.size
-    and 0 <= most < @limits[index].at_least
+  0 <= index < @budgets.size
+    and 0 <= most < @budgets[index].at_least
     and @can_meet(index, most)
     and not @can_meet(index, most + 1)
 }
@@ -175,12 +178,12 @@ pub fn Layout.new(plan: Plan, sent: [Int], from: Int) -> Layout {
   open = open_stretches(plan)
   stretches = from_on(open, earliest_time(sent, from, plan.gap))
   sent_by_quota: List<Count> = plan.quotas.map(quota => sent.count(time => quota.part.has(time)))
-  limits =
-    List.filled_by(plan.quotas.size, i => limit_for(plan.quotas[i], sent_by_quota[i], stretches))
+  budgets =
+    List.filled_by(plan.quotas.size, i => budget_for(plan.quotas[i], sent_by_quota[i], stretches))
 
-  // Each limit is what's left of its quota.
+  // Each budget is what's left of its quota.
   prove every i, quota in plan.quotas {
-    is_limit_for(limits[i], quota, sent, sent_by_quota[i], stretches)
+    is_budget_for(budgets[i], quota, sent, sent_by_quota[i], stretches)
   }
 
   since = sent.max() else Int.min_value()
@@ -192,7 +195,7 @@ pub fn Layout.new(plan: Plan, sent: [Int], from: Int) -> Layout {
   Layout {
     stretches,
     gap: plan.gap,
-    limits,
+    budgets,
     sent: sent.size,
     sent_by_quota,
     longest_silence: plan.longest_silence,
@@ -215,18 +218,18 @@ pub fn Layout.closed_between(self, first: Size, last: Size) -> i128 {
   on_the_clock - (@ticks_left[first] - @ticks_left[last])
 }
 
-// Lowers the minimum of the limit at `index`, and takes away the minimums after it and the limit on
-// silence.
+// Lowers the minimum of the budget at `index`, and takes away the minimums after it and the limit
+// on silence.
 pub fn Layout.with_minimums_up_to(self, index: Size, at_least: Count) -> Layout {
-  require index < @limits.size, at_least <= @limits[index].at_least
+  require index < @budgets.size, at_least <= @budgets[index].at_least
   claim result.sent == @sent
   claim every schedule: Schedule {
     result.allows(schedule.times) == @allows_up_to(index, at_least, schedule.times)
   }
 
   var lowered = @with_longest_silence(none)
-  for edit limit in lowered.limits[index + 1..] { limit.at_least = 0 }
-  lowered.limits[index].at_least = at_least
+  for edit budget in lowered.budgets[index + 1..] { budget.at_least = 0 }
+  lowered.budgets[index].at_least = at_least
   lowered
 }
 
@@ -273,13 +276,13 @@ fn ticks_from_each(spans: [Span]) -> List<i128> {
 }
 
 // A part that has already had more than its maximum just gets no more.
-fn limit_for(quota: Quota, sent: Count, stretches: [Span]) -> Limit {
+fn budget_for(quota: Quota, sent: Count, stretches: [Span]) -> Budget {
   proved require are_in_order(stretches)
 
   // A caller's release has to prove this of a Layout, and can't find it from `Layout.new` alone.
   claim result.first <= result.end <= stretches.size
 
-  Limit {
+  Budget {
     first: stretches.partition_point(stretch => stretch.start < quota.part.start),
     end: stretches.partition_point(stretch => stretch.start < quota.part.end),
     at_least: max(quota.at_least - sent, 0),

@@ -59,7 +59,7 @@ spec fn is_ahead(
     are_right(built, known, layout, at, reached[at])
       and every state, earliest in reached[at] { is_built(built, layout, at, state, earliest) }
   } else {
-    built.has(State { left: 0, limits: [] }) and every state, curve in built {
+    built.has(State { left: 0, budgets: [] }) and every state, curve in built {
       state.left == 0
         and is_known(curve, known)
         and is_finished(shape_of(curve, known), layout.gap, turn_of(layout.stretches, at))
@@ -121,7 +121,7 @@ spec data Choices { moved: State?, base: Shape, prompted: State?, rest: Shape, d
 spec fn are_choices(
   choices: Choices,
   layout: Layout,
-  starting: [List<Limit>],
+  starting: [List<Budget>],
   at: Int,
   state: State,
   earliest: Int,
@@ -153,7 +153,7 @@ spec fn are_choices(
 proof fn choices_can_extend(
   choices: Choices,
   layout: Layout,
-  starting: [List<Limit>],
+  starting: [List<Budget>],
   at: Int,
   state: State,
   earliest: Int,
@@ -174,7 +174,7 @@ proof fn choices_can_extend(
 proof fn choices_make_curve(
   choices: Choices,
   layout: Layout,
-  starting: [List<Limit>],
+  starting: [List<Budget>],
   at: Int,
   state: State,
   earliest: Int,
@@ -228,12 +228,12 @@ pub spec fn counts_schedules(shape: Shape, layout: Layout, count: Int) -> Bool {
 proof fn first_counts_all(
   shape: Shape,
   layout: Layout,
-  starting: [List<Limit>],
+  starting: [List<Budget>],
   state: State,
   first: State?,
 ) {
   require are_starting(starting, layout),
-    state.limits.size == 0,
+    state.budgets.size == 0,
     follows_move(state, 0, starting[0], first)
   require is_curve_for(shape, layout, 0, first, turn_of(layout.stretches, 0))
   claim counts_schedules(shape, layout, state.left)

@@ -9,21 +9,21 @@ spec fn finishes(layout: Layout, at: Int, state: State?, times: [Int]) -> Bool {
     and layout.goes_on_in_time(times)
     and count_before(layout.stretches, at, times) == 0
     and is_kept(state, layout.stretches, times)
-    and every limit in layout.limits {
-      limit.first <= at or keeps_limit(layout.stretches, limit, times)
+    and every budget in layout.budgets {
+      budget.first <= at or keeps_budget(layout.stretches, budget, times)
     }
 }
 
 proof fn passing_finishes(
   layout: Layout,
-  starting: [List<Limit>],
+  starting: [List<Budget>],
   at: Int,
   state: State,
   next: State?,
   schedule: Schedule,
 ) {
   require are_starting(starting, layout), 0 <= at < layout.stretches.size
-  require are_current(state.limits, at, layout.stretches),
+  require are_current(state.budgets, at, layout.stretches),
     follows_move(state, at + 1, starting[at + 1], next)
   require shapes.starts_from(schedule.times, layout.stretches[at].end)
   claim finishes(layout, at, state, schedule.times)
@@ -38,7 +38,7 @@ proof fn prompting_finishes(
   due: [Deadline],
   times: [Int],
 ) {
-  require 0 <= at < layout.stretches.size, are_current(state.limits, at, layout.stretches)
+  require 0 <= at < layout.stretches.size, are_current(state.budgets, at, layout.stretches)
   require follows_prompt(state, next), deadlines.are_after_prompt_in(due, layout, at)
   require times.size > 0, layout.stretches[at].start <= times[0] < layout.stretches[at].end
   claim finishes(layout, at, state, times)

@@ -156,20 +156,20 @@ proof fn packing_stays_tight(
 proof fn minimums_run_out(layout: Layout) {
   require layout.longest_silence is none, every count: Count { not layout.fits(count) }
 
-  spec last = layout.limits.size - 1
+  spec last = layout.budgets.size - 1
   claim layout.can_meet(0, 0)
-  claim last >= 0 and not layout.can_meet(last, layout.limits[last].at_least)
+  claim last >= 0 and not layout.can_meet(last, layout.budgets[last].at_least)
 
   prove every schedule: Schedule {
-    if layout.allows_up_to(last, layout.limits[last].at_least, schedule.times) {
+    if layout.allows_up_to(last, layout.budgets[last].at_least, schedule.times) {
       layout.allows(schedule.times) and layout.fits(layout.sent + schedule.times.size)
     }
   }
 }
 
 proof fn next_minimum_starts_at_zero(layout: Layout, index: Int) {
-  claim if 0 < index < layout.limits.size
-      and layout.can_meet(index - 1, layout.limits[index - 1].at_least) {
+  claim if 0 < index < layout.budgets.size
+      and layout.can_meet(index - 1, layout.budgets[index - 1].at_least) {
     layout.can_meet(index, 0)
   }
 }

@@ -2,10 +2,10 @@
 
 part of layout
 
-proof fn count_up_to(times: [Int], split: Int, limit: Int) {
+proof fn count_up_to(times: [Int], split: Int, last: Int) {
   require 0 <= split <= times.size
-  require every i, time in times { (time <= limit) == (i < split) }
-  claim times.count(time => time <= limit) == split
+  require every i, time in times { (time <= last) == (i < split) }
+  claim times.count(time => time <= last) == split
 }
 
 proof fn started_less_ended(spans: [Span], time: Int) {
@@ -35,15 +35,21 @@ proof fn count_before_cut(stretches: [Span], at: Int, cut: Int, times: [Int]) {
   claim count_before(stretches, at, times) == times.count(time => time < cut)
 }
 
-// The limit is what's left of the quota, once `had` prompts were sent in its part.
-spec fn is_limit_for(limit: Limit, quota: Quota, sent: [Int], had: Int, stretches: [Span]) -> Bool {
+// The budget is what's left of the quota, once `had` prompts were sent in its part.
+spec fn is_budget_for(
+  budget: Budget,
+  quota: Quota,
+  sent: [Int],
+  had: Int,
+  stretches: [Span],
+) -> Bool {
   had == sent.count(time => quota.part.start <= time < quota.part.end)
     and is_cut_at(stretches, quota.part.start)
     and is_cut_at(stretches, quota.part.end)
-    and is_first_from(stretches, limit.first, quota.part.start)
-    and is_first_from(stretches, limit.end, quota.part.end)
-    and limit.at_least == max(quota.at_least - had, 0)
-    and limit.at_most
+    and is_first_from(stretches, budget.first, quota.part.start)
+    and is_first_from(stretches, budget.end, quota.part.end)
+    and budget.at_least == max(quota.at_least - had, 0)
+    and budget.at_most
       == if quota.at_most is some(most) { max(most - had, 0) } else { Int.max_value() }
 }
 
@@ -52,35 +58,35 @@ pub spec fn Layout.is_for(self, plan: Plan, sent: [Int], from: Int) -> Bool {
     and @gap == plan.gap
     and @longest_silence == plan.longest_silence
     and @all_ticks == rules.open_ticks(plan, rules.silent_since(sent), Int.max_value())
-    and @limits.size == plan.quotas.size
+    and @budgets.size == plan.quotas.size
     and @sent_by_quota.size == plan.quotas.size
     and (every time: Int {
       is_covered(@stretches, time)
         == (rules.is_open(plan, time) and rules.is_future(sent, from, plan.gap, time))
     })
     and every i, quota in plan.quotas {
-      is_limit_for(@limits[i], quota, sent, @sent_by_quota[i], @stretches)
+      is_budget_for(@budgets[i], quota, sent, @sent_by_quota[i], @stretches)
     }
 }
 
-proof fn limit_counts_part(
+proof fn budget_counts_part(
   stretches: [Span],
   quota: Quota,
-  limit: Limit,
+  budget: Budget,
   sent: [Int],
   had: Int,
   times: [Int],
 ) {
-  require are_in_order(stretches), is_limit_for(limit, quota, sent, had, stretches)
+  require are_in_order(stretches), is_budget_for(budget, quota, sent, had, stretches)
   require every time in times { is_covered(stretches, time) }
-  claim count_inside(stretches, limit, times)
+  claim count_inside(stretches, budget, times)
     == times.count(time => quota.part.start <= time < quota.part.end)
 
   // The times in the part are those before its end.
-  count_before_cut(stretches, limit.end, quota.part.end, times)
+  count_before_cut(stretches, budget.end, quota.part.end, times)
 
   // Those before its start are then left out.
-  count_before_cut(stretches, limit.first, quota.part.start, times)
+  count_before_cut(stretches, budget.first, quota.part.start, times)
 }
 
 proof fn silence_is_the_same(
@@ -133,11 +139,11 @@ proof fn allows_the_same(layout: Layout, plan: Plan, sent: [Int], from: Int, tim
   if are_placed(layout.stretches, layout.gap, times) {
     silences_are_the_same(layout, plan, sent, from, times)
     prove every i, quota in plan.quotas {
-      keeps_limit(layout.stretches, layout.limits[i], times)
+      keeps_budget(layout.stretches, layout.budgets[i], times)
         == rules.meets(quota, quota.at_least, sent, times)
     } by {
       had = layout.sent_by_quota[i]
-      limit_counts_part(layout.stretches, quota, layout.limits[i], sent, had, times)
+      budget_counts_part(layout.stretches, quota, layout.budgets[i], sent, had, times)
     }
   }
 }
@@ -200,13 +206,13 @@ proof fn can_meet_the_same(
     times = schedule.times
     if are_placed(layout.stretches, layout.gap, times) {
       prove every i, quota in plan.quotas {
-        count_inside(layout.stretches, layout.limits[i], times)
+        count_inside(layout.stretches, layout.budgets[i], times)
           == times.count(time => quota.part.start <= time < quota.part.end)
       } by {
-        limit_counts_part(
+        budget_counts_part(
           layout.stretches,
           quota,
-          layout.limits[i],
+          layout.budgets[i],
           sent,
           layout.sent_by_quota[i],
           times,

@@ -18,7 +18,7 @@ spec fn is_reached(here: Map<State, Time>, state: State, time: Int) -> Bool {
 }
 
 spec fn can_be_in(layout: Layout, at: Int, state: State, earliest: Int) -> Bool {
-  are_current(state.limits, at, layout.stretches) and earliest >= turn_of(layout.stretches, at)
+  are_current(state.budgets, at, layout.stretches) and earliest >= turn_of(layout.stretches, at)
 }
 
 // The stretch has each state that a prompt there can lead to.
@@ -35,7 +35,7 @@ spec fn is_complete(layout: Layout, at: Int, here: Map<State, Time>) -> Bool {
 // The stretch after `at` has each state that moves on to it.
 spec fn leads_into(
   layout: Layout,
-  starting: [List<Limit>],
+  starting: [List<Budget>],
   at: Int,
   here: Map<State, Time>,
   following: Map<State, Time>,
@@ -49,7 +49,7 @@ spec fn leads_into(
 
 spec fn are_reachable(
   layout: Layout,
-  starting: [List<Limit>],
+  starting: [List<Budget>],
   first: State,
   reached: [Map<State, Time>],
 ) -> Bool {
@@ -63,7 +63,7 @@ spec fn are_reachable(
 // The arrivals at the stretch `at` are all that come from the one before, or else the first state.
 spec fn are_arriving(
   layout: Layout,
-  starting: [List<Limit>],
+  starting: [List<Budget>],
   first: State,
   reached: [Map<State, Time>],
   arriving: [(State, Time)],

@@ -1,8 +1,8 @@
-// Lemmas which show that a round for each limit is enough, if the limits can be met at all.
+// Lemmas which show that a round for each budget is enough, if the budgets can be met at all.
 //
 // Take any allowed schedule, and raise it toward the packed one for as long as it stays allowed.
-// It's stopped by a limit that the packed one breaks, at a bound that it has reached. That bound
-// can never be lowered, so once this round has applied the limit, the limit holds for good.
+// It's stopped by a budget that the packed one breaks, at a bound that it has reached. That bound
+// can never be lowered, so once this round has applied the budget, the budget holds for good.
 
 part of fit
 
@@ -38,13 +38,13 @@ proof fn raised_count(stretches: [Span], gap: Int, low: [Int], high: [Int], at: 
   }
 }
 
-// `high` breaks the limit, and `low` can't be raised toward it without breaking the limit too.
-spec fn is_stopped_by(stretches: [Span], limit: Limit, low: [Int], high: [Int]) -> Bool {
-  inside = count_inside(stretches, limit, high)
-  (inside > limit.at_most
-      and count_before(stretches, limit.first, low) >= count_before(stretches, limit.first, high))
-    or (inside < limit.at_least
-      and count_before(stretches, limit.end, low) >= count_before(stretches, limit.end, high))
+// `high` breaks the budget, and `low` can't be raised toward it without breaking the budget too.
+spec fn is_stopped_by(stretches: [Span], budget: Budget, low: [Int], high: [Int]) -> Bool {
+  inside = count_inside(stretches, budget, high)
+  (inside > budget.at_most
+      and count_before(stretches, budget.first, low) >= count_before(stretches, budget.first, high))
+    or (inside < budget.at_least
+      and count_before(stretches, budget.end, low) >= count_before(stretches, budget.end, high))
 }
 
 proof fn raised_has_ticks(stretches: [Span], low: [Int], high: [Int], index: Int) {
@@ -71,17 +71,17 @@ proof fn raised_has_short_silences(layout: Layout, low: [Int], high: [Int]) {
 proof fn raised_is_allowed(layout: Layout, low: [Int], high: [Int]) {
   require layout.allows(low), are_placed(layout.stretches, layout.gap, high)
   require layout.has_short_silences(high)
-  require every limit in layout.limits { not is_stopped_by(layout.stretches, limit, low, high) }
+  require every budget in layout.budgets { not is_stopped_by(layout.stretches, budget, low, high) }
   claim layout.allows(raised(low, high))
 
   raised_has_short_silences(layout, low, high)
-  prove every limit in layout.limits {
-    keeps_limit(layout.stretches, limit, raised(low, high))
+  prove every budget in layout.budgets {
+    keeps_budget(layout.stretches, budget, raised(low, high))
   } by {
-    raised_count(layout.stretches, layout.gap, low, high, limit.first)
+    raised_count(layout.stretches, layout.gap, low, high, budget.first)
 
-    // A limit only depends on the counts at its two ends.
-    raised_count(layout.stretches, layout.gap, low, high, limit.end)
+    // A budget only depends on the counts at its two ends.
+    raised_count(layout.stretches, layout.gap, low, high, budget.end)
   }
 }
 
@@ -89,22 +89,22 @@ spec fn are_lower(lower: [Count], higher: [Count]) -> Bool {
   lower.size == higher.size and every i, bound in lower { bound <= higher[i] }
 }
 
-// The limit holds however far the bounds are lowered, as long as they stay bounds on these times.
-spec fn is_settled(layout: Layout, limit: Limit, most: [Count], times: [Int]) -> Bool {
-  first = layout.sent + count_before(layout.stretches, limit.first, times)
-  end = layout.sent + count_before(layout.stretches, limit.end, times)
-  limit.first <= limit.end < most.size
-    and most[limit.end] - first <= limit.at_most
-    and end - most[limit.first] >= limit.at_least
+// The budget holds however far the bounds are lowered, as long as they stay bounds on these times.
+spec fn is_settled(layout: Layout, budget: Budget, most: [Count], times: [Int]) -> Bool {
+  first = layout.sent + count_before(layout.stretches, budget.first, times)
+  end = layout.sent + count_before(layout.stretches, budget.end, times)
+  budget.first <= budget.end < most.size
+    and most[budget.end] - first <= budget.at_most
+    and end - most[budget.first] >= budget.at_least
 }
 
 spec fn settled_count(layout: Layout, most: [Count], times: [Int]) -> Int {
-  claim 0 <= result <= layout.limits.size
+  claim 0 <= result <= layout.budgets.size
 
-  layout.limits.count(limit => is_settled(layout, limit, most, times))
+  layout.budgets.count(budget => is_settled(layout, budget, most, times))
 }
 
-// Some schedule shows that this many limits hold for good.
+// Some schedule shows that this many budgets hold for good.
 spec fn has_settled(layout: Layout, ceiling: Int, most: [Count], count: Int) -> Bool {
   any schedule: Schedule {
     is_within(layout, ceiling, schedule.times)
@@ -112,22 +112,23 @@ spec fn has_settled(layout: Layout, ceiling: Int, most: [Count], count: Int) -> 
   }
 }
 
-proof fn count_grows(limits: [Limit], was: fn(Limit) -> Bool, now: fn(Limit) -> Bool) {
-  require every limit in limits { now(limit) or not was(limit) }
-  claim limits.count(now) >= limits.count(was)
-  claim if any limit in limits { now(limit) and not was(limit) } {
-    limits.count(now) > limits.count(was)
+proof fn count_grows(budgets: [Budget], was: fn(Budget) -> Bool, now: fn(Budget) -> Bool) {
+  require every budget in budgets { now(budget) or not was(budget) }
+  claim budgets.count(now) >= budgets.count(was)
+  claim if any budget in budgets { now(budget) and not was(budget) } {
+    budgets.count(now) > budgets.count(was)
   }
 
-  if limits.size > 0 { count_grows(limits[..limits.size - 1], was, now) }
+  if budgets.size > 0 { count_grows(budgets[..budgets.size - 1], was, now) }
 }
 
-// The limit has lowered each of its two bounds to what the other allowed.
-spec fn was_applied(limit: Limit, before: [Count], after: [Count]) -> Bool {
-  limit.first <= limit.end < before.size
+// The budget has lowered each of its two bounds to what the other allowed.
+spec fn was_applied(budget: Budget, before: [Count], after: [Count]) -> Bool {
+  budget.first <= budget.end < before.size
     and after.size == before.size
-    and after[limit.end] <= before[limit.first] + limit.at_most
-    and (after[limit.first] <= before[limit.end] - limit.at_least or limit.at_least > limit.at_most)
+    and after[budget.end] <= before[budget.first] + budget.at_most
+    and (after[budget.first] <= before[budget.end] - budget.at_least
+      or budget.at_least > budget.at_most)
 }
 
 proof fn raising_settles_one(
@@ -137,14 +138,14 @@ proof fn raising_settles_one(
   after: [Count],
   low: [Int],
   packed: [Int],
-  broken: Limit,
+  broken: Budget,
   count: Int,
 ) {
   require before.size == layout.stretches.size + 1, are_lower(after, before)
   require are_counts_of(layout, before, packed), layout.sent + packed.size <= ceiling
   require layout.has_short_silences(packed)
-  require every limit in layout.limits { was_applied(limit, before, after) }
-  require layout.limits.has(broken), not keeps_limit(layout.stretches, broken, packed)
+  require every budget in layout.budgets { was_applied(budget, before, after) }
+  require layout.budgets.has(broken), not keeps_budget(layout.stretches, broken, packed)
   require is_within(layout, ceiling, low), are_bounds(layout, before, low)
   require settled_count(layout, before, low) >= count
   decreases count_before(layout.stretches, broken.first, packed)
@@ -153,10 +154,10 @@ proof fn raising_settles_one(
     - count_before(layout.stretches, broken.end, low)
   claim has_settled(layout, ceiling, after, count + 1)
 
-  if any limit in layout.limits { is_stopped_by(layout.stretches, limit, low, packed) } {
-    prove every limit in layout.limits {
-      if is_stopped_by(layout.stretches, limit, low, packed) {
-        is_settled(layout, limit, after, low) and not is_settled(layout, limit, before, low)
+  if any budget in layout.budgets { is_stopped_by(layout.stretches, budget, low, packed) } {
+    prove every budget in layout.budgets {
+      if is_stopped_by(layout.stretches, budget, low, packed) {
+        is_settled(layout, budget, after, low) and not is_settled(layout, budget, before, low)
       }
     }
   } else {
@@ -170,16 +171,16 @@ proof fn raising_settles_one(
     }
 
     count_grows(
-      layout.limits,
-      limit => is_settled(layout, limit, before, low),
-      limit => is_settled(layout, limit, before, higher),
+      layout.budgets,
+      budget => is_settled(layout, budget, before, low),
+      budget => is_settled(layout, budget, before, higher),
     )
     raising_settles_one(layout, ceiling, before, after, higher, packed, broken, count)
   }
 }
 
 // `start` has the bounds at the start of a round, `before` has them once they're packed, and
-// `after` has them once the limits are applied.
+// `after` has them once the budgets are applied.
 proof fn round_settles_one(
   layout: Layout,
   ceiling: Int,
@@ -191,9 +192,9 @@ proof fn round_settles_one(
   require before.size == layout.stretches.size + 1, before[layout.stretches.size] <= ceiling
   require are_lower(before, start), are_lower(after, before)
   require can_be_spread(layout, before)
-  require every limit in layout.limits { was_applied(limit, before, after) }
-  require any limit in layout.limits {
-    not limit.at_least <= before[limit.end] - before[limit.first] <= limit.at_most
+  require every budget in layout.budgets { was_applied(budget, before, after) }
+  require any budget in layout.budgets {
+    not budget.at_least <= before[budget.end] - before[budget.first] <= budget.at_most
   }
 
   require every schedule: Schedule {
@@ -204,7 +205,7 @@ proof fn round_settles_one(
     has_settled(layout, ceiling, after, count + 1)
   }
 
-  prove every broken in layout.limits {
+  prove every broken in layout.budgets {
     every packed: Schedule {
       every low: Schedule {
         if not broken.at_least <= before[broken.end] - before[broken.first] <= broken.at_most
@@ -218,9 +219,9 @@ proof fn round_settles_one(
     }
   } by {
     count_grows(
-      layout.limits,
-      limit => is_settled(layout, limit, start, low.times),
-      limit => is_settled(layout, limit, before, low.times),
+      layout.budgets,
+      budget => is_settled(layout, budget, start, low.times),
+      budget => is_settled(layout, budget, before, low.times),
     )
     raising_settles_one(layout, ceiling, before, after, low.times, packed.times, broken, count)
   }

@@ -68,7 +68,7 @@ proof fn neighbors_have_room(
 }
 
 // A delay is passed back from a prompt at the start of a stretch, or from the end of the open time.
-proof fn delay_is_limited(
+proof fn delay_is_bounded(
   layout: Layout,
   longest: Silence,
   most: [Count],
@@ -89,7 +89,7 @@ proof fn delay_is_limited(
   if index + 1 == times.size {
     prove most[stretches.size] - layout.sent == index + 1
   } else {
-    delay_is_limited(layout, longest, most, times, index + 1, least)
+    delay_is_bounded(layout, longest, most, times, index + 1, least)
     neighbors_have_room(layout, longest, most, times, index)
     if times[index + 1] != times[index] + layout.gap {
       opens_its_stretch(layout, longest, most, times, index + 1)
@@ -138,7 +138,7 @@ proof fn stays_in_stretch(
     is_counted(layout, times, index, end)
   }
 
-  delay_is_limited(layout, longest, most, times, index, least)
+  delay_is_bounded(layout, longest, most, times, index, least)
   ticks_in_stretch(stretches, at, times[index])
   ticks_in_stretch(stretches, at, time)
 }
@@ -200,7 +200,7 @@ proof fn delayed_keep_limit(layout: Layout, longest: Silence, most: [Count], tim
 
   if times.size > 0 {
     stays_in_stretch(layout, longest, most, times, 0)
-    delay_is_limited(layout, longest, most, times, 0, layout.all_ticks)
+    delay_is_bounded(layout, longest, most, times, 0, layout.all_ticks)
   }
 }
 

@@ -13,7 +13,7 @@ import ./engine/counting
 import ./engine/curves { Curve, Curves, Time, shape_of }
 import ./engine/deadlines
 import ./engine/fit
-import ./engine/layout { Layout, is_not_overdue }
+import ./engine/layout { Layout, fitting_leaves_time }
 import ./engine/rules { Schedule }
 import ./engine/shapes { Shape }
 import ./engine/uniform
@@ -273,7 +273,7 @@ pub fn Plan.schedules(self, sent: [Int] = [], from: Int = Int.min_value()) -> Sc
   var curves = Curves(@gap)
   curve = counting.build(edit curves, layout, @count - sent.size)
     else panic("a count that fits has a schedule")
-  proof is_not_overdue(layout, @count)
+  proof fitting_leaves_time(layout, @count)
   deadline = deadlines.for_first_prompt(layout)
   valid = curves.total_by(curve, deadline).magnitude
   proof valid_come_first(shape_of(curve, curves.shapes), layout, @count - sent.size, deadline)

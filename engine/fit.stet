@@ -9,8 +9,8 @@ part silence, proofs/fit, proofs/rounds, proofs/silence, proofs/spreading
 import ../moments { Count, Refusal, Silence, Span }
 import ./layout {
   Layout, Budget, are_in_order, are_placed, count_before, count_inside, is_covered, keeps_budget,
-  closed_from, is_not_overdue, later_has_less, longer_limits_fit, silence_after, start_of, ticks_at,
-  ticks_from, ticks_in_stretch, ticks_run_down,
+  closed_from, later_has_less, longer_limits_fit, silence_after, start_of, ticks_at, ticks_from,
+  ticks_in_stretch, ticks_run_down,
 }
 import ./rules { Schedule }
 

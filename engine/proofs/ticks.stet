@@ -75,7 +75,7 @@ proof fn silence_covers_stretches(silent: [Span], stretches: [Span], plan: Plan,
 }
 
 // If there's a schedule, the current silence isn't over the limit before a prompt can end it.
-pub proof fn is_not_overdue(layout: Layout, count: Int) {
+pub proof fn fitting_leaves_time(layout: Layout, count: Int) {
   require layout.fits(count)
   claim if layout.longest_silence is some(longest) {
     layout.all_ticks - layout.ticks_left[0] <= longest

@@ -5,7 +5,7 @@
 
 pub module
 
-part proofs/moments
+part specs/moments, proofs/moments
 
 import big { Nat }
 import random
@@ -213,13 +213,6 @@ pub fn Plan.smallest_limit(self, sent: [Int] = [], from: Int = Int.min_value()) 
   fit.smallest_limit(layout, @count)
 }
 
-spec fn is_one_draw(plan: Plan, sent: [Int], from: Int, times: [Int]) -> Bool {
-  Schedules.draw.calls.size == 1
-    and any Schedules.draw(all) returned drawn {
-      identical(all.plan, plan) and all.sent == sent and all.from == from and drawn == times
-    }
-}
-
 // All the valid schedules of a plan, or all the ways to finish one. There's at least one.
 pub type Schedules {
   pub readonly plan: Plan,
@@ -232,28 +225,6 @@ pub type Schedules {
 }
   claim @curves.gap == @plan.gap
   claim counts_valid(shape_of(@curve, @curves.shapes), @valid.value(), @plan, @sent, @from)
-
-// How many positions there are. The claims of `get` say that each has a valid schedule, and that
-// each valid schedule has just one.
-pub spec fn Schedules.size(self) -> Int { @valid.value() }
-
-pub spec fn Schedules.position_of(self, times: [Int]) -> Int {
-  position_in(shape_of(@curve, @curves.shapes), times)
-}
-
-// Positions follow dictionary order.
-pub proof fn positions_are_in_order(schedules: Schedules, a: [Int], b: [Int]) {
-  require rules.is_valid(schedules.plan, schedules.sent, schedules.from, a)
-  require rules.is_valid(schedules.plan, schedules.sent, schedules.from, b)
-  claim (schedules.position_of(a) < schedules.position_of(b)) == rules.comes_before(a, b)
-
-  shapes.numbers_are_in_order(
-    shape_of(schedules.curve, schedules.curves.shapes),
-    schedules.plan.gap,
-    a,
-    b,
-  )
-}
 
 // Counts the valid schedules, or fails if there are none. With `sent` and `from`, it counts those
 // that `redraw` chooses among.
@@ -351,30 +322,6 @@ pub fn Schedules.draw_seeded(self, edit rng: random.Rng) -> List<Int> {
   @draw_from(() => rng.next())
 }
 
-// One number was drawn from all of those below the total, and the times are at that position.
-spec fn Schedules.is_at_random_position(self, times: [Int]) -> Bool {
-  uniform.below.calls.size == 1 and any uniform.below(bound, _) returned position {
-    bound.value() == @size() and @position_of(times) == position.value()
-  }
-}
-
 fn Schedules.draw_from(self, random_word: fn() -> u64) -> List<Int> {
   @get(uniform.below(@total(), random_word)) else panic("the position is below the total")
-}
-
-spec fn position_in(shape: Shape, times: [Int]) -> Int {
-  shapes.total(shape) - 1 - shapes.later_than(shape, times)
-}
-
-// The shape's first `valid` schedules are just the plan's valid ones, and there's at least one.
-spec fn counts_valid(shape: Shape, valid: Int, plan: Plan, sent: [Int], from: Int) -> Bool {
-  shapes.is_sound(shape, plan.gap)
-    and shape is :piece(part)
-    and part.left == plan.count - sent.size
-    and valid <= shapes.total(shape)
-    and rules.fits(plan, sent, from, plan.count)
-    and every schedule: Schedule {
-      (shapes.holds(shape, plan.gap, schedule.times) and position_in(shape, schedule.times) < valid)
-        == rules.is_valid(plan, sent, from, schedule.times)
-    }
 }

@@ -1,6 +1,6 @@
 // Turns the limit on silence, which is in open ticks, into deadlines on the clock.
 
-part proofs/deadlines
+part specs/deadlines, proofs/deadlines
 
 import ../moments { Span }
 import ./curves { Deadline, Time, are_shortest_first, reach_at }
@@ -51,21 +51,4 @@ fn stretch_with(layout: Layout, left: i128) -> Size {
   claim is_stretch_with(layout, left, result)
 
   layout.ticks_left[1..].partition_point(after => after >= left)
-}
-
-pub spec fn is_for_first_prompt(deadline: Time?, layout: Layout) -> Bool {
-  longest = layout.longest_silence else return deadline is none
-  left = layout.all_ticks - longest
-  if deadline is some(time) { is_tick_with(layout.stretches, left, time) } else { left <= 0 }
-}
-
-pub spec fn are_after_prompt_in(deadlines: [Deadline], layout: Layout, at: Int) -> Bool {
-  0 <= at < layout.stretches.size
-    and are_shortest_first(deadlines)
-    and (every each in deadlines {
-      each.end + each.wait <= layout.stretches[layout.stretches.size - 1].end
-    })
-    and every time in layout.stretches[at].start..layout.stretches[at].end {
-      are_right_at(deadlines, layout, time)
-    }
 }

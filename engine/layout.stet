@@ -2,7 +2,7 @@
 //
 // A *budget* is what's left of a quota. A *limit* is always the plan's limit on silence.
 
-part proofs/layout, proofs/ticks
+part specs/layout, proofs/layout, proofs/ticks
 
 import ../moments { Count, Gap, Plan, Quota, Silence, Span }
 import ./rules { Schedule }
@@ -35,107 +35,6 @@ pub type Layout {
 pub data Budget { first: Size, end: Size, at_least: Count, at_most: Count }
 
 pub fn Budget.allows(self, prompts: Int) -> Bool { @at_least <= prompts <= @at_most }
-
-// The number of new times that come before a stretch. After the last stretch, that's all of them.
-pub spec fn count_before(stretches: [Span], stretch: Int, times: [Int]) -> Int {
-  if 0 <= stretch < stretches.size {
-    times.count(time => time < stretches[stretch].start)
-  } else {
-    times.size
-  }
-}
-
-pub spec fn are_placed(stretches: [Span], gap: Int, times: [Int]) -> Bool {
-  rules.is_spaced(times, gap) and every time in times { is_covered(stretches, time) }
-}
-
-pub spec fn count_inside(stretches: [Span], budget: Budget, times: [Int]) -> Int {
-  count_before(stretches, budget.end, times) - count_before(stretches, budget.first, times)
-}
-
-pub spec fn keeps_budget(stretches: [Span], budget: Budget, times: [Int]) -> Bool {
-  budget.at_least <= count_inside(stretches, budget, times) <= budget.at_most
-}
-
-// The number of ticks that the spans cover from a time on.
-pub spec fn ticks_from(spans: [Span], time: Int) -> Int {
-  opaque
-
-  decreases Int.max_value() - time
-  claim 0 <= result <= max(Int.max_value() - time, 0)
-
-  if time >= Int.max_value() { return 0 }
-  Int(is_covered(spans, time)) + ticks_from(spans, time + 1)
-}
-
-// The open ticks from the new time at this index on. After the last one there are none.
-pub spec fn ticks_at(stretches: [Span], times: [Int], index: Int) -> Int {
-  if 0 <= index < times.size { ticks_from(stretches, times[index]) } else { 0 }
-}
-
-pub spec fn silence_after(stretches: [Span], times: [Int], index: Int) -> Int {
-  ticks_at(stretches, times, index) - ticks_at(stretches, times, index + 1)
-}
-
-// The silence before the new times keeps the limit.
-pub spec fn Layout.begins_in_time(self, times: [Int]) -> Bool {
-  if @longest_silence is some(longest) { @all_ticks - ticks_at(@stretches, times, 0) <= longest }
-}
-
-// So does the silence after each of them.
-pub spec fn Layout.goes_on_in_time(self, times: [Int]) -> Bool {
-  opaque
-  if @longest_silence is some(longest) {
-    every i in 0..times.size { silence_after(@stretches, times, i) <= longest }
-  }
-}
-
-pub spec fn Layout.has_short_silences(self, times: [Int]) -> Bool {
-  @begins_in_time(times) and @goes_on_in_time(times)
-}
-
-// The new times obey everything in the layout.
-pub spec fn Layout.allows(self, times: [Int]) -> Bool {
-  are_placed(@stretches, @gap, times)
-    and @has_short_silences(times)
-    and every budget in @budgets { keeps_budget(@stretches, budget, times) }
-}
-
-// The layout has a schedule of this many prompts, counting those that were sent.
-pub spec fn Layout.fits(self, count: Int) -> Bool {
-  any schedule: Schedule {
-    @sent + schedule.times.size == count and @allows(schedule.times)
-  }
-}
-
-// It would have one if this were its limit on silence.
-pub spec fn Layout.fits_with(self, count: Int, longest: Silence?) -> Bool {
-  Layout { ..self, longest_silence: longest }.fits(count)
-}
-
-// The new times would obey the layout, if the minimum at `index` were `at_least`, the later budgets
-// had none, and silences could be of any length.
-pub spec fn Layout.allows_up_to(self, index: Int, at_least: Int, times: [Int]) -> Bool {
-  are_placed(@stretches, @gap, times) and every i, budget in @budgets {
-    minimum = rules.minimum_up_to(i, budget.at_least, index, at_least)
-    minimum <= count_inside(@stretches, budget, times) <= budget.at_most
-  }
-}
-
-pub spec fn Layout.can_meet(self, index: Int, at_least: Int) -> Bool {
-  any schedule: Schedule {
-    @sent + schedule.times.size <= Int.max_value()
-      and @allows_up_to(index, at_least, schedule.times)
-  }
-}
-
-// The budget can have this minimum but no more, which is less than it asks for.
-pub spec fn Layout.falls_short(self, index: Int, most: Int) -> Bool {
-  0 <= index < @budgets.size
-    and 0 <= most < @budgets[index].at_least
-    and @can_meet(index, most)
-    and not @can_meet(index, most + 1)
-}
 
 pub fn Layout.new(plan: Plan, sent: [Int], from: Int) -> Layout {
   claim result.is_for(plan, sent, from)
@@ -426,28 +325,4 @@ fn Cover.has(self, time: Int) -> Bool {
   prove ended == @spans.map(span => span.end).count(end => end <= time)
   proof started_less_ended(@spans, time)
   started > ended
-}
-
-pub spec fn is_covered(spans: [Span], time: Int) -> Bool {
-  any span in spans { span.start <= time < span.end }
-}
-
-pub spec fn are_in_order(spans: [Span]) -> Bool {
-  (every span in spans { span.start < span.end }) and every j in 0..spans.size {
-    every i in 0..j { spans[i].end <= spans[j].start }
-  }
-}
-
-// No span has ticks on both sides of the cut.
-spec fn is_cut_at(spans: [Span], cut: Int) -> Bool {
-  every span in spans { span.end <= cut or span.start >= cut }
-}
-
-pub spec fn start_of(spans: [Span], at: Int) -> Int {
-  if 0 <= at < spans.size { spans[at].start } else { Int.max_value() }
-}
-
-pub spec fn are_ticks_from_each(ticks: [i128], spans: [Span]) -> Bool {
-  ticks.size == spans.size + 1
-    and every i, left in ticks { left == ticks_from(spans, start_of(spans, i)) }
 }

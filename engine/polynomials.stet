@@ -6,7 +6,7 @@
 // coefficients along and adds a new c0. A polynomial therefore stores only its c0, and shares the
 // rest with the one that it sums.
 
-part proofs/polynomials
+part specs/polynomials, proofs/polynomials
 
 import big { Integer }
 
@@ -15,24 +15,6 @@ pub type Polynomial = Frozen<Sum>?
 
 // Its value at x is the constant, plus the slope's values from 1 to x.
 pub data Sum { constant: Integer, slope: Polynomial }
-
-// x(x + 1)(x + 2).../degree!, with `degree` factors.
-pub spec fn basis(degree: Int, x: Int) -> Int {
-  claim if degree > 0 and x == 0 { result == 0 }
-
-  if degree <= 0 { 1 } else { (basis(degree - 1, x) * (x + degree - 1)).floor_div(degree) }
-}
-
-// The polynomial's value at x, once it has been summed `degree` times.
-pub spec fn terms(polynomial: Polynomial, degree: Int, x: Int) -> Int {
-  claim if degree > 0 and x == 0 { result == 0 }
-
-  if polynomial is some(sum) {
-    basis(degree, x) * sum.constant.value() + terms(sum.slope, degree + 1, x)
-  } else {
-    0
-  }
-}
 
 // Returns the polynomial that has this value everywhere.
 pub fn constant(take value: Integer) -> Polynomial {

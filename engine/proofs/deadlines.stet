@@ -3,29 +3,6 @@
 
 part of deadlines
 
-// The tick is open, and this many are left from it on.
-spec fn is_tick_with(stretches: [Span], left: Int, time: Int) -> Bool {
-  is_covered(stretches, time) and ticks_from(stretches, time) == left
-}
-
-spec fn is_stretch_with(layout: Layout, left: Int, at: Int) -> Bool {
-  0 <= at <= layout.stretches.size
-    and (at == 0 or layout.ticks_left[at] >= left)
-    and (at == layout.stretches.size or layout.ticks_left[at + 1] < left)
-}
-
-// The deadline that follows a prompt at this time is the tick where the limit is reached.
-spec fn are_right_at(deadlines: [Deadline], layout: Layout, time: Int) -> Bool {
-  opaque
-  longest = layout.longest_silence else return deadlines.size == 0
-  left = ticks_from(layout.stretches, time) - longest
-  if deadlines.first_where(each => time < each.end) is some(deadline) {
-    is_tick_with(layout.stretches, left, time + deadline.wait)
-  } else {
-    left <= 0
-  }
-}
-
 proof fn lists_each_deadline(
   found: [Deadline],
   layout: Layout,

@@ -14,59 +14,16 @@ proof fn started_less_ended(spans: [Span], time: Int) {
     == spans.count(span => span.start <= time < span.end)
 }
 
-spec fn has_edges_of(edges: [Int], spans: [Span]) -> Bool {
-  every span in spans { edges.has(span.start) and edges.has(span.end) }
-}
-
 proof fn same_between_edges(spans: [Span], edges: [Int], start: Int, end: Int) {
   require has_edges_of(edges, spans)
   require every edge in edges { edge <= start or edge >= end }
   claim every time in start..end { is_covered(spans, time) == is_covered(spans, start) }
 }
 
-// `at` is the first stretch that doesn't start before the cut.
-spec fn is_first_from(stretches: [Span], at: Int, cut: Int) -> Bool {
-  0 <= at <= stretches.size and every i, stretch in stretches { (stretch.start < cut) == (i < at) }
-}
-
 proof fn count_before_cut(stretches: [Span], at: Int, cut: Int, times: [Int]) {
   require are_in_order(stretches), is_cut_at(stretches, cut), is_first_from(stretches, at, cut)
   require every time in times { is_covered(stretches, time) }
   claim count_before(stretches, at, times) == times.count(time => time < cut)
-}
-
-// The budget is what's left of the quota, once `had` prompts were sent in its part.
-spec fn is_budget_for(
-  budget: Budget,
-  quota: Quota,
-  sent: [Int],
-  had: Int,
-  stretches: [Span],
-) -> Bool {
-  had == sent.count(time => quota.part.start <= time < quota.part.end)
-    and is_cut_at(stretches, quota.part.start)
-    and is_cut_at(stretches, quota.part.end)
-    and is_first_from(stretches, budget.first, quota.part.start)
-    and is_first_from(stretches, budget.end, quota.part.end)
-    and budget.at_least == max(quota.at_least - had, 0)
-    and budget.at_most
-      == if quota.at_most is some(most) { max(most - had, 0) } else { Int.max_value() }
-}
-
-pub spec fn Layout.is_for(self, plan: Plan, sent: [Int], from: Int) -> Bool {
-  @sent == sent.size
-    and @gap == plan.gap
-    and @longest_silence == plan.longest_silence
-    and @all_ticks == rules.open_ticks(plan, rules.silent_since(sent), Int.max_value())
-    and @budgets.size == plan.quotas.size
-    and @sent_by_quota.size == plan.quotas.size
-    and (every time: Int {
-      is_covered(@stretches, time)
-        == (rules.is_open(plan, time) and rules.is_future(sent, from, plan.gap, time))
-    })
-    and every i, quota in plan.quotas {
-      is_budget_for(@budgets[i], quota, sent, @sent_by_quota[i], @stretches)
-    }
 }
 
 proof fn budget_counts_part(

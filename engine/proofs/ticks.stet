@@ -2,11 +2,6 @@
 
 part of layout
 
-// The closed ticks from the start of a span on.
-pub spec fn closed_from(spans: [Span], at: Int) -> Int {
-  Int.max_value() - start_of(spans, at) - ticks_from(spans, start_of(spans, at))
-}
-
 pub proof fn ticks_run_down(spans: [Span], time: Int, later: Int) {
   require time <= later
   decreases later - time

@@ -3,7 +3,7 @@
 // A forward pass finds the states that a schedule can reach in each stretch. A backward pass then
 // gives each of them a curve, from its two choices: place a prompt, or move to the next stretch.
 
-part proofs/states, proofs/reach, proofs/choices, proofs/build
+part specs/states, specs/reach, specs/build, proofs/choices, proofs/build
 
 import ../moments { Count, Span }
 import ./curves {
@@ -255,27 +255,4 @@ fn reachable_states(
   }
 
   reached
-}
-
-// Each of the budgets covers the stretch `at`.
-spec fn are_current(budgets: [Budget], at: Int, stretches: [Span]) -> Bool {
-  every budget in budgets { at < budget.end <= stretches.size }
-}
-
-// There's at most one budget for each end, in order, and they all start together.
-spec fn are_merged(budgets: [Budget]) -> Bool {
-  every j in 0..budgets.size {
-    every i in 0..j {
-      budgets[i].end < budgets[j].end and budgets[i].first == budgets[j].first
-    }
-  }
-}
-
-// Each of the layout's budgets is listed under the stretch where it starts.
-spec fn are_starting(starting: [List<Budget>], layout: Layout) -> Bool {
-  starting.size == layout.stretches.size + 1
-    and (every budget in layout.budgets { starting[budget.first].has(budget) })
-    and every at, budgets in starting {
-      every budget in budgets { budget.first == at and layout.budgets.has(budget) }
-    }
 }

@@ -4,7 +4,9 @@
 // Every rule bounds the difference between the numbers of prompts before two times. That makes the
 // largest count a shortest-path problem, and it means that the counts which fit form one range.
 
-part silence, proofs/fit, proofs/rounds, proofs/silence, proofs/spreading
+part silence
+part specs/fit, specs/rounds, specs/silence
+part proofs/fit, proofs/rounds, proofs/silence, proofs/spreading
 
 import ../moments { Count, Refusal, Silence, Span }
 import ./layout {
@@ -45,18 +47,6 @@ pub fn refusal(layout: Layout, count: Count) -> Refusal? {
   :too_few(first_passing(count, largest, tried => most_prompts(layout, tried) is not none))
 }
 
-// Some count can keep this limit on silence, and none can keep a smaller one, such as the layout's.
-pub spec fn is_least_to_keep(layout: Layout, smallest: Silence) -> Bool {
-  layout.longest_silence is some(longest)
-    and longest < smallest
-    and (any count: Count { layout.fits_with(count, smallest) })
-    and every other: Silence {
-      every count: Count {
-        if layout.fits_with(count, other) { other >= smallest }
-      }
-    }
-}
-
 // The quotas are judged first, as if there were no limit on silence.
 fn why_nothing_fits(layout: Layout) -> Refusal {
   proved require every count: Count { not layout.fits(count) }
@@ -78,11 +68,6 @@ fn why_nothing_fits(layout: Layout) -> Refusal {
     and can_be_kept(layout, smallest)
     and not can_be_kept(layout, smallest - 1)
   :limit_too_short(smallest)
-}
-
-spec fn can_be_kept(layout: Layout, longest: Silence?) -> Bool {
-  opaque
-  any count: Count { layout.fits_with(count, longest) }
 }
 
 // Returns true if some count fits with this limit on silence.
@@ -264,12 +249,5 @@ fn pack(layout: Layout, edit most: [Count]) {
     proof packing_stays_tight(layout, at, packed, earliest, first, taken)
     spec packed = packed + evenly_spaced(first, layout.gap, taken)
     earliest = first + i128(taken) * layout.gap
-  }
-}
-
-// The times are open and keep the gap, and the bounds are just their counts.
-spec fn are_counts_of(layout: Layout, most: [Count], times: [Int]) -> Bool {
-  are_placed(layout.stretches, layout.gap, times) and every i, bound in most {
-    layout.sent + count_before(layout.stretches, i, times) == bound
   }
 }

@@ -158,3 +158,12 @@ pub spec fn leads_to(
     }
   }
 }
+
+spec fn piece_count(shape: Shape) -> Int {
+  claim result >= 0
+
+  match shape {
+    :zero => 0
+    :piece(part) => 1 + piece_count(part.rest) + piece_count(part.next)
+  }
+}

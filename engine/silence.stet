@@ -137,7 +137,3 @@ fn save_enough_prompts(layout: Layout, longest: Silence, edit most: [Count]) -> 
   layout.all_ticks - left[0] <= longest
     and (layout.all_ticks - 1 - left[end]) / longest <= most[end] - layout.sent
 }
-
-spec fn are_ready(layout: Layout, most: [Count]) -> Bool {
-  most.size == layout.stretches.size + 1 and every bound in most { bound >= layout.sent }
-}

@@ -3,17 +3,6 @@
 
 part of counting
 
-// The times finish a schedule that's in this state, in the stretch `at`.
-spec fn finishes(layout: Layout, at: Int, state: State?, times: [Int]) -> Bool {
-  are_placed(layout.stretches, layout.gap, times)
-    and layout.goes_on_in_time(times)
-    and count_before(layout.stretches, at, times) == 0
-    and is_kept(state, layout.stretches, times)
-    and every budget in layout.budgets {
-      budget.first <= at or keeps_budget(layout.stretches, budget, times)
-    }
-}
-
 proof fn passing_finishes(
   layout: Layout,
   starting: [List<Budget>],
@@ -53,4 +42,17 @@ proof fn prompting_finishes(
   if shapes.starts_from(times[1..], times[0] + layout.gap) {
     deadlines.next_is_in_time(due, layout, at, times)
   }
+}
+
+proof fn moving_stays_current(
+  layout: Layout,
+  starting: [List<Budget>],
+  at: Int,
+  state: State,
+  next: State,
+) {
+  require are_starting(starting, layout), 0 <= at <= layout.stretches.size
+  require are_current(state.budgets, at - 1, layout.stretches),
+    follows_move(state, at, starting[at], next)
+  claim are_current(next.budgets, at, layout.stretches)
 }

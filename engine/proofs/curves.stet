@@ -2,31 +2,6 @@
 
 part of curves
 
-spec fn part_of(curve: Curve, known: [Shape]) -> Part {
-  if shape_of(curve, known) is :piece(part) { return part }
-  Part { left: 0, start: 0, end: 0, origin: 0, ways: none, rest: :zero, reach: none, next: :zero }
-}
-
-// The schedule that has `wanted` after it begins with `times`. It goes on with the one in `shape`
-// that has `skip` after it, which starts at `from` or later.
-spec fn is_search(
-  whole: Shape,
-  gap: Int,
-  count: Int,
-  wanted: Int,
-  times: [Int],
-  skip: Int,
-  shape: Shape,
-  from: Int,
-) -> Bool {
-  shapes.is_sound(shape, gap)
-    and shape is :piece(part)
-    and part.left == count - times.size
-    and part.start <= from < part.end
-    and 0 <= skip < shapes.ways(shape, from)
-    and shapes.leads_to(whole, gap, wanted, times, skip, shape, from)
-}
-
 proof fn search_finds_prompt(
   whole: Shape,
   gap: Int,
@@ -53,14 +28,6 @@ proof fn search_finds_prompt(
   shapes.ways_add_up(part, gap, time)
   shapes.ways_never_rise(part.rest, gap, time + gap, time + max(part.reach else gap, gap))
   shapes.leads_to_rest(whole, gap, wanted, times, skip, part, from, time)
-}
-
-// What's left of a curve from the piece that has this time.
-spec fn tail_at(shape: Shape, time: Int) -> Shape {
-  match shape {
-    :zero => :zero
-    :piece(part) => if time < part.end { shape } else { tail_at(part.next, time) }
-  }
 }
 
 proof fn tail_is_sound(shape: Shape, gap: Int, time: Int) {
@@ -98,55 +65,6 @@ proof fn tail_has_ways(shape: Shape, time: Int, later: Int) {
   claim shapes.ways(tail_at(shape, time), later) == shapes.ways(shape, later)
 
   if shape is :piece(part) { tail_has_ways(part.next, time, later) }
-}
-
-// The time that the first `count` segments reach.
-spec fn end_of(found: [Segment], count: Int, start: Int) -> Int {
-  if 0 < count <= found.size { found[count - 1].end } else { start }
-}
-
-// The segments go on from `start`, with no time left out.
-spec fn are_joined(found: [Segment], known: [Shape], start: Int, end: Int) -> Bool {
-  every i, segment in found {
-    segment.start == end_of(found, i, start)
-      and start <= segment.start < segment.end <= end
-      and is_known(segment.rest, known)
-      and is_known(segment.late, known)
-  }
-}
-
-spec fn reach_of(segment: Segment) -> Int? {
-  if segment.reach is some(reach) { some(reach) } else { none }
-}
-
-// One piece covers the segment a gap later, and one or none covers it once it's too late.
-spec fn is_covered_by(segment: Segment, rest: Shape, late: Shape, gap: Int) -> Bool {
-  shapes.is_sound(rest, gap)
-    and rest is :piece(after)
-    and after.start <= segment.start + gap
-    and after.end >= segment.end + gap
-    and if segment.reach is some(reach) {
-      reach >= gap
-        and (after.left > 0 or after.end >= segment.end + reach)
-        and late == tail_at(rest, segment.start + reach)
-        and if late is :piece(part) { part.end >= segment.end + reach }
-    }
-}
-
-spec fn is_segment_of(
-  whole: Shape,
-  gap: Int,
-  deadlines: [Deadline],
-  segment: Segment,
-  known: [Shape],
-) -> Bool {
-  rest = shape_of(segment.rest, known)
-  shapes.is_sound(whole, gap)
-    and rest == tail_at(whole, segment.start + gap)
-    and is_covered_by(segment, rest, shape_of(segment.late, known), gap)
-    and every time in segment.start..segment.end {
-      reach_at(deadlines, gap, time) == reach_of(segment)
-    }
 }
 
 proof fn makes_slope(
@@ -200,36 +118,6 @@ proof fn makes_slope(
         )
       }
     }
-  }
-}
-
-// The shape is one piece that sums a slope over a segment, and goes on to `next`.
-spec fn is_sum(
-  shape: Shape,
-  next: Shape,
-  rest: Shape,
-  segment: Segment,
-  slope: Polynomial,
-  origin: Int,
-) -> Bool {
-  shape is :piece(part)
-    and rest is :piece(after)
-    and part.next == next
-    and part.rest == rest
-    and part.start == segment.start
-    and part.end == segment.end
-    and part.reach == reach_of(segment)
-    and part.left == after.left + 1
-    and part.origin == origin
-    and identical(polynomials.slope_of(part.ways), slope)
-    and shapes.polynomial(part, part.end) == shapes.total(next)
-}
-
-// No prompt from `start` up to `end` leads anywhere.
-spec fn none_start_in(rest: Shape, gap: Int, deadlines: [Deadline], start: Int, end: Int) -> Bool {
-  opaque
-  every schedule: Schedule {
-    not starts_in(rest, gap, deadlines, start, end, schedule.times)
   }
 }
 

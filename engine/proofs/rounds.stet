@@ -6,19 +6,6 @@
 
 part of fit
 
-// Before each time, this has one more prompt than `low`, unless that's more than `high` has.
-spec fn raised(low: [Int], high: [Int]) -> List<Int> {
-  opaque
-
-  claim result.size == min(low.size + 1, high.size)
-  claim every i, time in result {
-    time == if i == 0 { high[0] } else { max(low[i - 1], high[i]) }
-  }
-
-  range_list(0, min(low.size + 1, high.size))
-    .map(i => if i == 0 { high[0] } else { max(low[i - 1], high[i]) })
-}
-
 proof fn count_of_first(times: [Int], split: Int, cut: Int) {
   require 0 <= split <= times.size, every i, time in times { (time < cut) == (i < split) }
   claim times.count(time => time < cut) == split
@@ -36,15 +23,6 @@ proof fn raised_count(stretches: [Span], gap: Int, low: [Int], high: [Int], at: 
     split = min(count_before(stretches, at, low) + 1, count_before(stretches, at, high))
     count_of_first(raised(low, high), split, cut)
   }
-}
-
-// `high` breaks the budget, and `low` can't be raised toward it without breaking the budget too.
-spec fn is_stopped_by(stretches: [Span], budget: Budget, low: [Int], high: [Int]) -> Bool {
-  inside = count_inside(stretches, budget, high)
-  (inside > budget.at_most
-      and count_before(stretches, budget.first, low) >= count_before(stretches, budget.first, high))
-    or (inside < budget.at_least
-      and count_before(stretches, budget.end, low) >= count_before(stretches, budget.end, high))
 }
 
 proof fn raised_has_ticks(stretches: [Span], low: [Int], high: [Int], index: Int) {
@@ -85,33 +63,6 @@ proof fn raised_is_allowed(layout: Layout, low: [Int], high: [Int]) {
   }
 }
 
-spec fn are_lower(lower: [Count], higher: [Count]) -> Bool {
-  lower.size == higher.size and every i, bound in lower { bound <= higher[i] }
-}
-
-// The budget holds however far the bounds are lowered, as long as they stay bounds on these times.
-spec fn is_settled(layout: Layout, budget: Budget, most: [Count], times: [Int]) -> Bool {
-  first = layout.sent + count_before(layout.stretches, budget.first, times)
-  end = layout.sent + count_before(layout.stretches, budget.end, times)
-  budget.first <= budget.end < most.size
-    and most[budget.end] - first <= budget.at_most
-    and end - most[budget.first] >= budget.at_least
-}
-
-spec fn settled_count(layout: Layout, most: [Count], times: [Int]) -> Int {
-  claim 0 <= result <= layout.budgets.size
-
-  layout.budgets.count(budget => is_settled(layout, budget, most, times))
-}
-
-// Some schedule shows that this many budgets hold for good.
-spec fn has_settled(layout: Layout, ceiling: Int, most: [Count], count: Int) -> Bool {
-  any schedule: Schedule {
-    is_within(layout, ceiling, schedule.times)
-      and settled_count(layout, most, schedule.times) >= count
-  }
-}
-
 proof fn count_grows(budgets: [Budget], was: fn(Budget) -> Bool, now: fn(Budget) -> Bool) {
   require every budget in budgets { now(budget) or not was(budget) }
   claim budgets.count(now) >= budgets.count(was)
@@ -120,15 +71,6 @@ proof fn count_grows(budgets: [Budget], was: fn(Budget) -> Bool, now: fn(Budget)
   }
 
   if budgets.size > 0 { count_grows(budgets[..budgets.size - 1], was, now) }
-}
-
-// The budget has lowered each of its two bounds to what the other allowed.
-spec fn was_applied(budget: Budget, before: [Count], after: [Count]) -> Bool {
-  budget.first <= budget.end < before.size
-    and after.size == before.size
-    and after[budget.end] <= before[budget.first] + budget.at_most
-    and (after[budget.first] <= before[budget.end] - budget.at_least
-      or budget.at_least > budget.at_most)
 }
 
 proof fn raising_settles_one(

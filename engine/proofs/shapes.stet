@@ -2,15 +2,6 @@
 
 part of shapes
 
-spec fn piece_count(shape: Shape) -> Int {
-  claim result >= 0
-
-  match shape {
-    :zero => 0
-    :piece(part) => 1 + piece_count(part.rest) + piece_count(part.next)
-  }
-}
-
 // The ways from an open tick are those that pass it by, and those that put a prompt there.
 pub proof fn ways_add_up(part: Part, gap: Int, time: Int) {
   require is_sound(:piece(part), gap), part.left > 0, part.start <= time < part.end

@@ -3,21 +3,6 @@
 
 part of fit
 
-// The bounds are no higher than they were, but they still hold for the same schedules.
-spec fn is_lowered(layout: Layout, before: [Count], after: [Count]) -> Bool {
-  are_ready(layout, after) and are_lower(after, before) and every schedule: Schedule {
-    if layout.allows(schedule.times) and are_bounds(layout, before, schedule.times) {
-      are_bounds(layout, after, schedule.times)
-    }
-  }
-}
-
-spec fn allow_none(layout: Layout, most: [Count]) -> Bool {
-  every schedule: Schedule {
-    not (layout.allows(schedule.times) and are_bounds(layout, most, schedule.times))
-  }
-}
-
 proof fn lower_has_less(lower: [Count], higher: [Count]) {
   require are_lower(lower, higher)
   claim 0 <= lower.sum() <= higher.sum()
@@ -28,21 +13,6 @@ proof fn lower_has_less(lower: [Count], higher: [Count]) {
   }
 }
 
-// Two prompts in these stretches can't be both the gap apart and within the limit.
-spec fn is_cramped(layout: Layout, longest: Int, first: Int, last: Int) -> Bool {
-  closed_from(layout.stretches, first) - closed_from(layout.stretches, last) + longest < layout.gap
-}
-
-// No cramped run of the stretches before `end` has two prompts.
-spec fn is_uncrowded(layout: Layout, longest: Int, most: [Count], end: Int) -> Bool {
-  longest >= layout.gap
-    or (end < most.size and every last in 0..end {
-      every first in 0..=last {
-        if is_cramped(layout, longest, first, last) { most[last + 1] - most[first] <= 1 }
-      }
-    })
-}
-
 // A time comes before a stretch just when it's among those that are counted there.
 proof fn is_counted(layout: Layout, times: [Int], index: Int, at: Int) {
   require are_placed(layout.stretches, layout.gap, times), 0 <= index < times.size
@@ -51,17 +21,6 @@ proof fn is_counted(layout: Layout, times: [Int], index: Int, at: Int) {
     == (times[index] < start_of(layout.stretches, at))
   claim (index < count_before(layout.stretches, at, times))
     == (ticks_at(layout.stretches, times, index) > layout.ticks_left[at])
-}
-
-// The stretch that has a time.
-spec fn stretch_of(stretches: [Span], time: Int) -> Int {
-  opaque
-
-  claim if is_covered(stretches, time) {
-    0 <= result < stretches.size and stretches[result].start <= time < stretches[result].end
-  }
-
-  stretches.find_where(stretch => stretch.start <= time < stretch.end) else 0
 }
 
 // The time between two prompts is their silence, and the closed time between their stretches.
@@ -125,13 +84,6 @@ proof fn thinning_keeps_bounds(
   }
 }
 
-// Just one bound has changed, by being lowered to a cap if it was over it.
-spec fn is_capped(before: [Count], after: [Count], at: Int, cap: Int) -> Bool {
-  after.size == before.size and every i, bound in after {
-    bound == if i == at { min(before[i], cap) } else { before[i] }
-  }
-}
-
 proof fn longest_run_speaks_for_all(
   layout: Layout,
   longest: Int,
@@ -150,43 +102,6 @@ proof fn longest_run_speaks_for_all(
   } by {
     if other < first { later_has_less(layout, other, first - 1) }
   }
-}
-
-// The most open time that there could be, if the prompts before a stretch were as far apart as the
-// limit allows.
-spec fn coverage(layout: Layout, longest: Int, most: [Count], at: Int) -> Int {
-  if 0 <= at < most.size and at < layout.ticks_left.size {
-    layout.ticks_left[at] + (most[at] - layout.sent + 1) * longest
-  } else {
-    0
-  }
-}
-
-// Each run of the stretches from `from` on has enough prompts for its open time.
-spec fn runs_have_enough(layout: Layout, longest: Int, most: [Count], from: Int) -> Bool {
-  every end in from..most.size {
-    every at in from..=end {
-      coverage(layout, longest, most, at) < coverage(layout, longest, most, end) + longest
-    }
-  }
-}
-
-spec fn has_enough_from(
-  layout: Layout,
-  longest: Int,
-  most: [Count],
-  from: Int,
-  tightest: Int,
-) -> Bool {
-  runs_have_enough(layout, longest, most, from) and every end in from..most.size {
-    coverage(layout, longest, most, end) >= coverage(layout, longest, most, tightest)
-  }
-}
-
-// The runs that start with the current silence have enough too.
-spec fn has_enough(layout: Layout, longest: Int, most: [Count]) -> Bool {
-  runs_have_enough(layout, longest, most, 1)
-    and every end in 0..most.size { coverage(layout, longest, most, end) >= layout.all_ticks }
 }
 
 proof fn silences_add_up(layout: Layout, longest: Silence, times: [Int], index: Int, steps: Int) {

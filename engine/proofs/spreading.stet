@@ -6,46 +6,6 @@
 
 part of fit
 
-// The bounds are just the counts of some open times that keep the gap and the limit on silence.
-spec fn can_be_spread(layout: Layout, most: [Count]) -> Bool {
-  any schedule: Schedule {
-    are_counts_of(layout, most, schedule.times) and layout.has_short_silences(schedule.times)
-  }
-}
-
-spec fn is_spreadable(layout: Layout, longest: Silence, most: [Count], times: [Int]) -> Bool {
-  most.size == layout.stretches.size + 1
-    and are_counts_of(layout, most, times)
-    and is_tight(layout, times)
-    and has_enough(layout, longest, most)
-    and is_uncrowded(layout, longest, most, layout.stretches.size)
-}
-
-// The open ticks that are left from a prompt on, once it's delayed.
-spec fn delayed_ticks(stretches: [Span], longest: Int, times: [Int], index: Int) -> Int {
-  decreases times.size - index
-  claim result <= ticks_at(stretches, times, index)
-
-  if index >= times.size { return 0 }
-  min(
-    ticks_at(stretches, times, index),
-    delayed_ticks(stretches, longest, times, index + 1) + longest,
-  )
-}
-
-spec fn delayed(stretches: [Span], longest: Int, times: [Int]) -> List<Int> {
-  opaque
-
-  claim result.size == times.size
-  claim every i, time in result {
-    time == times[i] + ticks_at(stretches, times, i) - delayed_ticks(stretches, longest, times, i)
-  }
-
-  range_list(0, times.size).map(
-    i => times[i] + ticks_at(stretches, times, i) - delayed_ticks(stretches, longest, times, i)
-  )
-}
-
 // With the closed time between them, two prompts can keep both the limit and the gap.
 proof fn neighbors_have_room(
   layout: Layout,

@@ -1,6 +1,29 @@
-// Says what a state means, and shows that its two choices lead to just the schedules that it has.
+// Says what a state means, and what's left to do after each of its two choices.
 
 part of counting
+
+// Each of the budgets covers the stretch `at`.
+spec fn are_current(budgets: [Budget], at: Int, stretches: [Span]) -> Bool {
+  every budget in budgets { at < budget.end <= stretches.size }
+}
+
+// There's at most one budget for each end, in order, and they all start together.
+spec fn are_merged(budgets: [Budget]) -> Bool {
+  every j in 0..budgets.size {
+    every i in 0..j {
+      budgets[i].end < budgets[j].end and budgets[i].first == budgets[j].first
+    }
+  }
+}
+
+// Each of the layout's budgets is listed under the stretch where it starts.
+spec fn are_starting(starting: [List<Budget>], layout: Layout) -> Bool {
+  starting.size == layout.stretches.size + 1
+    and (every budget in layout.budgets { starting[budget.first].has(budget) })
+    and every at, budgets in starting {
+      every budget in budgets { budget.first == at and layout.budgets.has(budget) }
+    }
+}
 
 // With `had` more prompts before them, the times come to `left`, and keep each of the budgets.
 spec fn keeps(stretches: [Span], left: Int, budgets: [Budget], had: Int, times: [Int]) -> Bool {
@@ -60,15 +83,13 @@ spec fn follows_move(state: State, at: Int, starting: [Budget], next: State?) ->
     }
 }
 
-proof fn moving_stays_current(
-  layout: Layout,
-  starting: [List<Budget>],
-  at: Int,
-  state: State,
-  next: State,
-) {
-  require are_starting(starting, layout), 0 <= at <= layout.stretches.size
-  require are_current(state.budgets, at - 1, layout.stretches),
-    follows_move(state, at, starting[at], next)
-  claim are_current(next.budgets, at, layout.stretches)
+// The times finish a schedule that's in this state, in the stretch `at`.
+spec fn finishes(layout: Layout, at: Int, state: State?, times: [Int]) -> Bool {
+  are_placed(layout.stretches, layout.gap, times)
+    and layout.goes_on_in_time(times)
+    and count_before(layout.stretches, at, times) == 0
+    and is_kept(state, layout.stretches, times)
+    and every budget in layout.budgets {
+      budget.first <= at or keeps_budget(layout.stretches, budget, times)
+    }
 }

@@ -1,0 +1,180 @@
+// Builds curves, from the end of a schedule back to its start.
+//
+// If the next prompt is at time t, the rest of the schedule starts from t + gap. So the curve with
+// one more prompt to place is a running sum of the curve that's left after it:
+//
+//     ways(t) = ways(t + 1) + rest(t + gap)    if tick t is open
+//     ways(t) = ways(t + 1)                    if it's closed
+//
+// If the prompt after one at t has to come before t + reach, the ways from then on are taken off:
+//
+//     ways(t) = ways(t + 1) + rest(t + gap) - rest(t + reach)
+
+part of curves
+
+// Returns the curve of a schedule that's complete, which can be finished in just one way. It covers
+// each time that a prompt before `end` can lead to.
+pub fn Curves.finished(edit self, end: Time) -> Curve {
+  claim is_known(result, @shapes)
+  claim if @gap >= 1 { is_finished(shape_of(result, @shapes), @gap, end) }
+
+  @add(flat_piece(end, end + @gap, Integer.from_int(1), none))
+}
+
+// Extends a curve back to `start`, through time that takes no prompts.
+pub fn Curves.extend_closed(edit self, curve: Curve?, start: Time) -> Curve? {
+  spec base = shape_of(curve, old @shapes)
+  claim is_known(curve, old @shapes) and is_known(result, @shapes)
+  claim if shapes.is_sound(base, @gap) { is_padded(shape_of(result, @shapes), base, @gap, start) }
+
+  first = try curve
+  piece = @pieces[first]
+  if start >= piece.start { return first }
+
+  // Two flat pieces are joined, or their boundary would split every curve that's built on them.
+  @add(
+    if piece.rest is none {
+      Piece { ..piece, start }
+    } else {
+      flat_piece(start, piece.start, piece.ways_at_start, first)
+    }
+  )
+}
+
+// Extends a curve that starts at `end` back to `start`, through open time. A prompt in that time
+// leads on to `rest`, which has to start by `start` plus the gap. Only the ways that meet its
+// deadline are counted.
+pub fn Curves.extend_open(
+  edit self,
+  curve: Curve?,
+  start: Time,
+  end: Time,
+  rest: Curve?,
+  deadlines: [Deadline],
+) -> Curve? {
+  spec base = shape_of(curve, old @shapes)
+  spec after = shape_of(rest, old @shapes)
+  spec is_possible = is_known(curve, old @shapes)
+    and is_known(rest, old @shapes)
+    and can_extend(base, after, old @gap, deadlines, start, end)
+  claim is_known(result, @shapes)
+  claim if is_possible {
+    is_extension(shape_of(result, @shapes), base, after, @gap, deadlines, start, end)
+  }
+
+  var result = curve
+  segments = @segments(rest, start, end, deadlines)
+  spec var built = max(start, end)
+  proof if is_possible {
+    none_start_past_curve(
+      after,
+      @gap,
+      deadlines,
+      start,
+      end_of(segments, segments.size, start),
+      end,
+    )
+  }
+
+  for _at, segment in reverse segments {
+    invariant @gap == old @gap and (old @shapes).is_prefix_of(@shapes)
+    invariant end_of(segments, _at, start) <= built <= max(start, end)
+    invariant if is_possible {
+      is_known(result, @shapes)
+        and is_extension(shape_of(result, @shapes), base, after, @gap, deadlines, built, end)
+        and none_start_in(after, @gap, deadlines, end_of(segments, _at, start), built)
+    }
+
+    (slope, origin) = @ways_to_go_on(segment)
+
+    // Time in which no prompt can meet its deadline is as good as closed, and needs no piece of its
+    // own. Under a tight limit that's nearly all of it.
+    if slope is none {
+      proof if is_possible {
+        none_start_without_slope(after, @gap, deadlines, segment, old @shapes, origin)
+      }
+
+      continue
+    }
+
+    result = @extend_closed(result, segment.end)
+    spec padded = shape_of(result, @shapes)
+
+    spec summed = slope
+    result = @extend_by_sum(result, segment, slope, origin)
+    proof if is_possible {
+      sum_extends(
+        shape_of(result, @shapes),
+        padded,
+        base,
+        after,
+        @gap,
+        deadlines,
+        segment,
+        old @shapes,
+        summed,
+        origin,
+        end,
+      )
+    }
+
+    spec built = segment.start
+  }
+
+  result = @extend_closed(result, start)
+
+  result
+}
+
+fn Curves.extend_by_sum(
+  edit self,
+  next: Curve?,
+  segment: Segment,
+  take slope: Polynomial,
+  origin: Time,
+) -> Curve {
+  proved require is_known(segment.rest, @shapes)
+  claim is_known(result, @shapes)
+  claim is_sum(
+    shape_of(result, @shapes),
+    shape_of(next, old @shapes),
+    shape_of(segment.rest, old @shapes),
+    segment,
+    old slope,
+    origin,
+  )
+
+  Segment { start, end, rest, reach, .. } = segment
+
+  // The constant is whatever makes this piece meet the next one.
+  constant = @total(next).sub(sum_up_to(slope, origin - end))
+  ways_at_start = constant.add(sum_up_to(slope, origin - start))
+  ways = Frozen.of(Sum { constant, slope })
+  has_deadline = reach is not none
+  @add(Piece {
+    start,
+    end,
+    origin,
+    ways,
+    rest,
+    has_deadline,
+    reach: proof_only(reach else 0),
+    next,
+    ways_at_start,
+  })
+}
+
+fn flat_piece(start: Time, end: Time, ways: Integer, next: Curve?) -> Piece {
+  flat = Frozen.of(Sum { constant: ways, slope: none })
+  Piece {
+    start,
+    end,
+    origin: end,
+    ways: flat,
+    rest: none,
+    has_deadline: false,
+    reach: proof_only(0),
+    next,
+    ways_at_start: ways,
+  }
+}

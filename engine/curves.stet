@@ -42,6 +42,11 @@ pub type Curves {
   // A curve never changes once it's built.
   claim every method { @gap == old @gap and (old @shapes).is_prefix_of(@shapes) }
 
+// How long after a prompt it's too late for the next one, if it has a deadline. Once the late ways
+// are taken off, the code only needs to know that there is one. So the number takes no room, which
+// matters since a plan can have millions of pieces.
+type Reach = ProofOnly<Time>
+
 pub type Piece {
   start: Time,
   end: Time,
@@ -50,9 +55,7 @@ pub type Piece {
   ways: Frozen<Sum>,
   // The piece that a prompt here leads to, a gap later. A flat piece takes no prompts.
   rest: Curve?,
-  has_deadline: Bool,
-  // If there's a deadline, this is how much later it's too late for the next prompt.
-  reach: ProofOnly<Time>,
+  reach: Reach?,
   // The piece that starts where this one ends.
   next: Curve?,
   ways_at_start: Integer,

@@ -85,13 +85,11 @@ pub fn Curves.extend_open(
         and none_start_in(after, @gap, deadlines, end_of(segments, _at, start), built)
     }
 
-    (slope, origin) = @ways_to_go_on(segment)
-
     // Time in which no prompt can meet its deadline is as good as closed, and needs no piece of its
     // own. Under a tight limit that's nearly all of it.
-    if slope is none {
+    if segment.slope is none {
       proof if is_possible {
-        none_start_without_slope(after, @gap, deadlines, segment, old @shapes, origin)
+        none_start_without_slope(after, @gap, deadlines, segment, old @shapes)
       }
 
       continue
@@ -100,8 +98,7 @@ pub fn Curves.extend_open(
     result = @extend_closed(result, segment.end)
     spec padded = shape_of(result, @shapes)
 
-    spec summed = slope
-    result = @extend_by_sum(result, segment, slope, origin)
+    result = @extend_by_sum(result, segment)
     proof if is_possible {
       sum_extends(
         shape_of(result, @shapes),
@@ -112,8 +109,6 @@ pub fn Curves.extend_open(
         deadlines,
         segment,
         old @shapes,
-        summed,
-        origin,
         end,
       )
     }
@@ -126,13 +121,8 @@ pub fn Curves.extend_open(
   result
 }
 
-fn Curves.extend_by_sum(
-  edit self,
-  next: Curve?,
-  segment: Segment,
-  take slope: Polynomial,
-  origin: Time,
-) -> Curve {
+// Puts a piece in front of a curve that starts where the segment ends.
+fn Curves.extend_by_sum(edit self, next: Curve?, segment: Segment) -> Curve {
   proved require is_known(segment.rest, @shapes)
   claim is_known(result, @shapes)
   claim is_sum(
@@ -140,41 +130,18 @@ fn Curves.extend_by_sum(
     shape_of(next, old @shapes),
     shape_of(segment.rest, old @shapes),
     segment,
-    old slope,
-    origin,
   )
 
-  Segment { start, end, rest, reach, .. } = segment
+  Segment { start, end, rest, reach, slope, origin } = segment
 
   // The constant is whatever makes this piece meet the next one.
   constant = @total(next).sub(sum_up_to(slope, origin - end))
   ways_at_start = constant.add(sum_up_to(slope, origin - start))
   ways = Frozen.of(Sum { constant, slope })
-  has_deadline = reach is not none
-  @add(Piece {
-    start,
-    end,
-    origin,
-    ways,
-    rest,
-    has_deadline,
-    reach: proof_only(reach else 0),
-    next,
-    ways_at_start,
-  })
+  @add(Piece { start, end, origin, ways, rest, reach, next, ways_at_start })
 }
 
 fn flat_piece(start: Time, end: Time, ways: Integer, next: Curve?) -> Piece {
   flat = Frozen.of(Sum { constant: ways, slope: none })
-  Piece {
-    start,
-    end,
-    origin: end,
-    ways: flat,
-    rest: none,
-    has_deadline: false,
-    reach: proof_only(0),
-    next,
-    ways_at_start: ways,
-  }
+  Piece { start, end, origin: end, ways: flat, rest: none, reach: none, next, ways_at_start: ways }
 }

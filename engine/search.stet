@@ -65,7 +65,7 @@ pub fn Curves.schedule(self, curve: Curve, count: Int, take later: Integer) -> L
     at = piece.rest else panic("a curve only falls where a prompt can go")
 
     // The ways to go on are the first of those in `rest`. Any others miss the deadline.
-    skip = if piece.has_deadline {
+    skip = if piece.reach is not none {
       skip.sub(piece.ways_at(low)).add(@pieces[at].ways_at(low + @gap))
     } else {
       skip.sub(ways_at_high)

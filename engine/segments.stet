@@ -1,8 +1,8 @@
 // Splits open time into segments, and finds the ways to go on from a prompt in each.
 //
-// A deadline makes a new polynomial for each segment, with a term for each prompt that's left, and
-// it cuts the segments ever shorter. So one that would have far more terms than ticks is counted a
-// tick at a time instead.
+// A segment's cost usually doesn't depend on its length. But deadlines cut the segments ever
+// shorter, and give each one a new polynomial, with a term for each prompt that's left. So one that
+// would have far more terms than ticks is counted a tick at a time instead.
 
 part of curves
 
@@ -16,9 +16,10 @@ data Segment {
   end: Time,
   // The piece that a prompt here leads to, a gap later.
   rest: Curve,
-  // How much later it's too late for the next prompt, and the piece for then, if there is one.
-  reach: Time?,
-  late: Curve?,
+  reach: Reach?,
+  // The ways to go on, as a polynomial in `origin` less the time.
+  slope: Polynomial,
+  origin: Time,
 }
 
 // Splits open time into segments, in order, for as long as a prompt there leads to a piece.
@@ -58,78 +59,90 @@ fn Curves.segments(
     proof tail_of_tail(whole, rest_time, time + @gap)
     spec rest_time = time + @gap
     piece = @piece_at(rest, time + @gap) else break
-    var segment = Segment {
-      start: time,
-      end: min(end, @pieces[piece].end - @gap),
-      rest: piece,
-      reach: none,
-      late: none,
-    }
-
-    if deadlines.first_where(each => time < each.end) is some(deadline) {
+    until = min(end, @pieces[piece].end - @gap)
+    proof if is_possible { tail_is_sound(whole, @gap, time + @gap) }
+    segment = if deadlines.first_where(each => time < each.end) is some(deadline) {
       reach = max(deadline.wait + 1, @gap)
       proof tail_of_tail(whole, late_time, time + reach)
+      proof tail_of_tail(whole, time + @gap, time + reach)
       spec late_time = time + reach
       late = @piece_at(late, time + reach)
-      segment = Segment { ..segment, end: min(segment.end, deadline.end), reach, late }
-      if late is some(id) {
-        segment.end = min(segment.end, @pieces[id].end - reach)
-        if is_cheaper_by_ticks(segment, @pieces[piece], @pieces[id]) { segment.end = time + 1 }
-      }
+      @segment_with_deadline(time, min(until, deadline.end), piece, reach, late)
+    } else {
+      @segment_with_all_ways(time, until, piece, none)
     }
 
-    prove if is_possible { is_segment_of(whole, @gap, deadlines, segment, @shapes) } by {
-      tail_is_sound(whole, @gap, time + @gap)
-      tail_of_tail(whole, time + @gap, time + (segment.reach else @gap))
-    }
-
-    found.push(segment)
+    prove if is_possible { is_segment_of(whole, @gap, deadlines, segment, @shapes) }
     time = segment.end
     rest = piece
+    found.push(segment)
   }
 
   found
 }
 
-// Returns the ways to go on from a prompt in a segment, as a polynomial and its origin.
-fn Curves.ways_to_go_on(self, segment: Segment) -> (Polynomial, Time) {
-  spec after = shape_of(segment.rest, @shapes)
-  spec is_possible = is_covered_by(segment, after, shape_of(segment.late, @shapes), @gap)
-  claim if is_possible {
-    segment.end <= result.1
-      and shapes.is_slope(
-        result.0,
-        result.1,
-        after,
-        @gap,
-        reach_of(segment),
-        segment.start,
-        segment.end,
-      )
+// Returns a segment from which none of the ways in `rest` comes too late.
+fn Curves.segment_with_all_ways(
+  self,
+  start: Time,
+  end: Time,
+  rest: Curve,
+  reach: Reach?,
+) -> Segment {
+  spec after = shape_of(rest, @shapes)
+  claim result.start == start and result.end == end and result.rest == rest
+  claim ticks_of(result.reach) == ticks_of(reach)
+  claim if is_covered_by(result, after, @gap) and is_late(:zero, result, after) {
+    has_slope(result, after, @gap)
   } by {
-    makes_slope(segment, after, shape_of(segment.late, @shapes), @gap, result.0, result.1)
+    all_ways_make_slope(result, after, @gap)
   }
 
-  rest = @pieces[segment.rest]
-  origin = rest.origin - @gap
-  (some(reach), some(id)) = (segment.reach, segment.late) else return (rest.ways, origin)
+  piece = @pieces[rest]
+  Segment { start, end, rest, reach, slope: piece.ways, origin: piece.origin - @gap }
+}
 
-  late = @pieces[id]
-  if segment.end == segment.start + 1 {
-    ways = rest.ways_at(segment.start + @gap).sub(late.ways_at(segment.start + reach))
-    return (polynomials.constant(ways), segment.end)
+// Returns a segment that ends by `until`, with the ways in `rest` less those in `late`. That's the
+// piece for the time when it's too late, if there is one.
+fn Curves.segment_with_deadline(
+  self,
+  start: Time,
+  until: Time,
+  rest: Curve,
+  reach: Time,
+  late: Curve?,
+) -> Segment {
+  spec after = shape_of(rest, @shapes)
+  spec missed = shape_of(late, @shapes)
+  proved require start < until, if missed is :piece(part) { start + reach < part.end }
+  claim result.start == start and start < result.end <= until and result.rest == rest
+  claim ticks_of(result.reach) == reach
+  claim if is_covered_by(result, after, @gap) and is_late(missed, result, after) {
+    has_slope(result, after, @gap)
+  } by {
+    if late is not none { difference_makes_slope(result, after, missed, @gap) }
+  }
+
+  kept_reach: Reach = proof_only(reach)
+  minus = @pieces[late else return @segment_with_all_ways(start, until, rest, kept_reach)]
+  plus = @pieces[rest]
+  end = min(until, minus.end - reach)
+  if is_cheaper_by_ticks(end - start, plus, minus) {
+    // This segment has just the first tick, so its polynomial is one number.
+    ways = plus.ways_at(start + @gap).sub(minus.ways_at(start + reach))
+    slope = polynomials.constant(ways)
+    return Segment { start, end: start + 1, rest, reach: kept_reach, slope, origin: start + 1 }
   }
 
   // Moving a polynomial's origin is most of the work, so one of the two stays where it is.
-  common = min(origin, late.origin - reach)
-  slope =
-    polynomials.difference(rest.ways, origin - common, late.ways, late.origin - reach - common)
-  (slope, common)
+  (plus_origin, minus_origin) = (plus.origin - @gap, minus.origin - reach)
+  origin = min(plus_origin, minus_origin)
+  slope = polynomials.difference(plus.ways, plus_origin - origin, minus.ways, minus_origin - origin)
+  Segment { start, end, rest, reach: kept_reach, slope, origin }
 }
 
 // Subtracting two polynomials takes a step for each pair of terms, and a tick takes a few steps for
 // each term. The 4 was measured, and anything from 3 to 6 does about as well.
-fn is_cheaper_by_ticks(segment: Segment, rest: Piece, late: Piece) -> Bool {
-  terms = max(polynomials.size(rest.ways), polynomials.size(late.ways))
-  segment.end - segment.start <= terms / 4
+fn is_cheaper_by_ticks(ticks: Time, plus: Piece, minus: Piece) -> Bool {
+  ticks == 1 or ticks <= max(polynomials.size(plus.ways), polynomials.size(minus.ways)) / 4
 }

@@ -29,12 +29,11 @@ proof fn none_start_without_slope(
   deadlines: [Deadline],
   segment: Segment,
   known: [Shape],
-  origin: Int,
 ) {
   spec tail = shape_of(segment.rest, known)
 
   require is_segment_of(rest, gap, deadlines, segment, known)
-  require shapes.is_slope(none, origin, tail, gap, reach_of(segment), segment.start, segment.end)
+  require segment.slope is none
 
   claim none_start_in(rest, gap, deadlines, segment.start, segment.end)
 
@@ -45,7 +44,7 @@ proof fn none_start_without_slope(
     if starts_in(rest, gap, deadlines, segment.start, segment.end, times) {
       tail_holds(rest, gap, segment.start + gap, times[1..])
       shapes.numbers_are_in_range(tail, gap, times[0] + gap, times[1..])
-      if segment.reach is some(reach) {
+      if ticks_of(segment.reach) is some(reach) {
         shapes.number_tells_start(tail, gap, times[0] + reach, times[1..])
       }
     }
@@ -61,8 +60,6 @@ proof fn sum_extends(
   deadlines: [Deadline],
   segment: Segment,
   known: [Shape],
-  slope: Polynomial,
-  origin: Int,
   end: Int,
 ) {
   spec start = segment.start
@@ -72,8 +69,7 @@ proof fn sum_extends(
   require start < done <= end, can_extend(base, rest, gap, deadlines, start, end)
   require is_extension(next, base, rest, gap, deadlines, done, end)
   require is_segment_of(rest, gap, deadlines, segment, known)
-  require is_sum(shape, next, tail, segment, slope, origin)
-  require done <= origin, shapes.is_slope(slope, origin, tail, gap, reach_of(segment), start, done)
+  require is_sum(shape, next, tail, segment)
 
   claim is_extension(shape, base, rest, gap, deadlines, start, end)
 

@@ -2,53 +2,61 @@
 
 part of curves
 
-proof fn makes_slope(
-  segment: Segment,
-  rest: Shape,
-  late: Shape,
-  gap: Int,
-  slope: Polynomial,
-  origin: Int,
-) {
-  require is_covered_by(segment, rest, late, gap)
+proof fn all_ways_make_slope(segment: Segment, rest: Shape, gap: Int) {
+  require is_covered_by(segment, rest, gap), is_late(:zero, segment, rest)
   require rest is :piece(after)
-    and if segment.reach is some(reach) and late is :piece(part) {
-      if segment.end == segment.start + 1 {
-        origin == segment.end
-          and polynomials.terms(slope, 0, 1)
-            == shapes.polynomial(after, segment.start + gap)
-              - shapes.polynomial(part, segment.start + reach)
-      } else {
-        origin == min(after.origin - gap, part.origin - reach)
-          and polynomials.is_difference(
-            slope,
-            after.ways,
-            after.origin - gap - origin,
-            part.ways,
-            part.origin - reach - origin,
-          )
-      }
+    and segment.origin == after.origin - gap
+    and identical(segment.slope, after.ways)
+  claim has_slope(segment, rest, gap)
+
+  prove every time in segment.start..segment.end {
+    shapes.missed(rest, ticks_of(segment.reach), time) == 0
+  } by {
+    if ticks_of(segment.reach) is some(reach) {
+      tail_has_ways(rest, segment.start + reach, time + reach)
+    }
+  }
+}
+
+proof fn difference_makes_slope(segment: Segment, rest: Shape, late: Shape, gap: Int) {
+  spec (start, origin) = (segment.start, segment.origin)
+
+  require is_covered_by(segment, rest, gap), is_late(late, segment, rest)
+  require rest is :piece(plus)
+    and late is :piece(minus)
+    and ticks_of(segment.reach) is some(reach)
+    and minus.end >= segment.end + reach
+    and if segment.end == start + 1 {
+      origin == segment.end
+        and polynomials.terms(segment.slope, 0, 1)
+          == shapes.polynomial(plus, start + gap) - shapes.polynomial(minus, start + reach)
     } else {
-      origin == after.origin - gap and identical(slope, after.ways)
+      origin == min(plus.origin - gap, minus.origin - reach)
+        and polynomials.is_difference(
+          segment.slope,
+          plus.ways,
+          plus.origin - gap - origin,
+          minus.ways,
+          minus.origin - reach - origin,
+        )
     }
 
-  claim segment.end <= origin
-  claim shapes.is_slope(slope, origin, rest, gap, reach_of(segment), segment.start, segment.end)
+  claim has_slope(segment, rest, gap)
 
-  tail_is_sound(rest, gap, segment.start + (segment.reach else gap))
-  prove every time in segment.start..segment.end {
-    polynomials.terms(slope, 0, origin - time)
-      == shapes.ways(rest, time + gap) - shapes.missed(rest, reach_of(segment), time)
-  } by {
-    if segment.reach is some(reach) {
-      tail_has_ways(rest, segment.start + reach, time + reach)
-      if segment.end > segment.start + 1 and rest is :piece(after) and late is :piece(part) {
+  if rest is :piece(plus) and late is :piece(minus) and ticks_of(segment.reach) is some(reach) {
+    tail_is_sound(rest, gap, start + reach)
+    prove every time in start..segment.end {
+      polynomials.terms(segment.slope, 0, origin - time)
+        == shapes.ways(rest, time + gap) - shapes.ways(rest, time + reach)
+    } by {
+      tail_has_ways(rest, start + reach, time + reach)
+      if segment.end > start + 1 {
         polynomials.difference_has_value(
-          slope,
-          after.ways,
-          after.origin - gap - origin,
-          part.ways,
-          part.origin - reach - origin,
+          segment.slope,
+          plus.ways,
+          plus.origin - gap - origin,
+          minus.ways,
+          minus.origin - reach - origin,
           origin - time,
         )
       }

@@ -20,6 +20,10 @@ spec fn most_pieces(curve: Curve?) -> Int {
   if curve is some(id) { Int(id) + 1 } else { 0 }
 }
 
+spec fn ticks_of(reach: Reach?) -> Int? {
+  if reach is some(ticks) { some(ticks) } else { none }
+}
+
 spec fn shape_of_piece(piece: Piece, known: [Shape]) -> Shape {
   rest = shape_of(piece.rest, known)
   next = shape_of(piece.next, known)
@@ -36,7 +40,7 @@ spec fn shape_of_piece(piece: Piece, known: [Shape]) -> Shape {
     origin: piece.origin,
     ways: piece.ways,
     rest,
-    reach: if piece.has_deadline { some(piece.reach) } else { none },
+    reach: ticks_of(piece.reach),
     next,
   })
 }

@@ -82,24 +82,17 @@ pub spec fn can_extend(
 }
 
 // The shape is one piece that sums a slope over a segment, and goes on to `next`.
-spec fn is_sum(
-  shape: Shape,
-  next: Shape,
-  rest: Shape,
-  segment: Segment,
-  slope: Polynomial,
-  origin: Int,
-) -> Bool {
+spec fn is_sum(shape: Shape, next: Shape, rest: Shape, segment: Segment) -> Bool {
   shape is :piece(part)
     and rest is :piece(after)
     and part.next == next
     and part.rest == rest
     and part.start == segment.start
     and part.end == segment.end
-    and part.reach == reach_of(segment)
+    and part.reach == ticks_of(segment.reach)
     and part.left == after.left + 1
-    and part.origin == origin
-    and identical(polynomials.slope_of(part.ways), slope)
+    and part.origin == segment.origin
+    and identical(polynomials.slope_of(part.ways), segment.slope)
     and shapes.polynomial(part, part.end) == shapes.total(next)
 }
 

@@ -37,26 +37,30 @@ spec fn are_joined(found: [Segment], known: [Shape], start: Int, end: Int) -> Bo
     segment.start == end_of(found, i, start)
       and start <= segment.start < segment.end <= end
       and is_known(segment.rest, known)
-      and is_known(segment.late, known)
   }
 }
 
-spec fn reach_of(segment: Segment) -> Int? {
-  if segment.reach is some(reach) { some(reach) } else { none }
-}
-
-// One piece covers the segment a gap later, and one or none covers it once it's too late.
-spec fn is_covered_by(segment: Segment, rest: Shape, late: Shape, gap: Int) -> Bool {
+// One piece covers the segment a gap later.
+spec fn is_covered_by(segment: Segment, rest: Shape, gap: Int) -> Bool {
   shapes.is_sound(rest, gap)
     and rest is :piece(after)
     and after.start <= segment.start + gap
     and after.end >= segment.end + gap
-    and if segment.reach is some(reach) {
-      reach >= gap
-        and (after.left > 0 or after.end >= segment.end + reach)
-        and late == tail_at(rest, segment.start + reach)
-        and if late is :piece(part) { part.end >= segment.end + reach }
+    and if ticks_of(segment.reach) is some(reach) {
+      reach >= gap and (after.left > 0 or after.end >= segment.end + reach)
     }
+}
+
+// `late` is what's left of `rest` once it's too late to follow the segment's first tick.
+spec fn is_late(late: Shape, segment: Segment, rest: Shape) -> Bool {
+  if ticks_of(segment.reach) is some(reach) { late == tail_at(rest, segment.start + reach) }
+}
+
+// The segment's polynomial gives the ways to go on from each of its ticks.
+spec fn has_slope(segment: Segment, rest: Shape, gap: Int) -> Bool {
+  reach = ticks_of(segment.reach)
+  segment.end <= segment.origin
+    and shapes.is_slope(segment.slope, segment.origin, rest, gap, reach, segment.start, segment.end)
 }
 
 spec fn is_segment_of(
@@ -69,8 +73,9 @@ spec fn is_segment_of(
   rest = shape_of(segment.rest, known)
   shapes.is_sound(whole, gap)
     and rest == tail_at(whole, segment.start + gap)
-    and is_covered_by(segment, rest, shape_of(segment.late, known), gap)
+    and is_covered_by(segment, rest, gap)
+    and has_slope(segment, rest, gap)
     and every time in segment.start..segment.end {
-      reach_at(deadlines, gap, time) == reach_of(segment)
+      reach_at(deadlines, gap, time) == ticks_of(segment.reach)
     }
 }

@@ -62,63 +62,47 @@ pub fn Curves.extend_open(
     is_extension(shape_of(result, @shapes), base, after, @gap, deadlines, start, end)
   }
 
-  var result = curve
+  spec opening = Opening { base, rest: after, gap: @gap, deadlines, start, end }
   segments = @segments(rest, start, end, deadlines)
-  spec var built = max(start, end)
   proof if is_possible {
-    none_start_past_curve(
-      after,
-      @gap,
-      deadlines,
-      start,
-      end_of(segments, segments.size, start),
-      end,
-    )
+    base_counts_past_curve(opening, end_of(segments, segments.size, start))
   }
 
+  var built = curve
   for _at, segment in reverse segments {
     invariant @gap == old @gap and (old @shapes).is_prefix_of(@shapes)
-    invariant end_of(segments, _at, start) <= built <= max(start, end)
     invariant if is_possible {
-      is_known(result, @shapes)
-        and is_extension(shape_of(result, @shapes), base, after, @gap, deadlines, built, end)
-        and none_start_in(after, @gap, deadlines, end_of(segments, _at, start), built)
+      is_known(built, @shapes)
+        and counts_from(opening, shape_of(built, @shapes), end_of(segments, _at, start))
     }
 
-    // Time in which no prompt can meet its deadline is as good as closed, and needs no piece of its
-    // own. Under a tight limit that's nearly all of it.
-    if segment.slope is none {
-      proof if is_possible {
-        none_start_without_slope(after, @gap, deadlines, segment, old @shapes)
-      }
-
-      continue
-    }
-
-    result = @extend_closed(result, segment.end)
-    spec padded = shape_of(result, @shapes)
-
-    result = @extend_by_sum(result, segment)
-    proof if is_possible {
-      sum_extends(
-        shape_of(result, @shapes),
-        padded,
-        base,
-        after,
-        @gap,
-        deadlines,
-        segment,
-        old @shapes,
-        end,
-      )
-    }
-
-    spec built = segment.start
+    built = @extend_by_segment(built, segment)
   }
 
-  result = @extend_closed(result, start)
+  @extend_closed(built, start)
+}
 
-  result
+// Extends a curve back through a segment, and any closed time after it.
+fn Curves.extend_by_segment(edit self, curve: Curve?, segment: Segment) -> Curve? {
+  spec before = shape_of(curve, old @shapes)
+  proved require is_known(segment.rest, @shapes)
+  claim if is_known(curve, old @shapes) { is_known(result, @shapes) }
+  claim every opening: Opening {
+    if opening.gap == @gap and is_next(opening, before, segment, old @shapes) {
+      counts_from(opening, shape_of(result, @shapes), segment.start)
+    }
+  } by {
+    if opening.gap == @gap and is_next(opening, before, segment, old @shapes) {
+      segment_extends(opening, before, shape_of(result, @shapes), segment, old @shapes)
+    }
+  }
+
+  // Time in which no prompt can meet its deadline is as good as closed, and needs no piece of its
+  // own. Under a tight limit that's nearly all of it.
+  if segment.slope is none { return curve }
+
+  next = @extend_closed(curve, segment.end)
+  @extend_by_sum(next, segment)
 }
 
 // Puts a piece in front of a curve that starts where the segment ends.

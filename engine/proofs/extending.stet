@@ -2,17 +2,14 @@
 
 part of curves
 
-proof fn none_start_past_curve(
-  rest: Shape,
-  gap: Int,
-  deadlines: [Deadline],
-  start: Int,
-  reached: Int,
-  end: Int,
-) {
-  require can_follow(rest, gap, deadlines, start, end), start <= reached
+proof fn base_counts_past_curve(opening: Opening, reached: Int) {
+  spec (rest, gap, deadlines) = (opening.rest, opening.gap, opening.deadlines)
+  spec (base, start, end) = (opening.base, opening.start, opening.end)
+
+  require can_extend(base, rest, gap, deadlines, start, end), start <= reached <= max(start, end)
   require reached >= end or tail_at(rest, reached + gap) is :zero
-  claim none_start_in(rest, gap, deadlines, reached, max(start, end))
+
+  claim counts_from(opening, base, reached)
 
   prove every schedule: Schedule {
     not starts_in(rest, gap, deadlines, reached, max(start, end), schedule.times)
@@ -21,19 +18,16 @@ proof fn none_start_past_curve(
       tail_holds(rest, gap, reached + gap, schedule.times[1..])
     }
   }
+
+  prove none_start_in(rest, gap, deadlines, reached, max(start, end))
+  prove is_extension(base, base, rest, gap, deadlines, max(start, end), end)
 }
 
-proof fn none_start_without_slope(
-  rest: Shape,
-  gap: Int,
-  deadlines: [Deadline],
-  segment: Segment,
-  known: [Shape],
-) {
+proof fn none_start_without_slope(opening: Opening, segment: Segment, known: [Shape]) {
+  spec (rest, gap, deadlines) = (opening.rest, opening.gap, opening.deadlines)
   spec tail = shape_of(segment.rest, known)
 
-  require is_segment_of(rest, gap, deadlines, segment, known)
-  require segment.slope is none
+  require is_segment_of(rest, gap, deadlines, segment, known), segment.slope is none
 
   claim none_start_in(rest, gap, deadlines, segment.start, segment.end)
 
@@ -52,24 +46,19 @@ proof fn none_start_without_slope(
 }
 
 proof fn sum_extends(
+  opening: Opening,
   shape: Shape,
   next: Shape,
-  base: Shape,
-  rest: Shape,
-  gap: Int,
-  deadlines: [Deadline],
   segment: Segment,
   known: [Shape],
-  end: Int,
 ) {
-  spec start = segment.start
-  spec done = segment.end
-  spec tail = shape_of(segment.rest, known)
+  spec (rest, gap, deadlines) = (opening.rest, opening.gap, opening.deadlines)
+  spec (base, start, done, end) = (opening.base, segment.start, segment.end, opening.end)
 
   require start < done <= end, can_extend(base, rest, gap, deadlines, start, end)
   require is_extension(next, base, rest, gap, deadlines, done, end)
   require is_segment_of(rest, gap, deadlines, segment, known)
-  require is_sum(shape, next, tail, segment)
+  require is_sum(shape, next, shape_of(segment.rest, known), segment)
 
   claim is_extension(shape, base, rest, gap, deadlines, start, end)
 
@@ -83,5 +72,31 @@ proof fn sum_extends(
     if times.size > 0 and shapes.starts_from(times[1..], start + gap) {
       tail_holds(rest, gap, start + gap, times[1..])
     }
+  }
+}
+
+proof fn segment_extends(
+  opening: Opening,
+  before: Shape,
+  after: Shape,
+  segment: Segment,
+  known: [Shape],
+) {
+  require is_next(opening, before, segment, known)
+  require if segment.slope is none {
+    after == before
+  } else {
+    after is :piece(part)
+      and is_padded(part.next, before, opening.gap, segment.end)
+      and is_sum(after, part.next, shape_of(segment.rest, known), segment)
+  }
+
+  claim counts_from(opening, after, segment.start)
+
+  if segment.slope is none {
+    none_start_without_slope(opening, segment, known)
+  } else if after is :piece(part) {
+    sum_extends(opening, after, part.next, segment, known)
+    prove none_start_in(opening.rest, opening.gap, opening.deadlines, segment.start, segment.start)
   }
 }

@@ -103,3 +103,32 @@ spec fn none_start_in(rest: Shape, gap: Int, deadlines: [Deadline], start: Int, 
     not starts_in(rest, gap, deadlines, start, end, schedule.times)
   }
 }
+
+// What `extend_open` is asked to do.
+spec data Opening {
+  base: Shape,
+  rest: Shape,
+  gap: Int,
+  deadlines: List<Deadline>,
+  start: Int,
+  end: Int,
+}
+
+// The shape counts what it should from this time on. It may start later, if no prompt in between
+// leads anywhere.
+spec fn counts_from(opening: Opening, shape: Shape, time: Int) -> Bool {
+  Opening { base, rest, gap, deadlines, end, .. } = opening
+  any built in time..=max(time, end) {
+    is_extension(shape, base, rest, gap, deadlines, built, end)
+      and none_start_in(rest, gap, deadlines, time, built)
+  }
+}
+
+// The segment is the latest of the opening's that the shape doesn't count yet.
+spec fn is_next(opening: Opening, shape: Shape, segment: Segment, known: [Shape]) -> Bool {
+  Opening { base, rest, gap, deadlines, start, end } = opening
+  can_extend(base, rest, gap, deadlines, start, end)
+    and start <= segment.start < segment.end <= end
+    and is_segment_of(rest, gap, deadlines, segment, known)
+    and counts_from(opening, shape, segment.end)
+}

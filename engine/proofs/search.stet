@@ -2,30 +2,45 @@
 
 part of curves
 
-proof fn search_finds_prompt(
-  whole: Shape,
-  gap: Int,
-  count: Int,
-  wanted: Int,
-  times: [Int],
-  skip: Int,
-  part: Part,
-  from: Int,
-  time: Int,
-) {
-  require is_search(whole, gap, count, wanted, times, skip, :piece(part), from), times.size < count
-  require part.start <= time < part.end
+proof fn search_finds_piece(search: Search, times: [Int], skip: Int, shape: Shape) {
+  require is_search(search, times, skip, shape)
+  claim is_search(search, times, skip, tail_above(shape, skip))
+  claim falls_to(tail_above(shape, skip), search.gap, skip)
 
-  spec after = shapes.ways(:piece(part), time + 1)
+  if shape is :piece(part) {
+    from = earliest_in(part, search.gap, times)
+    shapes.ways_never_rise(shape, search.gap, part.start, from)
+    if shapes.total(part.next) > skip {
+      shapes.leads_to_next(search.whole, search.gap, search.wanted, times, skip, part, from)
+      search_finds_piece(search, times, skip, part.next)
+    }
+  }
+}
 
-  require after <= skip < shapes.ways(:piece(part), time)
+proof fn search_finds_prompt(search: Search, times: [Int], skip: Int, shape: Shape, time: Int) {
+  require is_search(search, times, skip, shape), times.size < search.count
+  require falls_between(shape, skip, time, time + 1)
+  claim shape is :piece(part)
+    and is_search(search, times + [time], skip_in_rest(part, time, skip), part.rest)
 
-  spec left = skip - after + shapes.missed(part.rest, part.reach, time)
-  claim left == skip - shapes.ways(:piece(part), time) + shapes.ways(part.rest, time + gap)
-  claim is_search(whole, gap, count, wanted, times + [time], left, part.rest, time + gap)
+  if shape is :piece(part) {
+    gap = search.gap
+    from = earliest_in(part, gap, times)
+    if time < from { shapes.ways_never_rise(shape, gap, time + 1, from) }
+    shapes.ways_add_up(part, gap, time)
+    shapes.ways_never_rise(part.rest, gap, time + gap, time + max(part.reach else gap, gap))
+    shapes.leads_to_rest(search.whole, gap, search.wanted, times, skip, part, from, time)
+  }
+}
 
-  if time < from { shapes.ways_never_rise(:piece(part), gap, time + 1, from) }
-  shapes.ways_add_up(part, gap, time)
-  shapes.ways_never_rise(part.rest, gap, time + gap, time + max(part.reach else gap, gap))
-  shapes.leads_to_rest(whole, gap, wanted, times, skip, part, from, time)
+proof fn search_ends(search: Search, times: [Int], skip: Int, shape: Shape) {
+  require is_search(search, times, skip, shape), times.size == search.count
+  claim shapes.holds(search.whole, search.gap, times)
+  claim shapes.later_than(search.whole, times) == search.wanted
+
+  if shape is :piece(part) {
+    from = earliest_in(part, search.gap, times)
+    nothing = Schedule { times: [] }
+    shapes.leads_on(search.whole, search.gap, search.wanted, times, skip, shape, from, nothing)
+  }
 }

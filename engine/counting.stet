@@ -92,18 +92,7 @@ pub fn build(edit curves: Curves, layout: Layout, count: Count) -> Curve? {
   claim curves.gap == layout.gap and is_known(result, curves.shapes)
   claim counts_schedules(shape_of(result, curves.shapes), layout, count)
 
-  // The budgets that start at each stretch, and then those that start after the last.
-  var starting = List.filled(layout.stretches.size + 1, List<Budget>())
-  for _done, budget in layout.budgets {
-    invariant starting.size == layout.stretches.size + 1
-    invariant every i in 0.._done { starting[layout.budgets[i].first].has(layout.budgets[i]) }
-    invariant every at, budgets in starting {
-      every each in budgets { each.first == at and layout.budgets.has(each) }
-    }
-
-    starting[budget.first].push(budget)
-  }
-
+  starting = budgets_by_start(layout)
   spec empty = State { left: count, budgets: [] }
   proof if empty.entering(0, starting[0]) is none {
     first_counts_all(:zero, layout, starting, empty, none)
@@ -115,68 +104,11 @@ pub fn build(edit curves: Curves, layout: Layout, count: Count) -> Curve? {
   var ahead = Map<State, Curve>()
   ahead[State { left: 0, budgets: [] }] = curves.finished(layout.stretches.last()?.end else 0)
 
-  for at, stretch in reverse layout.stretches {
+  for at in reverse 0..layout.stretches.size {
     invariant curves.gap == layout.gap and is_ahead(ahead, curves.shapes, layout, at, reached)
 
-    var here = Map<State, Curve>()
     due = deadlines.after_prompt_in(layout, at)
-
-    // A prompt leads to a state with fewer left, so those are built first.
-    entries = reached[at].entry_list().sorted_by(entry => entry.key.left)
-    prove every entry in entries { reached[at].get(entry.key) == entry.value }
-    prove every state, earliest in reached[at] {
-      any entry in entries { entry.key == state and entry.value == earliest }
-    }
-
-    for _done, entry in entries {
-      invariant curves.gap == layout.gap and is_ahead(ahead, curves.shapes, layout, at + 1, reached)
-      invariant are_right(here, curves.shapes, layout, at, reached[at])
-      invariant every i in 0.._done { is_built(here, layout, at, entries[i].key, entries[i].value) }
-
-      state = entry.key
-      earliest = entry.value
-      moved = state.entering(at + 1, starting[at + 1])
-      prompted = state.after_prompt()
-      moved_on = curve_of(moved, ahead)
-      rest = curve_of(prompted, here)
-      spec known = curves.shapes
-      prove can_be_in(layout, at, state, earliest)
-      spec choices = Choices {
-        moved,
-        base: shape_of(moved_on, known),
-        prompted,
-        rest: shape_of(rest, known),
-        due,
-      }
-
-      // Both choices lead to a curve that's already built.
-      proof {
-        if moved is some(next) { moving_stays_current(layout, starting, at + 1, state, next) }
-        ahead_has_curve(ahead, known, layout, at + 1, reached, moved, max(earliest, stretch.end))
-        if earliest < stretch.end and prompted is some(next) {
-          time = max(earliest, stretch.start) + layout.gap
-          prove is_reached(reached[at], next, time)
-          prove any i in 0.._done { entries[i].key == next and entries[i].value <= time }
-          prove is_curve_for(choices.rest, layout, at, next, time)
-        }
-
-        choices_can_extend(choices, layout, starting, at, state, earliest)
-      }
-
-      open = curves.extend_open(moved_on, max(earliest, stretch.start), stretch.end, rest, due)
-      spec opened = shape_of(open, curves.shapes)
-      closed = curves.extend_closed(open, earliest)
-      proof {
-        built = shape_of(closed, curves.shapes)
-        choices_make_curve(choices, layout, starting, at, state, earliest, opened, built)
-        ahead_stays(ahead, known, curves.shapes, layout, at + 1, reached)
-        right_stays(here, known, curves.shapes, layout, at, reached[at])
-      }
-
-      if closed is some(curve) { here[state] = curve }
-    }
-
-    ahead = here
+    ahead = Turn { layout, starting, reached, at, due, ahead }.build_states(edit curves)
   }
 
   proof {
@@ -186,6 +118,103 @@ pub fn build(edit curves: Curves, layout: Layout, count: Count) -> Curve? {
   }
 
   ahead.get(first)
+}
+
+// Lists the budgets that start at each stretch, and then those that start after the last.
+fn budgets_by_start(layout: Layout) -> List<List<Budget>> {
+  claim are_starting(result, layout)
+
+  var starting = List.filled(layout.stretches.size + 1, List<Budget>())
+  for _done, budget in layout.budgets {
+    invariant starting.size == layout.stretches.size + 1
+    invariant every i in 0.._done { starting[layout.budgets[i].first].has(layout.budgets[i]) }
+    invariant every at, budgets in starting {
+      every each in budgets { each.first == at and layout.budgets.has(each) }
+    }
+
+    starting[budget.first].push(budget)
+  }
+
+  starting
+}
+
+// What the backward pass has when it comes to the stretch `at`.
+type Turn {
+  layout: read Layout,
+  starting: [List<Budget>],
+  reached: [Map<State, Time>],
+  at: Size,
+  // The deadlines that follow a prompt in this stretch.
+  due: List<Deadline>,
+  // The curves of the states in the next stretch.
+  ahead: Map<State, Curve>,
+}
+
+// Returns the curve of each state in the stretch that has a way to finish.
+fn Turn.build_states(self, edit curves: Curves) -> Map<State, Curve> {
+  proved require curves.gap == @layout.gap, @is_ready(curves.shapes)
+  claim curves.gap == @layout.gap and is_ahead(result, curves.shapes, @layout, @at, @reached)
+
+  var here = Map<State, Curve>()
+  entries = fewest_left_first(@reached[@at])
+  for _done, entry in entries {
+    invariant curves.gap == @layout.gap and @has_curves(here, curves.shapes)
+    invariant every i in 0.._done {
+      is_built(here, @layout, @at, entries[i].key, entries[i].value)
+    }
+
+    spec known = curves.shapes
+    built = @build_state(edit curves, entry.key, entry.value, here)
+    proof curves_stay_right(self, here, known, curves.shapes)
+    if built is some(curve) { here[entry.key] = curve }
+  }
+
+  here
+}
+
+// A prompt leads to a state with fewer left, so those have to be built first.
+fn fewest_left_first(reached: Map<State, Time>) -> List<MapEntry<State, Time>> {
+  claim every entry in result { reached.get(entry.key) == entry.value }
+  claim every state, earliest in reached {
+    any entry in result { entry.key == state and entry.value == earliest }
+  }
+
+  claim every j in 0..result.size {
+    every i in 0..j { result[i].key.left <= result[j].key.left }
+  }
+
+  reached.entry_list().sorted_by(entry => entry.key.left)
+}
+
+// Builds a state's curve from `earliest` on, out of the curves that its two choices lead to.
+fn Turn.build_state(
+  self,
+  edit curves: Curves,
+  state: State,
+  earliest: Time,
+  here: Map<State, Curve>,
+) -> Curve? {
+  proved require curves.gap == @layout.gap, @has_curves(here, curves.shapes)
+  proved require @is_next(state, earliest, here)
+  claim curves.gap == @layout.gap and (old curves.shapes).is_prefix_of(curves.shapes)
+  claim is_known(result, curves.shapes)
+  claim is_curve_for(shape_of(result, curves.shapes), @layout, @at, state, earliest)
+
+  stretch = @layout.stretches[@at]
+  moved = state.entering(@at + 1, @starting[@at + 1])
+  prompted = state.after_prompt()
+  spec choices = @choices(moved, prompted, here, curves.shapes)
+  proof choices_are_built(self, choices, state, earliest, here, curves.shapes)
+
+  (moved_on, rest) = (curve_of(moved, @ahead), curve_of(prompted, here))
+  open = curves.extend_open(moved_on, max(earliest, stretch.start), stretch.end, rest, @due)
+  closed = curves.extend_closed(open, earliest)
+  proof {
+    (opened, built) = (shape_of(open, curves.shapes), shape_of(closed, curves.shapes))
+    choices_make_curve(choices, @layout, @starting, @at, state, earliest, opened, built)
+  }
+
+  closed
 }
 
 fn curve_of(state: State?, built: Map<State, Curve>) -> Curve? { try built.get(try state) }

@@ -22,28 +22,9 @@ proof fn ahead_has_curve(
   claim is_curve_for(shape_of(curve_in(built, state), known), layout, at, state, earliest)
 }
 
-proof fn ahead_stays(
-  built: Map<State, Curve>,
-  known: [Shape],
-  more: [Shape],
-  layout: Layout,
-  at: Int,
-  reached: [Map<State, Time>],
-) {
-  require is_ahead(built, known, layout, at, reached), known.is_prefix_of(more)
-  claim is_ahead(built, more, layout, at, reached)
-}
-
-proof fn right_stays(
-  built: Map<State, Curve>,
-  known: [Shape],
-  more: [Shape],
-  layout: Layout,
-  at: Int,
-  reached: Map<State, Time>,
-) {
-  require are_right(built, known, layout, at, reached), known.is_prefix_of(more)
-  claim are_right(built, more, layout, at, reached)
+proof fn curves_stay_right(turn: Turn, here: Map<State, Curve>, known: [Shape], more: [Shape]) {
+  require turn.has_curves(here, known), known.is_prefix_of(more)
+  claim turn.has_curves(here, more)
 }
 
 proof fn choices_can_extend(
@@ -65,6 +46,42 @@ proof fn choices_can_extend(
     max(earliest, stretch.start),
     stretch.end,
   )
+}
+
+// Both choices lead to a curve that's already built.
+proof fn choices_are_built(
+  turn: Turn,
+  choices: Choices,
+  state: State,
+  earliest: Time,
+  here: Map<State, Curve>,
+  known: [Shape],
+) {
+  spec (layout, starting, at) = (turn.layout, turn.starting, turn.at)
+
+  require turn.has_curves(here, known), turn.is_next(state, earliest, here)
+  require state.entering(at + 1, starting[at + 1]) returns _
+  require choices.moved == state.entering(at + 1, starting[at + 1])
+  require choices.prompted == state.after_prompt()
+  require choices == turn.choices(choices.moved, choices.prompted, here, known)
+
+  spec stretch = layout.stretches[at]
+  spec start = max(earliest, stretch.start)
+  claim is_known(curve_in(turn.ahead, choices.moved), known)
+    and is_known(curve_in(here, choices.prompted), known)
+  claim are_choices(choices, layout, starting, at, state, earliest)
+  claim can_extend(choices.base, choices.rest, layout.gap, choices.due, start, stretch.end)
+
+  prove can_be_in(layout, at, state, earliest)
+  if choices.moved is some(next) { moving_stays_current(layout, starting, at + 1, state, next) }
+  arrival = max(earliest, stretch.end)
+  ahead_has_curve(turn.ahead, known, layout, at + 1, turn.reached, choices.moved, arrival)
+  if earliest < stretch.end and choices.prompted is some(next) {
+    prove is_reached(turn.reached[at], next, start + layout.gap)
+    prove is_curve_for(choices.rest, layout, at, next, start + layout.gap)
+  }
+
+  choices_can_extend(choices, layout, starting, at, state, earliest)
 }
 
 proof fn choices_make_curve(

@@ -120,3 +120,41 @@ pub spec fn counts_schedules(shape: Shape, layout: Layout, count: Int) -> Bool {
         == (schedule.times.size == count and layout.allows(schedule.times))
     }
 }
+
+// The forward pass has found this stretch's states, and the next stretch has its curves.
+spec fn Turn.is_ready(self, known: [Shape]) -> Bool {
+  @at < @layout.stretches.size
+    and @reached.size == @layout.stretches.size
+    and are_starting(@starting, @layout)
+    and is_complete(@layout, @at, @reached[@at])
+    and (@at + 1 == @reached.size
+      or leads_into(@layout, @starting, @at, @reached[@at], @reached[@at + 1]))
+    and deadlines.are_after_prompt_in(@due, @layout, @at)
+    and is_ahead(@ahead, known, @layout, @at + 1, @reached)
+}
+
+// The turn is ready, and the curves that it has built so far are right.
+spec fn Turn.has_curves(self, here: Map<State, Curve>, known: [Shape]) -> Bool {
+  @is_ready(known) and are_right(here, known, @layout, @at, @reached[@at])
+}
+
+// The state is reached in this stretch, and those with fewer left have been built.
+spec fn Turn.is_next(self, state: State, earliest: Time, here: Map<State, Curve>) -> Bool {
+  @at < @reached.size
+    and @reached[@at].get(state) == earliest
+    and every other, time in @reached[@at] {
+      if other.left < state.left { is_built(here, @layout, @at, other, time) }
+    }
+}
+
+spec fn Turn.choices(
+  self,
+  moved: State?,
+  prompted: State?,
+  here: Map<State, Curve>,
+  known: [Shape],
+) -> Choices {
+  base = shape_of(curve_in(@ahead, moved), known)
+  rest = shape_of(curve_in(here, prompted), known)
+  Choices { moved, base, prompted, rest, due: @due }
+}

@@ -32,7 +32,8 @@ spec fn is_complete(layout: Layout, at: Int, here: Map<State, Time>) -> Bool {
   }
 }
 
-// The stretch after `at` has each state that moves on to it.
+// The stretch after `at` has each state that moves on to it. With `is` in place of `returns`, every
+// proof that needs this would have to assume that `entering` returns.
 spec fn leads_into(
   layout: Layout,
   starting: [List<Budget>],
@@ -41,7 +42,7 @@ spec fn leads_into(
   following: Map<State, Time>,
 ) -> Bool {
   0 <= at < layout.stretches.size < starting.size and every state, earliest in here {
-    if state.entering(at + 1, starting[at + 1]) is some(next) {
+    if state.entering(at + 1, starting[at + 1]) returns some(next) {
       is_reached(following, next, max(earliest, layout.stretches[at].end))
     }
   }

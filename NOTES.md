@@ -11,7 +11,6 @@
 8. A program that adds the package as README.md says can be released, whichever calls it uses.
 
 ## Other rules
-- In minutes, with 08:00 to 22:00 open and an exact quota for each day, 30 days of 10 prompts (gap 15, limit 120) and 90 days of 5 (gap 60, limit 240) take under ten seconds and 1 GB. 180 such days of 5 take under a minute and 4 GB.
 - A time that's in `sent` twice counts as two prompts.
 - The current silence is judged even when the whole count has been sent, or `from` is past the last window.
 - A count is an Int. Minimums that would need more prompts than the largest Int are refused as a quota that can't be met, and a limit that would is refused as too short.

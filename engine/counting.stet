@@ -125,15 +125,7 @@ fn budgets_by_start(layout: Layout) -> List<List<Budget>> {
   claim are_starting(result, layout)
 
   var starting = List.filled(layout.stretches.size + 1, List<Budget>())
-  for _done, budget in layout.budgets {
-    invariant starting.size == layout.stretches.size + 1
-    invariant every i in 0.._done { starting[layout.budgets[i].first].has(layout.budgets[i]) }
-    invariant every at, budgets in starting {
-      every each in budgets { each.first == at and layout.budgets.has(each) }
-    }
-
-    starting[budget.first].push(budget)
-  }
+  for budget in layout.budgets { starting[budget.first].push(budget) }
 
   starting
 }
@@ -163,9 +155,7 @@ fn Turn.build_states(self, edit curves: Curves) -> Map<State, Curve> {
       is_built(here, @layout, @at, entries[i].key, entries[i].value)
     }
 
-    spec known = curves.shapes
     built = @build_state(edit curves, entry.key, entry.value, here)
-    proof curves_stay_right(self, here, known, curves.shapes)
     if built is some(curve) { here[entry.key] = curve }
   }
 

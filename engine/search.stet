@@ -17,9 +17,9 @@ pub fn Curves.schedule(self, curve: Curve, count: Int, take later: Integer) -> L
   spec search = Search { whole, gap: @gap, count, wanted }
   var times = List<Int>(), at = curve, skip = later
   for _placed in 0..count {
-    invariant times.size == _placed
+    // The times so far begin the schedule that's wanted, and `at` and `skip` give the rest of it.
     invariant if is_possible {
-      is_search(search, times, skip.value(), shape_of(at, @shapes))
+      times.size == _placed and is_search(search, times, skip.value(), shape_of(at, @shapes))
     }
 
     // The next prompt is at the last time that has more ways than there are to skip.

@@ -72,7 +72,6 @@ fn Curves.segments(
       @segment_with_all_ways(time, until, piece, none)
     }
 
-    prove if is_possible { is_segment_of(whole, @gap, deadlines, segment, @shapes) }
     time = segment.end
     rest = piece
     found.push(segment)

@@ -22,32 +22,6 @@ proof fn ahead_has_curve(
   claim is_curve_for(shape_of(curve_in(built, state), known), layout, at, state, earliest)
 }
 
-proof fn curves_stay_right(turn: Turn, here: Map<State, Curve>, known: [Shape], more: [Shape]) {
-  require turn.has_curves(here, known), known.is_prefix_of(more)
-  claim turn.has_curves(here, more)
-}
-
-proof fn choices_can_extend(
-  choices: Choices,
-  layout: Layout,
-  starting: [List<Budget>],
-  at: Int,
-  state: State,
-  earliest: Int,
-) {
-  require are_choices(choices, layout, starting, at, state, earliest)
-
-  spec stretch = layout.stretches[at]
-  claim can_extend(
-    choices.base,
-    choices.rest,
-    layout.gap,
-    choices.due,
-    max(earliest, stretch.start),
-    stretch.end,
-  )
-}
-
 // Both choices lead to a curve that's already built.
 proof fn choices_are_built(
   turn: Turn,
@@ -73,15 +47,12 @@ proof fn choices_are_built(
   claim can_extend(choices.base, choices.rest, layout.gap, choices.due, start, stretch.end)
 
   prove can_be_in(layout, at, state, earliest)
-  if choices.moved is some(next) { moving_stays_current(layout, starting, at + 1, state, next) }
   arrival = max(earliest, stretch.end)
   ahead_has_curve(turn.ahead, known, layout, at + 1, turn.reached, choices.moved, arrival)
   if earliest < stretch.end and choices.prompted is some(next) {
     prove is_reached(turn.reached[at], next, start + layout.gap)
     prove is_curve_for(choices.rest, layout, at, next, start + layout.gap)
   }
-
-  choices_can_extend(choices, layout, starting, at, state, earliest)
 }
 
 proof fn choices_make_curve(

@@ -18,9 +18,6 @@ proof fn base_counts_past_curve(opening: Opening, reached: Int) {
       tail_holds(rest, gap, reached + gap, schedule.times[1..])
     }
   }
-
-  prove none_start_in(rest, gap, deadlines, reached, max(start, end))
-  prove is_extension(base, base, rest, gap, deadlines, max(start, end), end)
 }
 
 proof fn none_start_without_slope(opening: Opening, segment: Segment, known: [Shape]) {
@@ -97,6 +94,5 @@ proof fn segment_extends(
     none_start_without_slope(opening, segment, known)
   } else if after is :piece(part) {
     sum_extends(opening, after, part.next, segment, known)
-    prove none_start_in(opening.rest, opening.gap, opening.deadlines, segment.start, segment.start)
   }
 }

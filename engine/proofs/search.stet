@@ -11,6 +11,7 @@ proof fn search_finds_piece(search: Search, times: [Int], skip: Int, shape: Shap
     from = earliest_in(part, search.gap, times)
     shapes.ways_never_rise(shape, search.gap, part.start, from)
     if shapes.total(part.next) > skip {
+      // The schedule's next prompt isn't in this piece, so it has the same number in the next.
       shapes.leads_to_next(search.whole, search.gap, search.wanted, times, skip, part, from)
       search_finds_piece(search, times, skip, part.next)
     }
@@ -37,10 +38,4 @@ proof fn search_ends(search: Search, times: [Int], skip: Int, shape: Shape) {
   require is_search(search, times, skip, shape), times.size == search.count
   claim shapes.holds(search.whole, search.gap, times)
   claim shapes.later_than(search.whole, times) == search.wanted
-
-  if shape is :piece(part) {
-    from = earliest_in(part, search.gap, times)
-    nothing = Schedule { times: [] }
-    shapes.leads_on(search.whole, search.gap, search.wanted, times, skip, shape, from, nothing)
-  }
 }
